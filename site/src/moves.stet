@@ -1,0 +1,66 @@
+// Divides a line into walks, pauses and jumps. Nothing here is timed yet.
+import ./humps
+import ./line { Line, grass_height }
+
+// The serval only turns round if the line doubles back at least this far.
+const least_turn = 250
+
+pub type MoveKind = walk | pause | jump
+
+// A move covers the line's points from `first` to `last`, and shares those two with its neighbors.
+pub data Move { kind: MoveKind, first: Size, last: Size }
+
+// A stretch of the line is a jump if it clears the grass, and only then.
+pub spec fn is_read_fairly(line: Line, move: Move) -> Bool {
+  move.first <= move.last < line.size
+    and (move.kind == :jump) == (any i in move.first..=move.last { line[i].height > grass_height })
+    and (move.kind != :pause or (move.first == move.last and line[move.first].hold > 0))
+}
+
+pub fn divide(line: Line) -> List<Move> {
+  claim every move in result { is_read_fairly(line, move) }
+
+  // No part of the line is left out or used twice.
+  claim result.size > 0 and result[0].first == 0 and result[result.size - 1].last == line.size - 1
+  claim every i in 1..result.size { result[i].first == result[i - 1].last }
+
+  var moves = List<Move>(), at: Size = 0
+  loop {
+    if line[at].is_rest() { moves.push(Move { kind: :pause, first: at, last: at }) }
+    if at == line.size - 1 { return moves }
+    move = next_move(line, at)
+    moves.push(move)
+    at = move.last
+  }
+}
+
+fn next_move(line: Line, first: Size) -> Move {
+  require first < line.size - 1
+  claim result.first == first < result.last and is_read_fairly(line, result)
+
+  clearing = humps.next_clearing(line, first) else return walk(line, first, line.size - 1)
+  takeoff = humps.takeoff(line, first, clearing)
+  if takeoff > first { return walk(line, first, takeoff) }
+  Move { kind: :jump, first, last: humps.landing(line, clearing) }
+}
+
+// A walk goes on to `limit`, unless the line rests or doubles back before that.
+fn walk(line: Line, first: Size, limit: Size) -> Move {
+  require first < limit < line.size
+  claim result.kind == :walk and result.first == first < result.last <= limit
+
+  var farthest = first
+  for i in first + 1..=limit {
+    reach = line[farthest].x - line[first].x
+    offset = line[i].x - line[first].x
+    retreat = if reach > 0 { reach - offset } else { offset - reach }
+    if reach.abs() >= least_turn and retreat >= least_turn {
+      return Move { kind: :walk, first, last: farthest }
+    }
+
+    if line[i].is_rest() { return Move { kind: :walk, first, last: i } }
+    if offset.abs() > reach.abs() { farthest = i }
+  }
+
+  Move { kind: :walk, first, last: limit }
+}
