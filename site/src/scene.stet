@@ -1,0 +1,155 @@
+// A scene is a line that has been timed. The page's rules are the claims on its type.
+import ./actions { Action, Kind, Length, Position }
+import ./line { Height, Line, grass_height }
+import ./moves { Move }
+import ./timing { Timing }
+
+// A serval can't jump much higher than this, and it would leave the picture if it did.
+pub const highest_jump = 3200
+
+pub type Scene { pub readonly line: Line, pub readonly actions: List<Action> }
+  claim is_well_formed(@line, @actions)
+  claim follows(@line, @line.size - 1, @actions)
+
+spec fn is_well_formed(line: Line, actions: [Action]) -> Bool {
+  has_no_gaps(actions)
+    and frames_its_jumps(actions)
+    and every action in actions { is_faithful(line, action) }
+}
+
+// Each action starts on the frame after the one before it, and from the spot where that one ended.
+spec fn has_no_gaps(actions: [Action]) -> Bool {
+  (actions.size == 0 or actions[0].start == 0) and every i in 1..actions.size {
+    actions[i].start == actions[i - 1].start + actions[i - 1].length
+      and actions[i].from == actions[i - 1].to
+  }
+}
+
+// Every jump has a crouch before it and a squash after it.
+spec fn frames_its_jumps(actions: [Action]) -> Bool {
+  every i in 0..actions.size {
+    if actions[i].kind == :jump {
+      0 < i < actions.size - 1 and actions[i - 1].kind == :crouch and actions[i + 1].kind == :squash
+    }
+  }
+}
+
+// A jump comes from a hump that clears the grass, clears it too, and keeps the hump's two ends. No
+// such hump is walked through, and only walks and jumps go anywhere.
+spec fn is_faithful(line: Line, action: Action) -> Bool {
+  (first, last) = (action.move.first, action.move.last)
+  if not first <= last < line.size { return false }
+  clears = any i in first..=last { line[i].height > grass_height }
+  keeps_ends = action.from == line[first].x and action.to == line[last].x
+
+  match action.kind {
+    :jump => clears and keeps_ends and action.peak > grass_height and action.length % 2 == 1
+    :walk => not clears and keeps_ends
+    :pause | :crouch | :squash => action.from == action.to
+  }
+}
+
+// The actions go from the line's first point to the one at `last`, and leave out no hump on the
+// way.
+spec fn follows(line: Line, last: Int, actions: [Action]) -> Bool {
+  0 <= last < line.size
+    and actions.size > 0
+    and actions[0].from == line[0].x
+    and actions[actions.size - 1].to == line[last].x
+    and every i in 0..=last { line[i].height <= grass_height or is_jumped(i, actions) }
+}
+
+spec fn is_jumped(point: Int, actions: [Action]) -> Bool {
+  any action in actions {
+    action.kind == :jump and action.move.first <= point <= action.move.last
+  }
+}
+
+pub fn Scene.new(take line: Line, timing: Timing) -> Scene {
+  claim result.line == line
+
+  divided = moves.divide(line)
+  var actions = List<Action>()
+  for i, move in divided {
+    invariant is_well_formed(line, actions) and (i == 0) == actions.is_empty()
+    invariant i == 0 or follows(line, divided[i - 1].last, actions)
+
+    add_move(edit actions, line, move, timing)
+  }
+
+  Scene { line, actions }
+}
+
+fn add_move(edit actions: List<Action>, line: Line, move: Move, timing: Timing) {
+  proved require is_well_formed(line, actions) and moves.is_read_fairly(line, move)
+  proved require if actions.is_empty() {
+    move.first == 0
+  } else {
+    follows(line, move.first, actions)
+  }
+
+  claim is_well_formed(line, actions) and follows(line, move.last, actions)
+
+  (from, to) = (line[move.first].x, line[move.last].x)
+  start = actions.last()?.end() else 0
+
+  match move.kind {
+    :walk => {
+      length = timing.walk_length((to - from).abs())
+      actions.push(Action { kind: :walk, start, length, from, to, move })
+    }
+    :pause => {
+      length = max(2, line[move.first].hold)
+      actions.push(Action { kind: :pause, start, length, from, to, move })
+    }
+    :jump => {
+      peak = min(drawn_peak(line, move), highest_jump)
+      length = timing.jump_length(peak)
+      crouch = Action { kind: :crouch, start, length: timing.crouch, from, to: from, move }
+      jump = Action { kind: :jump, start: crouch.end(), length, from, to, peak, move }
+      squash = Action {
+        kind: :squash,
+        start: jump.end(),
+        length: timing.squash,
+        from: to,
+        to,
+        move,
+      }
+
+      actions.extend([crouch, jump, squash])
+    }
+  }
+}
+
+pub fn drawn_peak(line: Line, move: Move) -> Height {
+  require move.first <= move.last < line.size
+  claim every i in move.first..=move.last { line[i].height <= result }
+  claim any i in move.first..=move.last { line[i].height == result }
+
+  var top = move.first
+  for i in move.first..=move.last {
+    if line[i].height > line[top].height { top = i }
+  }
+
+  line[top].height
+}
+
+pub fn Scene.length(self) -> Int { @actions[@actions.size - 1].end() }
+
+// Every frame belongs to exactly one action, and this returns that action's index.
+pub fn Scene.index_at(self, frame: Int) -> Size {
+  require 0 <= frame < @length()
+  claim result < @actions.size
+  claim every i, action in @actions {
+    (action.start <= frame < action.start + action.length) == (i == result)
+  }
+
+  var index: Size = 0
+  while index < @actions.size - 1 and @actions[index].end() <= frame { index += 1 }
+  index
+}
+
+pub fn Scene.position(self, frame: Int) -> Position {
+  action = @actions[@index_at(frame)]
+  action.position(frame - action.start)
+}

@@ -1,0 +1,47 @@
+import ./sketches { at }
+import ./timing { Feel }
+
+fn sheet(scene: Scene) -> Text {
+  scene.actions.map(action => "{action.kind.name} {action.start}+{action.length}").join(", ")
+}
+
+// A walk of 1.5 m takes a second, and five frames for easing. A fall of 1.226 m takes half of one.
+test "each move gets its frames, and a jump gets a crouch and a squash" {
+  line: Line = [at(0, 0), at(1500, 0, hold: 20), at(2000, 1226), at(4000, 0)]
+  scene = Scene(line, Feel.lifelike.timing)
+  expect sheet(scene) == "walk 0+29, pause 29+20, crouch 49+9, jump 58+25, squash 83+7"
+  expect scene.length() == 90
+}
+
+test "a lopsided hump becomes an even arc between the same two spots" {
+  scene = Scene([at(1000, 100), at(1200, 1226), at(4000, 50)], Feel.lifelike.timing)
+  expect scene.position(9) == Position { x: 1000, height: 0 }
+  expect scene.position(21) == Position { x: 2500, height: 1226 }
+  expect scene.position(33) == Position { x: 4000, height: 0 }
+}
+
+test "a quarter of the gravity keeps the serval up for twice as long" {
+  timing = Timing { ..Feel.lifelike.timing, gravity: 25 }
+  expect sheet(Scene([at(0, 0), at(900, 1226), at(2000, 0)], timing))
+    == "crouch 0+9, jump 9+49, squash 58+7"
+}
+
+test "a hump that's too high is lowered" {
+  expect Scene([at(0, 0), at(900, 4400), at(2000, 0)], Feel.moon.timing).actions[1].peak == 3200
+}
+
+test "the slowest walk can cross the whole field" {
+  timing = Timing { ..Feel.moon.timing, pace: 60 }
+  expect sheet(Scene([at(10_000, 0), at(0, 0)], timing)) == "walk 0+405"
+}
+
+test "any line can be timed, and each action runs between its own ends" (
+  line: Line,
+  timing: Timing,
+) {
+  scene = Scene(line, timing)
+  for action in scene.actions {
+    expect scene.position(action.start).x == action.from
+    expect scene.position(action.end() - 1).x == action.to
+  }
+}
