@@ -1,0 +1,40 @@
+// Turns the pointer's movements into a line. Times are in milliseconds.
+import ./line { Line, Point, frames_per_second, longest_hold, max_points }
+
+// A shorter stop than this is a hesitation, and not a pause.
+const least_hold_time = 400.0
+
+// A stroke that stays this close to where it began is a slip, and shouldn't replace anyone's work.
+const least_stroke = 300
+
+pub type Pen { pub readonly points: List<Point>, tremor: Int, arrived_at: F64 }
+  claim 1 <= @points.size <= max_points
+
+// A movement of less than `tremor` counts as holding still.
+pub fn Pen.new(start: Point, now: F64, tremor: Int) -> Pen {
+  Pen { points: [start], tremor, arrived_at: now }
+}
+
+pub fn Pen.tip(self) -> Point { @points[@points.size - 1] }
+pub fn Pen.is_dry(self) -> Bool { @points.size == max_points }
+
+pub fn Pen.wait_until(edit self, now: F64) {
+  waited = now - @arrived_at
+  frames = (waited * F64(frames_per_second) / 1000.0).round().to_int_clamped(0, longest_hold)
+  @points[@points.size - 1].hold = if waited >= least_hold_time { frames } else { 0 }
+}
+
+pub fn Pen.move_to(edit self, point: Point, now: F64) {
+  @wait_until(now)
+  if @is_dry() or gap(@tip(), point) < @tremor { return }
+  @points.push(point)
+  @arrived_at = now
+}
+
+// Returns none if the stroke is too small to be meant.
+pub fn Pen.line(self) -> Line? {
+  if @points.all(point => gap(point, @points[0]) < least_stroke) { return none }
+  Line.of(@points)
+}
+
+fn gap(a: Point, b: Point) -> Int { max((a.x - b.x).abs(), (a.height - b.height).abs()) }

@@ -1,0 +1,37 @@
+import ./sketches { at }
+
+test "a stop becomes a hold of the same length, even if the hand trembles" {
+  var pen = Pen(at(1000, 0), 0.0, 50)
+  pen.move_to(at(2000, 0), 399.0)
+  pen.move_to(at(2049, 30), 900.0)
+  pen.move_to(at(3000, 0), 1399.0)
+  expect pen.points == [at(1000, 0), at(2000, 0, hold: 24), at(3000, 0)]
+}
+
+test "a hold stops growing after three seconds" {
+  var pen = Pen(at(1000, 0), 0.0, 50)
+  pen.wait_until(60_000.0)
+  expect pen.tip().hold == 72
+}
+
+test "a page that was slow to hear a movement takes back the hold that it showed" {
+  var pen = Pen(at(1000, 0), 0.0, 50)
+  pen.wait_until(500.0)
+  pen.move_to(at(2000, 0), 20.0)
+  expect pen.points == [at(1000, 0), at(2000, 0)]
+}
+
+test "a click or a slip isn't a line" {
+  var pen = Pen(at(1000, 0), 0.0, 50)
+  expect pen.line() is none
+  pen.move_to(at(1200, 0), 10.0)
+  expect pen.line() is none
+  pen.move_to(at(1200, 300), 20.0)
+  expect pen.line() is not none
+}
+
+test "a pen that has run dry keeps what it drew" {
+  var pen = Pen(at(0, 0), 0.0, 5)
+  for i in 1..1000 { pen.move_to(at(i * 10, 0), F64(i)) }
+  expect pen.is_dry() and pen.tip() == at(7990, 0) and pen.line() is not none
+}
