@@ -2,22 +2,18 @@ fn sample(kind: Kind, length: Length, from: Spot, to: Spot, peak: Height = 0) ->
   Action { kind, start: 0, length, from, to, peak, move: Move { kind: :walk, first: 0, last: 1 } }
 }
 
-fn positions(action: Action) -> List<Position> {
-  List.filled_by(action.length, step => action.position(step))
-}
-
 test "a jump goes across evenly, and falls by 1, 3, 5 and 7 parts" {
   jump = sample(:jump, 9, 1000, 200, peak: 1600)
-  expect positions(jump).map(it => it.x) == [1000, 900, 800, 700, 600, 500, 400, 300, 200]
-  expect positions(jump).map(it => it.height) == [0, 700, 1200, 1500, 1600, 1500, 1200, 700, 0]
+  expect jump.positions().map(it => it.x) == [1000, 900, 800, 700, 600, 500, 400, 300, 200]
+  expect jump.positions().map(it => it.height) == [0, 700, 1200, 1500, 1600, 1500, 1200, 700, 0]
   expect jump.hang_frames() == 5
 }
 
 test "a walk starts slowly, keeps an even pace, and slows to a stop" {
-  expect positions(sample(:walk, 12, 0, 350)).map(it => it.x)
+  expect sample(:walk, 12, 0, 350).positions().map(it => it.x)
     == [0, 10, 30, 60, 100, 150, 200, 250, 290, 320, 340, 350]
 }
 
 test "the shortest walk has only its two ends" {
-  expect positions(sample(:walk, 2, 40, 10)).map(it => it.x) == [40, 10]
+  expect sample(:walk, 2, 40, 10).positions().map(it => it.x) == [40, 10]
 }
