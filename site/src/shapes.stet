@@ -21,6 +21,13 @@ pub table Paint | fill: Literal | stroke: Literal | width: F64 {
   middle_grass  | "#768d58"     | "none"          | 0.0
   near_grass    | "#4b6b4b"     | "none"          | 0.0
   ground        | "#2c4638"     | "none"          | 0.0
+  outline       | "#33200f"     | "#33200f"       | 2.4
+  coat          | "#f0b445"     | "none"          | 0.0
+  shaded_coat   | "#c4862e"     | "none"          | 0.0
+  cream         | "#fff3d6"     | "none"          | 0.0
+  pink          | "#dd9a86"     | "none"          | 0.0
+  black         | "#33200f"     | "none"          | 0.0
+  fine_line     | "none"        | "#33200f"       | 0.7
 }
 
 pub data Shape { paint: Paint, path: Text }
@@ -53,6 +60,15 @@ pub fn oval(middle: Vec, axis: Vec, radius: F64) -> Text {
 
   // SVG enlarges radii that are too small, so the halves still meet after rounding.
   "M{pair(middle - axis)}{arc}{pair(middle + axis)}{arc}{pair(middle - axis)}Z"
+}
+
+// Two circles and all that's between them. It winds the same way as an oval does, so the two can
+// overlap in one path and leave no hole.
+pub fn taper(start: Vec, start_radius: F64, end: Vec, end_radius: F64) -> Text {
+  side = (end - start).normalize_or_zero().perpendicular()
+  (near, far) = (side * start_radius, side * end_radius)
+  "M{pair(start + near)}L{pair(end + far)}A1 1 0 0 0 {pair(end - far)}"
+    + "L{pair(start - near)}A1 1 0 0 0 {pair(start + near)}Z"
 }
 
 expect polyline([vec(0.0, 1.0), vec(2.26, 3.0)]) == "M0.0 1.0L2.3 3.0"

@@ -2,7 +2,9 @@
 import ./actions { Action }
 import ./field
 import ./line { Point }
+import ./poses
 import ./scene { Scene }
+import ./serval
 import ./shapes { Shape, Vec, pair }
 
 live backdrop = field.backdrop()
@@ -26,6 +28,9 @@ pub view Stage(scene: Scene) {
       for i, action in scene.actions key i {
         <path class="dots" data-kind={action.kind.name} d={shapes.dots(places(action))}/>
       }
+    </g>
+    <g class="serval" transform="translate({pair(field.place(scene.line[0].x, 0))}) scale(1 -1)">
+      <Shapes shapes={serval.draw(poses.standing)}/>
     </g>
     <Shapes shapes={@foreground}/>
   </svg>
