@@ -1,11 +1,11 @@
 // The field, with the line that was drawn and the scene that was made of it.
+import ./acting { Cel }
 import ./actions { Action }
 import ./field
 import ./line { Point }
-import ./poses
 import ./scene { Scene }
 import ./serval
-import ./shapes { Shape, Vec, pair }
+import ./shapes { Shape, Vec }
 
 live backdrop = field.backdrop()
 live foreground = field.foreground()
@@ -29,11 +29,13 @@ pub view Stage(scene: Scene) {
         <path class="dots" data-kind={action.kind.name} d={shapes.dots(places(action))}/>
       }
     </g>
-    <g class="serval" transform="translate({pair(field.place(scene.line[0].x, 0))}) scale(1 -1)">
-      <Shapes shapes={serval.draw(poses.standing)}/>
-    </g>
+    <Serval class="serval" cel={acting.cel(scene, 0)}/>
     <Shapes shapes={@foreground}/>
   </svg>
+}
+
+view Serval(cel: Cel, ...g) {
+  <g transform={cel.transform()} ...><Shapes shapes={serval.draw(cel.pose)}/></g>
 }
 
 view Shapes(shapes: [Shape]) {

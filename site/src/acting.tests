@@ -1,0 +1,56 @@
+import ./examples { Example }
+import ./line { Line }
+import ./sketches { at }
+import ./timing { Feel, Timing }
+
+fn cels(scene: Scene, index: Int) -> List<Cel> {
+  List.filled_by(scene.actions[index].length, step => cel(scene, scene.actions[index].start + step))
+}
+
+fn lifelike(line: Line) -> Scene { Scene(line, Feel.lifelike.timing) }
+
+test "the serval gets low before a jump and after it, whatever the timing" (timing: Timing) {
+  scene = Scene([at(0, 0), at(1000, 2000), at(3000, 0)], timing)
+  for index in [0, 2] {
+    expect cels(scene, index).any(it => it.pose.middle().y < poses.standing.middle().y / 2.0)
+  }
+}
+
+test "it rises head first, and comes down head first" {
+  jump = cels(lifelike([at(0, 0), at(1000, 1226), at(3000, 0)]), 1)
+  expect jump[..12].all(it => it.pose.shoulder.y > it.pose.hip.y)
+  expect jump[17..].all(it => it.pose.shoulder.y < it.pose.hip.y)
+}
+
+test "it keeps facing forward through a pause, and turns as it crouches to jump back" {
+  scene = lifelike([at(1000, 0), at(5000, 0, hold: 12), at(4000, 2000), at(2000, 0)])
+  expect scene.actions.map(action => cel(scene, action.start + 1).facing)
+    == [1.0, 1.0, -1.0, -1.0, -1.0]
+}
+
+test "if it starts with a pause, it faces the way that it's about to go" {
+  expect cel(lifelike([at(5000, 0, hold: 12), at(1000, 0)]), 0).facing == -1.0
+}
+
+test "a planted paw doesn't slide in the middle of a walk" {
+  steps = cels(lifelike([at(0, 0), at(6000, 0)]), 0)
+  var planted = 0
+  for i in 10..80 {
+    (before, after) = (steps[i].pose.hind.near, steps[i + 1].pose.hind.near)
+    if before.y > 0.0 or after.y > 0.0 { continue }
+    expect (steps[i].place.x + before.x).is_near(steps[i + 1].place.x + after.x, 0.001)
+    planted += 1
+  }
+
+  expect planted > 20
+}
+
+test "no paw goes into the ground" {
+  scene = Scene(Example.all[each(0..4)].line(), Feel.all[each(0..3)].timing)
+  for frame in 0..scene.length() {
+    drawn = cel(scene, frame)
+    for paws in [drawn.pose.front, drawn.pose.hind] {
+      expect drawn.place.y - min(paws.near.y, paws.far.y) <= field.ground + 0.001
+    }
+  }
+}
