@@ -1,11 +1,19 @@
-import ./examples { Example }
-import ./scene { Scene }
 import ./stage { Stage }
-import ./timing { Feel }
+import ./transport { Transport }
 
 view Page() {
-  <main>
-    <h1>"The Pouncing Line"</h1>
-    <Stage scene={Scene(Example.pounce.line(), Feel.lifelike.timing)}/>
-  </main>
+  <div class="page">
+    <header>
+      <hgroup>
+        <h1>"The Pouncing Line"</h1>
+        <p>"You draw where the serval goes. It works out when."</p>
+      </hgroup>
+    </header>
+    <main>
+      <section class="panel screen" aria-label="Animation">
+        <Stage/>
+        <Transport/>
+      </section>
+    </main>
+  </div>
 }

@@ -3,14 +3,15 @@ import ./acting { Cel }
 import ./actions { Action }
 import ./field
 import ./line { Point }
-import ./scene { Scene }
+import ./player
 import ./serval
 import ./shapes { Shape, Vec }
+import ./studio
 
 live backdrop = field.backdrop()
 live foreground = field.foreground()
 
-pub view Stage(scene: Scene) {
+pub view Stage() {
   <svg
     class="stage"
     viewBox="0 0 {field.width} {field.height}"
@@ -23,13 +24,13 @@ pub view Stage(scene: Scene) {
     </linearGradient>
     <Shapes shapes={@backdrop}/>
     <path class="grass-tips" d="M0 {field.grass_tips}H{field.width}"/>
-    <path class="ink" d={ink(scene.line)}/>
+    <path class="ink" d={ink(studio.scene.line)}/>
     <g class="marks">
-      for i, action in scene.actions key i {
+      for i, action in studio.scene.actions key i {
         <path class="dots" data-kind={action.kind.name} d={shapes.dots(places(action))}/>
       }
     </g>
-    <Serval class="serval" cel={acting.cel(scene, 0)}/>
+    <Serval class="serval" cel={acting.cel(studio.scene, player.frame)}/>
     <Shapes shapes={@foreground}/>
   </svg>
 }

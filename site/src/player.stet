@@ -1,0 +1,46 @@
+// Which frame is showing, and how it moves on.
+import ./line { frames_per_second }
+import ./studio
+
+// The last frame stays up for this many more, so that the loop has a clear end.
+const frames_between_loops = 12
+
+pub table Speed | label: Str      | rate: F64 {
+  full          | "Full speed"    | 1.0
+  half          | "Half speed"    | 0.5
+  quarter       | "Quarter speed" | 0.25
+}
+
+pub var is_playing = plays_by_itself()
+pub var speed = Speed.full
+
+// This counts frames, with their fractions, since screens run at many rates.
+var playhead = 0.0
+
+pub live frame = @playhead.floor().to_int_clamped(0, studio.scene.length() - 1)
+pub live action_index = studio.scene.index_at(@frame)
+
+task advance {
+  run while @is_playing
+
+  var before = await Window.next_frame()
+  loop {
+    now = await Window.next_frame()
+
+    // A hidden tab gets no frames, so a long gap counts as a short one.
+    frames = min(now - before, 100.0) / 1000.0 * F64(frames_per_second) * @speed.rate
+    @playhead = (@playhead + frames).floor_mod(F64(studio.scene.length() + frames_between_loops))
+    before = now
+  }
+}
+
+fn plays_by_itself() -> Bool { not Window.matches_media("(prefers-reduced-motion: reduce)") }
+
+pub fn toggle() { @is_playing = not @is_playing }
+pub fn set_speed(chosen: Speed) { @speed = chosen }
+
+// Stops on a frame. Going past either end comes round to the other.
+pub fn show(wanted: Int) {
+  @is_playing = false
+  @playhead = F64(wanted.floor_mod(studio.scene.length()))
+}
