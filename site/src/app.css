@@ -4,3 +4,23 @@ header { display: flex; flex-wrap: wrap; align-items: center; gap: 4px 16px; mar
 hgroup { display: flex; flex: 1 1 auto; flex-flow: row wrap; align-items: baseline; gap: 0 16px; margin: 0; }
 h1 { margin: 0; font-size: 1.85rem; font-style: italic; }
 hgroup p { margin: 0; color: var(--muted-foreground); }
+
+.screen { position: relative; }
+
+.hint {
+  display: flex;
+  align-items: center;
+  gap: 8px;
+  margin: 0;
+  padding: 10px 14px;
+  background: #fbf0dc;
+  color: #5b4632;
+  font-size: 0.9rem;
+}
+
+.hint b { color: #1f5897; }
+
+/* Where there's room, the hint is written on the sky. */
+@media (width >= 900px) {
+  .hint { position: absolute; background: none; pointer-events: none; }
+}

@@ -1,4 +1,8 @@
+import icons { Icon }
+import widgets/toasts
+
 import ./stage { Stage }
+import ./toolbar { Toolbar }
 import ./transport { Transport }
 
 view Page() {
@@ -8,12 +12,25 @@ view Page() {
         <h1>"The Pouncing Line"</h1>
         <p>"You draw where the serval goes. It works out when."</p>
       </hgroup>
+      <Toolbar/>
     </header>
     <main>
       <section class="panel screen" aria-label="Animation">
+        <Hint/>
         <Stage/>
         <Transport/>
       </section>
     </main>
+    <toasts.ToastList/>
   </div>
+}
+
+view Hint() {
+  <p class="hint">
+    <Icon name={icons.pencil}/>
+    <span>
+      <b>"Draw a bouncing line across the field. "</b>
+      "Rise above the grass to jump, stay in it to walk, and hold still there to pause."
+    </span>
+  </p>
 }

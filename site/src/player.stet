@@ -44,3 +44,8 @@ pub fn show(wanted: Int) {
   @is_playing = false
   @playhead = F64(wanted.floor_mod(studio.scene.length()))
 }
+
+pub fn restart() {
+  @playhead = 0.0
+  @is_playing = plays_by_itself()
+}

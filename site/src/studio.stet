@@ -1,6 +1,15 @@
 // The work that's on the desk.
 import ./examples { Example }
+import ./line { Line }
+import ./player
 import ./scene { Scene }
 import ./timing { Feel }
 
-pub live scene = Scene(Example.pounce.line(), Feel.lifelike.timing)
+var drawn = Example.pounce.line()
+
+pub live scene = Scene(@drawn, Feel.lifelike.timing)
+
+pub fn set_line(points: Line) {
+  @drawn = points
+  player.restart()
+}
