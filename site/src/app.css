@@ -5,7 +5,16 @@ hgroup { display: flex; flex: 1 1 auto; flex-flow: row wrap; align-items: baseli
 h1 { margin: 0; font-size: 1.85rem; font-style: italic; }
 hgroup p { margin: 0; color: var(--muted-foreground); }
 
+main { display: grid; grid-template-columns: minmax(0, 1fr); gap: 12px; }
 .screen { position: relative; }
+.chart { display: flex; flex-direction: column; max-height: 440px; }
+
+@media (width >= 900px) {
+  main { grid-template-columns: minmax(0, 1fr) 366px; }
+
+  /* The chart takes its height from what's beside it, and scrolls. */
+  .chart { grid-area: 1 / 2 / 3; max-height: none; contain: size; }
+}
 
 .hint {
   display: flex;

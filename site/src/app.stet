@@ -1,6 +1,7 @@
 import icons { Icon }
 import widgets/toasts
 
+import ./chart { Chart }
 import ./stage { Stage }
 import ./toolbar { Toolbar }
 import ./transport { Transport }
@@ -20,6 +21,7 @@ view Page() {
         <Stage/>
         <Transport/>
       </section>
+      <section class="panel chart" aria-label="Spacing chart"><Chart/></section>
     </main>
     <toasts.ToastList/>
   </div>

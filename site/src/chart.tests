@@ -1,0 +1,59 @@
+import test_tabs { BrowserTab, css, open_tab, wait }
+
+import ./visitor { attribute, counter, draw, draw_one_jump }
+
+with test_tabs
+
+// The marks in a row, each as "x y".
+fn marks(tab: BrowserTab, row: Int) -> List<Text> {
+  path = attribute(tab, "#chart-rows li:nth-child({row}) .marks", "d")
+  path.replace("h0", "").replace("m0-5v10", "").split('M').list()[1..].map(mark => "{mark}")
+}
+
+test "the rows cover every frame once, and have a mark for each" {
+  tab = open_tab("/")
+  expect tab.texts(css(".chart-row .title")) == [
+    "Walk 1–27", "Pause 28–47", "Crouch 48–56", "Jump 57–93", "Squash 94–100", "Crouch 101–109",
+    "Jump 110–136", "Squash 137–143", "Walk 144–167",
+  ]
+  expect List.filled_by(9, i => marks(tab, i + 1).size) == [27, 20, 9, 37, 7, 9, 27, 7, 24]
+}
+
+// The jump is 240 cm long and 120 cm high, which is 240 pixels by 48.
+test "a jump's marks are even across and bunched at the top, where its hang time is counted" {
+  tab = open_tab("/")
+  draw_one_jump(tab)
+  arc = marks(tab, 2)
+  expect [arc[0], arc[1], arc[6], arc[11], arc[12], arc[24]]
+    == ["24.0 70.0", "34.0 62.4", "84.0 34.0", "134.0 22.4", "144.0 22.0", "264.0 70.0"]
+  expect attribute(tab, ".ladder", "d").starts_with("M5.0 70.0h10M5.0 62.4h10")
+  expect tab.texts(css(".key-frame")) == ["10", "22", "34"]
+  expect tab.texts(css(".hang-label")) == ["hangs for 13"]
+  expect (attribute(tab, ".hang", "y"), attribute(tab, ".hang", "height")) == ("18", "16")
+}
+
+test "rows share a scale, and a move to the left runs to the left" {
+  tab = open_tab("/")
+  draw(tab, [(100, 10), (900, 10), (700, 10)])
+  expect marks(tab, 1).first() == "24.0 22.0" and marks(tab, 1).last() == "264.0 22.0"
+  expect marks(tab, 2).first() == "84.0 22.0" and marks(tab, 2).last() == "24.0 22.0"
+}
+
+test "choosing a row goes to its first frame, and just the current frame is picked out" {
+  tab = open_tab("/")
+  tab.click("Jump, frames 57 to 93")
+  expect counter(tab) == "57 / 167"
+  expect attribute(tab, ".now", "transform") == "translate({marks(tab, 4)[0]})"
+  tab.click("Previous frame")
+  expect tab.texts(css("[aria-current=true] .title")) == ["Crouch 48–56"]
+  expect attribute(tab, ".now", "transform") == "translate({marks(tab, 3)[8]})"
+}
+
+test "a long chart scrolls to keep the current row in view" {
+  tab = open_tab("/")
+  tab.set_reduced_motion(true)
+  draw(tab, List.filled_by(13, i => (100 + i * 60, i % 2 * 300)))
+  tab.click("Previous frame")
+  wait(1s)
+  expect tab.bounding_box(css(".now")).overlaps(tab.bounding_box(css("#chart-rows")))
+}
