@@ -58,8 +58,10 @@ pub fn Action.position(self, step: Int) -> Position {
 pub fn Action.positions(self) -> List<Position> { List.filled_by(@length, step => @position(step)) }
 
 // Hang time is the part of a jump that's spent in the top quarter of its height.
+pub fn Action.hang_height(self) -> Int { @peak * 3 / 4 }
+
 pub fn Action.is_hanging(self, step: Int) -> Bool {
-  @kind == :jump and 4 * @position(step).height >= 3 * @peak
+  @kind == :jump and @position(step).height >= @hang_height()
 }
 
 pub fn Action.hang_frames(self) -> Int {

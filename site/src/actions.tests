@@ -17,3 +17,7 @@ test "a walk starts slowly, keeps an even pace, and slows to a stop" {
 test "the shortest walk has only its two ends" {
   expect sample(:walk, 2, 40, 10).positions().map(it => it.x) == [40, 10]
 }
+
+test "rounding doesn't cost a jump the first and last frames of its hang time" {
+  expect sample(:jump, 9, 0, 800, peak: each(1601, 1602, 1603)).hang_frames() == 5
+}

@@ -80,7 +80,7 @@ view Ruler(row: Row) {
 view Arc(row: Row) {
   live action = row.action
   live top = row.level(@action.peak)
-  live hang_level = row.level(@action.peak * 3 / 4)
+  live hang_level = row.level(@action.hang_height())
 
   <rect
     class="hang"
