@@ -2,6 +2,7 @@ import icons { Icon }
 import widgets/toasts
 
 import ./chart { Chart }
+import ./dials { Dials }
 import ./stage { Stage }
 import ./toolbar { Toolbar }
 import ./transport { Transport }
@@ -22,6 +23,9 @@ view Page() {
         <Transport/>
       </section>
       <section class="panel chart" aria-label="Spacing chart"><Chart/></section>
+      <div class="desk">
+        <section class="panel dials" aria-label="Timing"><Dials/></section>
+      </div>
     </main>
     <toasts.ToastList/>
   </div>

@@ -49,3 +49,13 @@ pub fn restart() {
   @playhead = 0.0
   @is_playing = plays_by_itself()
 }
+
+// Stays at the same part of the same action, while `retime` changes the actions' lengths.
+pub fn keep_place(retime: fn()) {
+  index = @action_index
+  before = studio.scene.actions[index]
+  progress = F64(@frame - before.start) / F64(before.length - 1)
+  retime()
+  after = studio.scene.actions[index]
+  @playhead = F64(after.start) + (progress * F64(after.length - 1)).round()
+}
