@@ -9,6 +9,7 @@ main { display: grid; grid-template-columns: minmax(0, 1fr); gap: 12px; }
 .screen { position: relative; }
 .chart { display: flex; flex-direction: column; max-height: 440px; }
 .desk { display: flex; flex-wrap: wrap; gap: 12px; min-height: 200px; }
+.close-up { display: flex; flex: 2 1 430px; min-height: 200px; }
 .dials { display: grid; flex: 1 1 340px; align-content: space-between; gap: 8px; padding: 12px 16px 16px; }
 
 @media (width >= 900px) {

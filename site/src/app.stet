@@ -2,6 +2,7 @@ import icons { Icon }
 import widgets/toasts
 
 import ./chart { Chart }
+import ./close_up { CloseUp }
 import ./dials { Dials }
 import ./stage { Stage }
 import ./toolbar { Toolbar }
@@ -24,6 +25,7 @@ view Page() {
       </section>
       <section class="panel chart" aria-label="Spacing chart"><Chart/></section>
       <div class="desk">
+        <section class="panel close-up" aria-label="Close-up"><CloseUp/></section>
         <section class="panel dials" aria-label="Timing"><Dials/></section>
       </div>
     </main>

@@ -1,4 +1,5 @@
 // Which frame is showing, and how it moves on.
+import ./acting
 import ./line { frames_per_second }
 import ./studio
 
@@ -19,6 +20,7 @@ var playhead = 0.0
 
 pub live frame = @playhead.floor().to_int_clamped(0, studio.scene.length() - 1)
 pub live action_index = studio.scene.index_at(@frame)
+pub live cel = acting.cel(studio.scene, @frame)
 
 task advance {
   run while @is_playing

@@ -1,12 +1,12 @@
 // The field, with the line that was drawn and the scene that was made of it.
-import ./acting { Cel }
 import ./actions { Action }
 import ./drawing
 import ./field
-import ./line { Point, frames_per_second }
+import ./figures { Serval, Shapes }
+import ./lessons
+import ./line { Point }
 import ./player
-import ./serval
-import ./shapes { Shape, Vec, pair }
+import ./shapes { Vec, pair }
 import ./studio
 
 live backdrop = field.backdrop()
@@ -35,7 +35,7 @@ pub view Stage() {
     } else {
       <Ink points={studio.scene.line}/>
       <Marks/>
-      <Serval class="serval" cel={acting.cel(studio.scene, player.frame)}/>
+      <Serval class="serval" cel={player.cel}/>
     }
     <Shapes shapes={@foreground}/>
   </svg>
@@ -50,7 +50,7 @@ view Ink(points: [Point]) {
     <g class="hold" transform="translate({pair(field.place(point.x, point.height))})">
       <circle r={F64(point.hold).sqrt() * 2.4}/>
       if drawing.is_active {
-        <text y="-34">"Pause {(F64(point.hold) / F64(frames_per_second)).to_fixed(1)} s"</text>
+        <text y="-34">"Pause {lessons.seconds(point.hold)}"</text>
       }
     </g>
   }
@@ -71,18 +71,3 @@ fn places(action: Action) -> List<Vec> {
 }
 
 fn pin(x: Int) -> Text { "M{pair(field.place(x, -80))}l6 10h-12Z" }
-
-view Serval(cel: Cel, ...g) {
-  <g transform={cel.transform()} ...><Shapes shapes={serval.draw(cel.pose)}/></g>
-}
-
-view Shapes(shapes: [Shape]) {
-  for i, shape in shapes key i {
-    <path
-      d={shape.path}
-      fill={shape.paint.fill}
-      stroke={shape.paint.stroke}
-      stroke-width={shape.paint.width}
-    />
-  }
-}

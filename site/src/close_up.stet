@@ -1,0 +1,36 @@
+// A closer look at the serval's pose, with a note on the action that it's in.
+import ./acting { Cel }
+import ./field
+import ./figures { Serval }
+import ./lessons
+import ./player
+import ./shapes { vec }
+import ./studio
+
+pub view CloseUp() {
+  live action = studio.scene.actions[player.action_index]
+
+  <figure data-kind={@action.kind.name}>
+    // The camera follows the serval, so it's the ground that moves.
+    <svg viewBox="-82 -150 164 164" aria-hidden="true">
+      <rect x="-200" y={field.ground - player.cel.place.y} width="400" height="100"/>
+      <Serval cel={Cel { ..player.cel, place: vec(0.0, 0.0) }}/>
+    </svg>
+    <figcaption>
+      <b>{@action.kind.label}</b>" {player.frame - @action.start + 1} of {@action.length}"
+    </figcaption>
+  </figure>
+  <div class="lesson">
+    // Actions go by too fast to read about, so their notes wait until the animation stops.
+    if player.is_playing {
+      <h2>"From line to timing"</h2>
+      <p>{lessons.summary(studio.scene)}</p>
+      <p class="muted">
+        "Stop on any frame, or choose a row of the chart, to see why it's timed that way."
+      </p>
+    } else {
+      <h2>{lessons.principle(@action.kind)}</h2>
+      <p>{lessons.explain(studio.scene, @action)}</p>
+    }
+  </div>
+}

@@ -1,0 +1,48 @@
+// Puts a scene into words, and explains why each action is timed as it is.
+import ./actions { Action, Kind }
+import ./line { frames_per_second, grass_height }
+import ./scene { Scene, drawn_peak }
+
+// The names that animators know these ideas by.
+pub table principle(kind: Kind) -> Str {
+  :walk   => "Slow in, slow out"
+  :pause  => "The moving hold"
+  :crouch => "Anticipation"
+  :jump   => "Arcs and hang time"
+  :squash => "Squash and stretch"
+}
+
+pub fn summary(scene: Scene) -> Text {
+  "This line has {tally(scene, :walk)}, {tally(scene, :pause)} and {tally(scene, :jump)}."
+    + " That takes {scene.length()} frames, or {seconds(scene.length())}."
+}
+
+fn tally(scene: Scene, kind: Kind) -> Text {
+  scene.actions.count(action => action.kind == kind).with_noun(kind.name, "{kind.name}s")
+}
+
+pub fn explain(scene: Scene, action: Action) -> Text {
+  drawn = drawn_peak(scene.line, action.move)
+  match action.kind {
+    :walk => explain_walk(action, drawn)
+    :jump => explain_jump(action, drawn)
+    :pause => "The pen rested, so the serval listens for {seconds(action.length)}. Its ears and tail keep moving, because a frozen drawing looks dead."
+    :crouch => "To go up, first go down. These {action.length} frames tell the audience that a jump is coming. A longer crouch promises a bigger one."
+    :squash => "The paws stop at once, and the body keeps falling. It flattens and recovers in {action.length} frames. A longer squash feels heavier."
+  }
+}
+
+fn explain_walk(walk: Action, drawn: Int) -> Text {
+  "The line only rises to {meters(drawn)}, and the grass is {meters(grass_height)} tall."
+    + " So the serval walks {meters(walk.distance())} in {walk.length} frames, starting and stopping gently."
+}
+
+fn explain_jump(jump: Action, drawn: Int) -> Text {
+  limit = if drawn > jump.peak { ", which is all that this serval can do" } else { "" }
+  "It's {meters(jump.distance())} long and {meters(jump.peak)} high{limit}."
+    + " Gravity slows the climb, so {jump.hang_frames()} of its {jump.length} frames hang in the top quarter."
+}
+
+pub fn seconds(frames: Int) -> Text { "{(F64(frames) / F64(frames_per_second)).to_fixed(1)} s" }
+
+fn meters(millimeters: Int) -> Text { "{(F64(millimeters) / 1000.0).to_fixed(2)} m" }
