@@ -38,7 +38,7 @@ pub fn pose(actions: [Action], index: Int, step: Int) -> Pose {
 }
 
 // The serval faces the way that it last went, and turns for a jump as it crouches.
-fn facing(actions: [Action], index: Int) -> F64 {
+pub fn facing(actions: [Action], index: Int) -> F64 {
   known = if actions[index].kind == :crouch { index + 2 } else { index + 1 }
   leader = actions[..known].last_where(goes_somewhere)
     else actions.first_where(goes_somewhere)

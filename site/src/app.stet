@@ -1,9 +1,11 @@
 import icons { Icon }
 import widgets/toasts
+import widgets/tooltips
 
 import ./chart { Chart }
 import ./close_up { CloseUp }
 import ./dials { Dials }
+import ./layers { Layers }
 import ./stage { Stage }
 import ./toolbar { Toolbar }
 import ./transport { Transport }
@@ -22,6 +24,7 @@ view Page() {
         <Hint/>
         <Stage/>
         <Transport/>
+        <Layers/>
       </section>
       <section class="panel chart" aria-label="Spacing chart"><Chart/></section>
       <div class="desk">
@@ -30,6 +33,7 @@ view Page() {
       </div>
     </main>
     <toasts.ToastList/>
+    <tooltips.Tooltips/>
   </div>
 }
 

@@ -28,6 +28,8 @@ pub table Paint | fill: Literal | stroke: Literal | width: F64 {
   pink          | "#dd9a86"     | "none"          | 0.0
   black         | "#33200f"     | "none"          | 0.0
   fine_line     | "none"        | "#33200f"       | 0.7
+  shadow        | "#0b1a1299"   | "none"          | 0.0
+  dust          | "#fff0d2d0"   | "none"          | 0.0
 }
 
 pub data Shape { paint: Paint, path: Text }

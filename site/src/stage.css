@@ -36,3 +36,5 @@
 .dots { fill: none; stroke: var(--kind); stroke-width: 6; }
 .dots[data-kind="walk"] { stroke-width: 4; transform: translateY(12px); }
 .pins { fill: var(--kind); stroke: var(--paper); }
+
+.untimed { filter: grayscale(1); opacity: 0.7; }

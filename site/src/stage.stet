@@ -1,13 +1,20 @@
 // The field, with the line that was drawn and the scene that was made of it.
+import ./acting
 import ./actions { Action }
 import ./drawing
+import ./effects
 import ./field
 import ./figures { Serval, Shapes }
+import ./layers
 import ./lessons
 import ./line { Point }
 import ./player
 import ./shapes { Vec, pair }
 import ./studio
+
+// The onion skin keeps a drawing from every few frames.
+const onion_step = 5
+const onion_count = 8
 
 live backdrop = field.backdrop()
 live foreground = field.foreground()
@@ -33,12 +40,36 @@ pub view Stage() {
     if drawing.stroke is some(stroke) {
       <Ink points={stroke.points}/>
     } else {
-      <Ink points={studio.scene.line}/>
-      <Marks/>
-      <Serval class="serval" cel={player.cel}/>
+      <Performance/>
     }
-    <Shapes shapes={@foreground}/>
   </svg>
+}
+
+view Performance() {
+  if layers.shows_line { <Ink points={studio.scene.line}/> }
+  <Shapes
+    shapes={[effects.shadow(studio.scene, player.frame), effects.dust(studio.scene, player.frame)]}
+  />
+  if layers.shows_marks { <Marks/> }
+  if layers.shows_onion_skin { <OnionSkin/> }
+  if layers.shows_untimed {
+    <Serval class="untimed" cel={effects.untimed(studio.scene, player.frame)}/>
+  }
+  <Serval class="serval" cel={player.cel}/>
+  <Shapes shapes={@foreground}/>
+}
+
+// Each drawing stays where it was made while it fades, so the spacing between them can be seen.
+view OnionSkin() {
+  live latest = player.frame / onion_step
+
+  for i in max(0, @latest - onion_count + 1)..=@latest {
+    <Serval
+      class="onion"
+      cel={acting.cel(studio.scene, i * onion_step)}
+      opacity={0.5 - F64(@latest - i) * 0.05}
+    />
+  }
 }
 
 view Ink(points: [Point]) {
