@@ -8,7 +8,8 @@ label {
   font-size: 0.88rem;
 }
 
-input { width: 100%; accent-color: var(--kind); }
+label > * { grid-column: auto; }
+input { --primary: var(--kind); --primary-text: var(--kind); width: 100%; height: 24px; }
 
 .reading {
   color: var(--muted-foreground);
