@@ -4,7 +4,7 @@ import ./studio
 import ./timing { Feel, Timing }
 
 pub view Dials() {
-  live now = studio.timing
+  live now = studio.work.timing
 
   <header>
     <h2>"Timing"</h2>

@@ -1,5 +1,7 @@
 // The line that someone draws over the field. Every length is in whole millimeters, so that the
 // rules can be proved exactly.
+import bytes { Bytes }
+import json { Json }
 
 pub const field_width = 10_000
 pub const field_height = 4400
@@ -19,6 +21,9 @@ pub type Height = Int where 0 <= it <= field_height
 pub type Hold = Int where 0 <= it <= longest_hold
 
 pub data Point { x: Spot, height: Height, hold: Hold = 0 }
+pub Point is Json
+pub Point is Bytes
+
 pub type Line = List<Point> where 2 <= it.size <= max_points
 
 // Touching the tips of the grass isn't enough.

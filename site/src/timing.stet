@@ -1,4 +1,7 @@
 // The choices that an animator makes about timing, and the numbers of frames that follow from them.
+import bytes { Bytes }
+import json { Json }
+
 import ./actions { Length, easing_frames }
 import ./line { Height, frames_per_second }
 
@@ -13,6 +16,8 @@ pub type Pace = Int where 60 <= it <= 300
 pub type PoseFrames = Int where 3 <= it <= 24
 
 pub data Timing { gravity: Gravity, crouch: PoseFrames, squash: PoseFrames, pace: Pace }
+pub Timing is Json
+pub Timing is Bytes
 
 pub table Feel | label: Str | timing: Timing {
   lifelike     | "Lifelike" | Timing { gravity: 100, crouch: 9, squash: 7, pace: 150 }

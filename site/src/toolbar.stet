@@ -1,5 +1,9 @@
+// The buttons that act on the whole scene.
+import browser
 import icons { Icon }
+import router
 import widgets/menus
+import widgets/toasts
 
 import ./examples { Example }
 import ./studio
@@ -28,5 +32,20 @@ pub view Toolbar() {
         <menus.MenuItem on.click={studio.set_line(example.line())}>{example.label}</menus.MenuItem>
       }
     </menus.Menu>
+    <button class="ghost" aria-label="Copy link" on.click={copy_link()}>
+      <Icon name={icons.link}/><span class="wide-only">"Copy link"</span>
+    </button>
   </div>
+}
+
+action copy_link() {
+  skip if running
+
+  link = "{window.location.origin}{window.location.pathname}#{studio.work.code()}"
+  if await Clipboard.write(link) {
+    toasts.show("Copied a link to this animation.", kind: :success)
+  } else {
+    router.replace("#{studio.work.code()}")
+    toasts.show("This browser wouldn't copy the link, so it's in the address bar.")
+  }
 }

@@ -1,0 +1,67 @@
+import test_tabs { open_blank_tab, open_tab }
+
+import ./visitor { choose_example, strip }
+
+with test_tabs
+
+const near_miss = "walk pause crouch jump squash walk"
+const bounding = "crouch jump squash crouch jump squash crouch jump squash"
+
+fn friends_link() -> Text {
+  tab = open_tab("/", browser: "friend")
+  choose_example(tab, "Bounding")
+  tab.click("Moon")
+  tab.click("Copy link")
+  link = tab.copied() else panic("nothing was copied")
+  "/#{link.cut('#').1 else ""}"
+}
+
+test "the line and its timing outlast a reload" {
+  tab = open_tab("/")
+  choose_example(tab, "Too low, then over")
+  tab.type("Gravity", "50")
+  tab.reload()
+  expect strip(tab) == near_miss and tab.value("Gravity") == "50"
+}
+
+test "a link shows a friend's work, and looking at it doesn't replace your own" {
+  link = friends_link()
+  tab = open_tab("/")
+  choose_example(tab, "Too low, then over")
+  tab.visit(link)
+  expect strip(tab) == bounding and tab.value("Gravity") == "17"
+  tab.visit("/")
+  expect strip(tab) == near_miss and tab.value("Gravity") == "100"
+}
+
+test "a change to a friend's work outlasts a reload" {
+  tab = open_tab(friends_link())
+  tab.type("Gravity", "50")
+  tab.reload()
+  expect strip(tab) == bounding and tab.value("Gravity") == "50"
+}
+
+test "a link that was cut short says so" {
+  tab = open_tab(friends_link().first_bytes(200))
+  expect tab.is_visible("That link couldn't be read. It may have been cut short.")
+  expect visitor.counter(tab) == "1 / 167"
+}
+
+test "the page works if what's saved is damaged, and nothing more can be saved" {
+  tab = open_blank_tab()
+  tab.store(:local, "work", `{"line":[]}`)
+  tab.set_storage_full(true)
+  tab.visit("/")
+  expect visitor.counter(tab) == "1 / 167"
+  choose_example(tab, "Bounding")
+  expect strip(tab) == bounding
+}
+
+test "two tabs keep their own work, and the latest change is the one that's saved" {
+  (first, second) = (open_tab("/"), open_tab("/"))
+  choose_example(first, "Bounding")
+  choose_example(second, "Too low, then over")
+  first.type("Gravity", "50")
+  expect strip(first) == bounding and strip(second) == near_miss
+  expect strip(open_tab("/")) == bounding
+}
