@@ -6,6 +6,7 @@ import widgets/menus
 import widgets/toasts
 
 import ./examples { Example }
+import ./film
 import ./studio
 
 pub view Toolbar() {
@@ -35,6 +36,13 @@ pub view Toolbar() {
     <button class="ghost" aria-label="Copy link" on.click={copy_link()}>
       <Icon name={icons.link}/><span class="wide-only">"Copy link"</span>
     </button>
+    <button
+      aria-label="Download"
+      data-tip="Save the animation as an SVG that plays by itself"
+      on.click={download()}
+    >
+      <Icon name={icons.download}/><span class="wide-only">"Download"</span>
+    </button>
   </div>
 }
 
@@ -47,5 +55,12 @@ action copy_link() {
   } else {
     router.replace("#{studio.work.code()}")
     toasts.show("This browser wouldn't copy the link, so it's in the address bar.")
+  }
+}
+
+fn download() {
+  match film.svg(studio.scene) {
+    some(svg) => Files.download(Files.from_bytes("pouncing-line.svg", "image/svg+xml", svg))
+    none => toasts.show("Only an animation of up to a minute can be downloaded.", kind: :warning)
   }
 }
