@@ -5,13 +5,14 @@ import widgets/tooltips
 import ./chart { Chart }
 import ./close_up { CloseUp }
 import ./dials { Dials }
+import ./keys
 import ./layers { Layers }
 import ./stage { Stage }
 import ./toolbar { Toolbar }
 import ./transport { Transport }
 
 view Page() {
-  <div class="page">
+  <div class="page" on.keydown={keys.press(event)}>
     <header>
       <hgroup>
         <h1>"The Pouncing Line"</h1>

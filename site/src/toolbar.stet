@@ -7,13 +7,17 @@ import widgets/toasts
 
 import ./examples { Example }
 import ./film
+import ./help { Help }
 import ./studio
 
 pub view Toolbar() {
+  var shows_help = false
+
   <div class="row" style.gap="2px">
     <button
       class="ghost icon"
       aria-label="Undo line"
+      data-tip="Undo line"
       disabled={not studio.history.can_undo()}
       on.click={studio.undo_line()}
     >
@@ -22,6 +26,7 @@ pub view Toolbar() {
     <button
       class="ghost icon"
       aria-label="Redo line"
+      data-tip="Redo line"
       disabled={not studio.history.can_redo()}
       on.click={studio.redo_line()}
     >
@@ -37,13 +42,18 @@ pub view Toolbar() {
       <Icon name={icons.link}/><span class="wide-only">"Copy link"</span>
     </button>
     <button
+      class="ghost"
       aria-label="Download"
       data-tip="Save the animation as an SVG that plays by itself"
       on.click={download()}
     >
       <Icon name={icons.download}/><span class="wide-only">"Download"</span>
     </button>
+    <button class="ghost icon" aria-label="Help" data-tip="Help" on.click={@shows_help = true}>
+      <Icon name={icons.circle_question_mark}/>
+    </button>
   </div>
+  if @shows_help { <Help on.close={@shows_help = false}/> }
 }
 
 action copy_link() {

@@ -1,0 +1,7 @@
+ul { display: grid; gap: 12px; margin: 16px 0; padding: 0; }
+li { display: flex; align-items: center; gap: 14px; margin: 0; }
+p { margin: 0; font-size: 0.9rem; }
+
+svg { flex: none; width: 96px; border-radius: 8px; background: #fbe3bf; }
+rect { fill: #b9c48a; }
+path { fill: none; stroke: #2868b0; stroke-linecap: round; stroke-width: 2; }
