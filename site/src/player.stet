@@ -1,5 +1,6 @@
 // Which frame is showing, and how it moves on.
 import ./acting
+import ./drawing
 import ./line { frames_per_second }
 import ./studio
 
@@ -23,7 +24,7 @@ pub live action_index = studio.scene.index_at(@frame)
 pub live cel = acting.cel(studio.scene, @frame)
 
 task advance {
-  run while @is_playing
+  run while @is_playing and not drawing.is_active
 
   var before = await Window.next_frame()
   loop {

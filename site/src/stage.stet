@@ -9,6 +9,7 @@ import ./layers
 import ./lessons
 import ./line { Point }
 import ./player
+import ./scene { Scene }
 import ./shapes { Vec, pair }
 import ./studio
 
@@ -39,6 +40,7 @@ pub view Stage() {
     <path class="grass-tips" d="M0 {field.grass_tips}H{field.width}"/>
     if drawing.stroke is some(stroke) {
       <Ink points={stroke.points}/>
+      if stroke.line() is some(points) { <Marks scene={Scene(points, studio.work.timing)}/> }
     } else {
       <Performance/>
     }
@@ -50,7 +52,7 @@ view Performance() {
   <Shapes
     shapes={[effects.shadow(studio.scene, player.frame), effects.dust(studio.scene, player.frame)]}
   />
-  if layers.shows_marks { <Marks/> }
+  if layers.shows_marks { <Marks scene={studio.scene}/> }
   if layers.shows_onion_skin { <OnionSkin/> }
   if layers.shows_untimed {
     <Serval class="untimed" cel={effects.untimed(studio.scene, player.frame)}/>
@@ -88,8 +90,8 @@ view Ink(points: [Point]) {
 }
 
 // A mark for every frame, and a pin under each takeoff and landing.
-view Marks() {
-  for i, action in studio.scene.actions key i {
+view Marks(scene: Scene) {
+  for i, action in scene.actions key i {
     <path class="dots" data-kind={action.kind.name} d={shapes.dots(places(action))}/>
     if action.kind == :jump {
       <path class="pins" data-kind="jump" d={pin(action.from) + pin(action.to)}/>

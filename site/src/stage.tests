@@ -79,3 +79,13 @@ test "an example replaces the line, and plays from its start" {
   expect strip(tab) == "walk pause crouch jump squash walk"
   expect tab.value("Frame") == "1" and tab.is_visible("Stop")
 }
+
+test "a jump's arc shows as soon as the pen clears the grass, while the old scene waits" {
+  tab = open_tab("/")
+  start_stroke(tab, [(100, 10), (200, 70)])
+  expect tab.count(css(".stage .dots[data-kind=jump]")) == 0
+  move_through(tab, [(250, 150)])
+  expect tab.count(css(".stage .dots[data-kind=jump]")) == 1
+  wait(1s)
+  expect counter(tab) == "1 / 167"
+}
