@@ -1,4 +1,4 @@
-.page { max-width: 1640px; margin: auto; padding: 12px clamp(8px, 1.6vw, 24px) 16px; }
+.page { max-width: clamp(1280px, 164vh, 1800px); margin: auto; padding: 12px clamp(8px, 1.6vw, 24px) 16px; }
 
 header { display: flex; flex-wrap: wrap; align-items: center; gap: 4px 16px; margin-bottom: 12px; }
 hgroup { display: flex; flex: 1 1 auto; flex-flow: row wrap; align-items: baseline; gap: 0 16px; margin: 0; }
@@ -33,6 +33,11 @@ main { display: grid; grid-template-columns: minmax(0, 1fr); gap: 12px; }
 .hint b { color: #1f5897; }
 
 /* Where there's room, the hint is written on the sky. */
-@media (width >= 900px) {
+@media (width >= 1220px) {
   .hint { position: absolute; background: none; pointer-events: none; }
+}
+
+/* A finger on the field draws, so a phone on its side needs margins to scroll by. */
+@media (width < 900px) and (orientation: landscape) {
+  .page { max-width: 180svh; }
 }

@@ -28,10 +28,10 @@ li { margin: 0; }
 svg { flex: 1; width: auto; min-width: 0; height: 100%; }
 path { fill: none; stroke: var(--kind); stroke-linecap: round; }
 .rail, .ticks:not(.marks) { stroke: var(--muted-foreground); stroke-width: 0.8; opacity: 0.7; }
-.ticks.marks { stroke-width: 1.4; }
-.beads { stroke-width: 4.5; }
-.rings { stroke-width: 7; }
-.holes { stroke: var(--card); stroke-width: 3; }
+.ticks.marks { stroke-width: calc(2.4px * var(--scale)); }
+.beads { stroke-width: max(2.4px, 4.5px * var(--scale)); }
+.rings { stroke-width: calc(7px * var(--scale)); }
+.holes { stroke: var(--card); stroke-width: calc(3px * var(--scale)); }
 .hang { fill: var(--kind); opacity: 0.13; }
 .now { fill: var(--foreground); stroke: var(--card); stroke-width: 1.5; }
 

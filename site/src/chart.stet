@@ -49,7 +49,11 @@ view ChartRow(row: Row, is_current: Bool) {
     <span class="title">
       <b>{@action.kind.label}</b>" "<small>"{@action.start + 1}–{@action.end()}"</small>
     </span>
-    <svg viewBox="0 0 {spacing.width} {row.height()}" aria-hidden="true">
+    <svg
+      viewBox="0 0 {spacing.width} {row.height()}"
+      style.--scale={row.mark_scale()}
+      aria-hidden="true"
+    >
       match @action.kind {
         :walk => <Ruler row={row}/>
         :jump => <Arc row={row}/>
@@ -91,7 +95,7 @@ view Arc(row: Row) {
     rx="4"
   />
   <text class="hang-label" x={spacing.width - 4.0} y={@top - 8.0}>
-    "hangs for {@action.hang_frames()}"
+    "{@action.hang_frames()} frames hang"
   </text>
   <Ruler row={row}/>
 

@@ -28,7 +28,7 @@ test "a jump's marks are even across and bunched at the top, where its hang time
     == ["24.0 70.0", "34.0 62.4", "84.0 34.0", "134.0 22.4", "144.0 22.0", "264.0 70.0"]
   expect attribute(tab, ".ladder", "d").starts_with("M5.0 70.0h10M5.0 62.4h10")
   expect tab.texts(css(".key-frame")) == ["10", "22", "34"]
-  expect tab.texts(css(".hang-label")) == ["hangs for 13"]
+  expect tab.texts(css(".hang-label")) == ["13 frames hang"]
   expect (attribute(tab, ".hang", "y"), attribute(tab, ".hang", "height")) == ("18", "16")
 }
 

@@ -2,18 +2,28 @@ header { display: flex; flex-wrap: wrap; align-items: center; justify-content: s
 
 label {
   display: grid;
-  grid-template-columns: 6.2rem minmax(0, 1fr) 6.4rem;
+  grid-template-columns: 7rem minmax(0, 1fr) 6.4rem;
   align-items: center;
   gap: 8px;
   font-size: 0.88rem;
 }
 
 label > * { grid-column: auto; }
-input { --primary: var(--kind); --primary-text: var(--kind); width: 100%; height: 24px; }
+input { width: 100%; height: 24px; }
 
 .reading {
   color: var(--muted-foreground);
   font-variant-numeric: tabular-nums;
   text-align: end;
   white-space: nowrap;
+}
+
+.name::before {
+  content: "";
+  display: inline-block;
+  width: 8px;
+  height: 8px;
+  margin-inline-end: 6px;
+  border-radius: 50%;
+  background: var(--kind);
 }

@@ -58,10 +58,10 @@ pub view Dials() {
   />
 }
 
-// A slider, in the color of the action that it changes.
+// A slider, marked with the color of the action that it changes.
 view Dial(label: Str, kind: Kind, amount: Int, least: Int, most: Int, unit: Str, on.turn: Int) {
   <label data-kind={kind.name}>
-    <span>{label}</span>
+    <span class="name">{label}</span>
     <input
       type="range"
       aria-label={label}

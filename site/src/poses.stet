@@ -100,7 +100,7 @@ pub const diving = Pose {
   tail: 170.0,
   curl: -8.0,
   front: paws(70.0, 30.0, 73.0, 38.0),
-  hind: paws(-62.0, 36.0, -52.0, 28.0),
+  hind: paws(-72.0, 22.0, -60.0, 14.0),
 }
 
 pub const touching_down = Pose {
@@ -113,7 +113,7 @@ pub const touching_down = Pose {
   tail: 120.0,
   curl: -10.0,
   front: standing.front,
-  hind: paws(-44.0, 50.0, -33.0, 46.0),
+  hind: paws(-52.0, 46.0, -39.0, 41.0),
 }
 
 pub const squashed = Pose {

@@ -20,6 +20,12 @@ pub data Row { action: Action, floor: F64, marks: List<Vec> }
 pub fn Row.height(self) -> F64 { @floor + 22.0 }
 pub fn Row.level(self, height: Int) -> F64 { @floor - F64(height) / millimeters_per_pixel_up }
 
+// Marks are drawn finer in a crowded row, so that they don't run together.
+pub fn Row.mark_scale(self) -> F64 {
+  gaps = List.filled_by(@marks.size - 1, i => (@marks[i + 1] - @marks[i]).length())
+  (gaps.sum() / F64(gaps.size) / 8.0).clamp(0.25, 1.0)
+}
+
 pub fn rows(scene: Scene) -> List<Row> {
   claim result.size == scene.actions.size
   claim every i, row in result {

@@ -38,3 +38,10 @@
 .pins { fill: var(--kind); stroke: var(--paper); }
 
 .untimed { filter: grayscale(1); opacity: 0.7; }
+
+@media (width < 640px) {
+  .ink, .drawing .ink { stroke-width: 4.5; }
+  .ink-halo, .drawing .ink-halo { stroke-width: 10; }
+  .grass-tips, .drawing .grass-tips { stroke-width: 2.5; stroke-dasharray: 12 12; }
+  .hold text { font-size: 40px; transform: translateY(-70px); }
+}
