@@ -134,7 +134,11 @@ pub fn drawn_peak(line: Line, move: Move) -> Height {
   line[top].height
 }
 
-pub fn Scene.length(self) -> Int { @actions[@actions.size - 1].end() }
+pub fn Scene.length(self) -> Int {
+  claim every action in @actions { 0 <= action.start and action.start + action.length <= result }
+
+  @actions[@actions.size - 1].end()
+}
 
 // Every frame belongs to exactly one action, and this returns that action's index.
 pub fn Scene.index_at(self, frame: Int) -> Size {
@@ -152,4 +156,20 @@ pub fn Scene.index_at(self, frame: Int) -> Size {
 pub fn Scene.position(self, frame: Int) -> Position {
   action = @actions[@index_at(frame)]
   action.position(frame - action.start)
+}
+
+// This follows the rules through to the frames that are shown. The serval leaves the ground and
+// meets it just where the line did, and is above the grass in between.
+pub proof fn jumps_play_as_drawn(scene: Scene, index: Size) {
+  require index < scene.actions.size and scene.actions[index].kind == :jump
+
+  spec jump = scene.actions[index]
+  claim every frame in 0..scene.length() {
+    shown = scene.position(frame)
+    step = frame - jump.start
+    (step != 0 or (shown.x == scene.line[jump.move.first].x and shown.height == 0))
+      and (step != jump.length / 2 or shown.height > grass_height)
+      and (step != jump.length - 1
+        or (shown.x == scene.line[jump.move.last].x and shown.height == 0))
+  }
 }
