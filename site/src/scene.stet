@@ -1,7 +1,8 @@
-// A scene is a line that has been timed. The page's rules are the claims on its type.
+// A scene is a line that has been timed. No code can make one that breaks the page's rules.
 import ./actions { Action, Kind, Length, Position }
 import ./line { Height, Line, grass_height }
 import ./moves { Move }
+import ./rules { follows, is_well_formed }
 import ./timing { Timing }
 
 // A serval can't jump much higher than this, and it would leave the picture if it did.
@@ -10,60 +11,6 @@ pub const highest_jump = 3200
 pub type Scene { pub readonly line: Line, pub readonly actions: List<Action> }
   claim is_well_formed(@line, @actions)
   claim follows(@line, @line.size - 1, @actions)
-
-spec fn is_well_formed(line: Line, actions: [Action]) -> Bool {
-  has_no_gaps(actions)
-    and frames_its_jumps(actions)
-    and every action in actions { is_faithful(line, action) }
-}
-
-// Each action starts on the frame after the one before it, and from the spot where that one ended.
-spec fn has_no_gaps(actions: [Action]) -> Bool {
-  (actions.size == 0 or actions[0].start == 0) and every i in 1..actions.size {
-    actions[i].start == actions[i - 1].start + actions[i - 1].length
-      and actions[i].from == actions[i - 1].to
-  }
-}
-
-// Every jump has a crouch before it and a squash after it.
-spec fn frames_its_jumps(actions: [Action]) -> Bool {
-  every i in 0..actions.size {
-    if actions[i].kind == :jump {
-      0 < i < actions.size - 1 and actions[i - 1].kind == :crouch and actions[i + 1].kind == :squash
-    }
-  }
-}
-
-// A jump comes from a hump that clears the grass, clears it too, and keeps the hump's two ends. No
-// such hump is walked through, and only walks and jumps go anywhere.
-spec fn is_faithful(line: Line, action: Action) -> Bool {
-  (first, last) = (action.move.first, action.move.last)
-  if not first <= last < line.size { return false }
-  clears = any i in first..=last { line[i].height > grass_height }
-  keeps_ends = action.from == line[first].x and action.to == line[last].x
-
-  match action.kind {
-    :jump => clears and keeps_ends and action.peak > grass_height and action.length % 2 == 1
-    :walk => not clears and keeps_ends
-    :pause | :crouch | :squash => action.from == action.to
-  }
-}
-
-// The actions go from the line's first point to the one at `last`, and leave out no hump on the
-// way.
-spec fn follows(line: Line, last: Int, actions: [Action]) -> Bool {
-  0 <= last < line.size
-    and actions.size > 0
-    and actions[0].from == line[0].x
-    and actions[actions.size - 1].to == line[last].x
-    and every i in 0..=last { line[i].height <= grass_height or is_jumped(i, actions) }
-}
-
-spec fn is_jumped(point: Int, actions: [Action]) -> Bool {
-  any action in actions {
-    action.kind == :jump and action.move.first <= point <= action.move.last
-  }
-}
 
 pub fn Scene.new(take line: Line, timing: Timing) -> Scene {
   claim result.line == line
