@@ -18,6 +18,7 @@ pub fn Scene.new(take line: Line, timing: Timing) -> Scene {
   divided = moves.divide(line)
   var actions = List<Action>()
   for i, move in divided {
+    // The actions so far keep the rules, and reach the end of the previous move.
     invariant is_well_formed(line, actions) and (i == 0) == actions.is_empty()
     invariant i == 0 or follows(line, divided[i - 1].last, actions)
 
