@@ -57,3 +57,11 @@ test "a long chart scrolls to keep the current row in view" {
   wait(1s)
   expect tab.bounding_box(css(".now")).overlaps(tab.bounding_box(css("#chart-rows")))
 }
+
+// Standing is at 17. The body is 28 cm lower in a crouch and 30 in a squash, at two to a pixel.
+test "the rings dip as the body does" {
+  tab = open_tab("/")
+  expect marks(tab, 2)[0] == "24.0 17.0"
+  expect marks(tab, 3)[7] == "94.0 31.0"
+  expect marks(tab, 5)[1] == "34.0 32.0"
+}

@@ -33,3 +33,10 @@ test "the note says when a hump was too low, or too high" {
   tab.click(css(".chart-row[data-kind=jump]"))
   expect tab.has_text(css(".lesson"), "2.50 m long and 3.20 m high, which is all")
 }
+
+test "the close-up has the same pose as the serval on the field" {
+  tab = open_tab("/")
+  tab.type("Frame", "75")
+  expect visitor.attribute(tab, "figure g path:first-child", "d")
+    == visitor.attribute(tab, ".serval path:first-child", "d")
+}

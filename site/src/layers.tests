@@ -28,3 +28,10 @@ test "the onion skin shows where the serval was on earlier frames" {
   expect tab.count(css(".onion")) == 8
   expect attribute(tab, ".onion:has(+ .serval)", "transform") == earlier
 }
+
+test "the untimed serval finishes with the timed one, at the end of the drawn line" {
+  tab = open_tab("/")
+  tab.click("Compare with no timing")
+  tab.type("Frame", "167")
+  expect attribute(tab, ".untimed", "transform") == "translate(910.0 430.0) scale(1.0 -1)"
+}

@@ -89,3 +89,10 @@ test "a jump's arc shows as soon as the pen clears the grass, while the old scen
   wait(1s)
   expect counter(tab) == "1 / 167"
 }
+
+test "holding still in the air doesn't promise a pause" {
+  tab = open_tab("/")
+  start_stroke(tab, [(100, 10), (250, 200)])
+  wait(1s)
+  expect tab.count(css(".hold")) == 0
+}
