@@ -12,7 +12,7 @@ pub view CloseUp() {
 
   <figure data-kind={@action.kind.name}>
     // The camera follows the serval, so it's the ground that moves.
-    <svg viewBox="-83 -144 166 166" aria-hidden="true">
+    <svg viewBox="-90 -143 180 180" aria-hidden="true">
       <rect x="-200" y={field.ground - player.cel.place.y} width="400" height="100"/>
       <Serval cel={Cel { ..player.cel, place: vec(0.0, 0.0) }}/>
     </svg>
