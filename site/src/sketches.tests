@@ -10,3 +10,22 @@ pub fn shaky_hump(peak: Int, shake: Int) -> Line {
     at(x, max(0, peak * (x - 3000) * (6000 - x) / (1500 * 1500)) + (i * 7 % 5) * shake / 4)
   })
 }
+
+pub fn in_centimeters(points: [(Int, Int)]) -> Line { points.map(((x, height)) => at(x * 10, height * 10)) }
+
+// The same line, with a point about every 5 cm across, as a pen would leave it.
+pub fn traced(corners: Line) -> Line {
+  var points: List<Point> = [corners[0]]
+  for i in 1..corners.size {
+    (from, to) = (corners[i - 1], corners[i])
+    steps = (to.x - from.x).abs() / 50
+    for step in 1..steps {
+      x = from.x + (to.x - from.x) * step / steps
+      points.push(at(x, from.height + (to.height - from.height) * step / steps))
+    }
+
+    points.push(to)
+  }
+
+  points
+}

@@ -96,3 +96,14 @@ test "holding still in the air doesn't promise a pause" {
   wait(1s)
   expect tab.count(css(".hold")) == 0
 }
+
+test "a hop and a leap each get their own pins, with the walk between them" {
+  tab = open_tab("/")
+  draw(tab, [
+    (50, 65), (200, 65), (250, 88), (300, 65), (700, 65), (780, 250), (860, 10), (950, 10),
+  ])
+  expect strip(tab) == "walk crouch jump squash walk crouch jump squash walk"
+  expect counter(tab) == "1 / 205" and tab.count(css(".pins")) == 2
+  expect tab.count(css(`.pins[d="M200.0 448.0l6 10h-12ZM300.0 448.0l6 10h-12Z"]`)) == 1
+  expect tab.count(css(`.pins[d="M700.0 448.0l6 10h-12ZM860.0 448.0l6 10h-12Z"]`)) == 1
+}
