@@ -1,4 +1,5 @@
-import ./sketches { at, shaky_hump }
+import ./line { Point }
+import ./sketches { at, shaky_hump, traced }
 
 fn reading(line: Line) -> Text {
   divide(line).map(move => "{move.kind.name} {line[move.first].x}-{line[move.last].x}").join(", ")
@@ -62,4 +63,38 @@ test "every hold in the grass is one pause" (line: Line) {
   pauses = divide(line).filter(move => move.kind == :pause)
   expect pauses.map(move => line[move.first])
     == line.filter(point => point.hold > 0 and point.height <= 800)
+}
+
+test "a level stretch after a hump is walked, even if it's shaky and the line drops after it" {
+  shake = each(0, 20)
+  ledge = List.filled_by(23, i => at(3000 + i * 50, 700 + i % 2 * shake))
+  expect reading(
+    [at(1000, 100), at(2000, each(2000, 900))] + ledge + [at(4200, 100), at(9000, 100)]
+  ) == "jump 1000-3000, walk 3000-9000"
+}
+
+test "a ledge of just 1 m is part of its hump" {
+  expect reading([at(1000, 100), at(2000, 2000), at(3000, 700), at(4000, 700), at(4200, 100)])
+    == "jump 1000-4200"
+}
+
+test "a walk back under a hump starts at the hump's foot" {
+  expect reading(traced([at(3000, 100), at(4000, 1200), at(6000, 100), at(1000, 100)]))
+    == "jump 3000-6000, walk 6000-1000"
+}
+
+test "a level stretch between two humps is walked, even if the line is lower before it" {
+  hump: List<Point> = [at(1000, 100), at(2000, 2000), at(3000, 100)]
+  expect reading(hump + [at(3100, 700), at(4101, 700), at(5000, 2000), at(6000, 100)])
+    == "jump 1000-3000, walk 3000-4101, jump 4101-6000"
+  expect reading(hump + [at(4200, 100), at(3000, 120), at(2500, 2000), at(2000, 100)])
+    == "jump 1000-3000, walk 3000-4200, walk 4200-3000, jump 3000-2000"
+}
+
+test "a takeoff takes in a ledge of just 1 m, or a wider one if no hump has come before" {
+  hump: List<Point> = [at(1000, 100), at(2000, 2000), at(3000, 100)]
+  expect reading(hump + [at(3100, 700), at(4100, 700), at(5000, 2000), at(6000, 100)])
+    == "jump 1000-3000, jump 3000-6000"
+  expect reading([at(3000, 100), at(3100, 700), at(4300, 700), at(5000, 2000), at(6000, 100)])
+    == "jump 3000-6000"
 }
