@@ -1,3 +1,4 @@
+import ./moves
 import ./scene { Scene }
 import ./sketches { at, in_centimeters, traced }
 import ./timing { Feel }
@@ -31,4 +32,46 @@ fn dip_until(x: Int) -> Line {
 test "a shallow dip is a wobble if it's 1 m wide, and a walk if it's wider" {
   expect sheet(dip_until(300)) == "jump 400 (21): 37"
   expect sheet(dip_until(301)) == "jump 200 (21), walk 301 (21), jump 400 (21): 95"
+}
+
+// Where each jump takes off and lands.
+fn jumps(line: Line) -> List<(Int, Int)> {
+  moves.divide(line)
+    .filter(move => move.kind == :jump)
+    .map(move => (Int(line[move.first].x), Int(line[move.last].x)))
+}
+
+type InGrass = Int where 0 <= it <= 800
+type AboveGrass = Int where 801 <= it <= 1200
+type WalkWidth = Int where 1001 <= it <= 3000
+type Sequel = nothing | drop | leap
+
+test "any hump lands where a level stretch of more than 1 m begins" (
+  peak: AboveGrass,
+  level: InGrass,
+  width: WalkWidth,
+  turns_back: Bool,
+  sequel: Sequel,
+) {
+  (start, down) = (5000 - (peak - level), 5000 + (peak - level))
+  end = if turns_back { down - width } else { down + width }
+  var corners: List<Point> = [at(start, level), at(5000, peak), at(down, level), at(end, level)]
+  match sequel {
+    :nothing => {}
+    :drop => corners.push(at(end, 0))
+    :leap => corners.extend([at(end, 2500), at(end + 500, 0)])
+  }
+
+  expect jumps(corners).first() == (start, down)
+  expect jumps(traced(corners)).first() == (start, down)
+}
+
+type NearMiddle = Int where 4400 <= it <= 5600
+type NearTips = Int where 700 <= it <= 800
+type Dip = List<(NearMiddle, NearTips)> where it.size <= 20
+
+test "a shallow dip splits a jump just if two of its points are more than 1 m apart" (dip: Dip) {
+  points = dip.map(((x, height)) => at(x, height))
+  is_wide = points.any(a => points.any(b => a.x - b.x > 1000))
+  expect jumps([at(4000, 900)] + points + [at(6000, 900)]).size == if is_wide { 2 } else { 1 }
 }

@@ -1,6 +1,7 @@
 // Divides a line into walks, pauses and jumps. Nothing here is timed yet.
 import ./humps
 import ./line { Line, grass_height }
+import ./rules { has_fair_ends }
 
 // The serval only turns round if the line doubles back at least this far.
 const least_turn = 250
@@ -14,6 +15,7 @@ pub data Move { kind: MoveKind, first: Size, last: Size }
 pub spec fn is_read_fairly(line: Line, move: Move) -> Bool {
   move.first <= move.last < line.size
     and (move.kind == :jump) == (any i in move.first..=move.last { line[i].height > grass_height })
+    and (move.kind != :jump or has_fair_ends(line, move))
     and (move.kind != :pause or (move.first == move.last and line[move.first].hold > 0))
 }
 

@@ -1,11 +1,15 @@
 // What has to be true of every scene. These never run, and are only there to be proved.
 import ./actions { Action }
-import ./line { Line, grass_height }
+import ./line { Line, Point, grass_height }
+import ./moves { Move }
 
 pub spec fn is_well_formed(line: Line, actions: [Action]) -> Bool {
   has_no_gaps(actions)
     and crouches_and_squashes(actions)
     and every action in actions { is_faithful(line, action) }
+    and every action in actions {
+      if action.kind == :jump { has_fair_ends(line, action.move) }
+    }
 }
 
 // Each action starts on the frame after the one before it, and from the spot where that one ended.
@@ -38,6 +42,35 @@ spec fn is_faithful(line: Line, action: Action) -> Bool {
     :walk => not clears and keeps_ends
     :pause | :crouch | :squash => action.from == action.to
   }
+}
+
+// A jump takes in no walk that was drawn.
+pub spec fn has_fair_ends(line: Line, jump: Move) -> Bool {
+  jump.last < line.size and skips_no_walk(line, jump.first, jump.last)
+}
+
+// Once a hump has come down, no level stretch lies between the points at `first` and `last`.
+pub spec fn skips_no_walk(line: Line, first: Size, last: Size) -> Bool {
+  every from in first..=last {
+    every to in from..=last {
+      not is_level_stretch(line, from, to) or every i in 0..from { line[i].height <= grass_height }
+    }
+  }
+}
+
+// It crosses more than 1 m in the grass, and slopes by at most one in six as seen from either end.
+pub spec fn is_level_stretch(line: [Point], from: Int, to: Int) -> Bool {
+  0 <= from <= to < line.size
+    and (line[to].x - line[from].x).abs() > 1000
+    and every i in from..=to {
+      line[i].height <= grass_height
+        and is_level(line[from], line[i])
+        and is_level(line[to], line[i])
+    }
+}
+
+spec fn is_level(a: Point, b: Point) -> Bool {
+  (a.height - b.height).abs() * 6 <= (a.x - b.x).abs()
 }
 
 // The actions go from the line's first point to the one at `last`, and leave out no hump on the

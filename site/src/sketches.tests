@@ -11,7 +11,9 @@ pub fn shaky_hump(peak: Int, shake: Int) -> Line {
   })
 }
 
-pub fn in_centimeters(points: [(Int, Int)]) -> Line { points.map(((x, height)) => at(x * 10, height * 10)) }
+pub fn in_centimeters(points: [(Int, Int)]) -> Line {
+  points.map(((x, height)) => at(x * 10, height * 10))
+}
 
 // The same line, with a point about every 5 cm across, as a pen would leave it.
 pub fn traced(corners: Line) -> Line {
