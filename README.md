@@ -35,7 +35,9 @@ The proofs don't say that the code never panics, or what the views draw. So thes
 
 - The field is 10 m wide, its grass is 80 cm tall, and there are 24 frames a second. A hump that only touches the tips of the grass is a walk.
 - A spot is a place along the ground. If the line starts, ends or bounces in the air, the serval uses the ground directly below.
-- A dip of less than 25 cm is a wobble, and doesn't split a jump. A run-up of 20 cm or less counts as part of the jump.
+- Take the line's points from where it comes back into the grass until it next rises above it, or ends. If they spread over more than 1 m of ground, the jump lands at the foot of its hump, however low that was. Otherwise, or above the grass, a dip of less than 25 cm is a wobble, and doesn't split a jump.
+- A hump's foot is where the line levels out, to a slope of one in six or less. If the line then goes more than 1 m without falling faster than that, a later drop is no part of the hump.
+- A run-up of 20 cm or less counts as part of the jump.
 - A jump is as high as its hump, up to 3.2 m. Its time in the air comes from that height and from gravity.
 - The crouch and the squash are actions of their own.
 - A hold of 0.4 s or more is a pause, which lasts as long, up to 3 s. A hold above the grass is ignored.

@@ -4,6 +4,9 @@ import ./line { Line, Point }
 // A smaller rise or fall than this is a wobble of the hand, and not a bounce.
 const least_bounce = 250
 
+// A dip into the grass that spreads over more ground than this is a landing, however shallow it is.
+const widest_wobble = 1000
+
 // A slope of less than one in this many is level ground, and not the side of a hump.
 const level_run = 6
 
@@ -50,6 +53,11 @@ pub fn landing(line: Line, clearing: Size) -> Size {
     }
 
     if line[i].is_rest() { return i }
+    if line[i - 1].clears_grass() and not line[i].clears_grass() {
+      dip = line[i..(next_clearing(line, i) else line.size)]
+      if spread(dip) > widest_wobble { return i + foot(dip[..=slope_end(dip)]) }
+    }
+
     if is_well_above(line[top], line[i]) and not line[i].clears_grass() {
       return i + foot(line[i..])
     }
@@ -62,6 +70,13 @@ pub fn landing(line: Line, clearing: Size) -> Size {
 }
 
 fn is_well_above(upper: Point, lower: Point) -> Bool { upper.height - lower.height >= least_bounce }
+
+// How much ground lies between the leftmost point and the rightmost.
+fn spread(points: [Point]) -> Int {
+  spots = points.map(point => point.x)
+  (some(left), some(right)) = (spots.min(), spots.max()) else return 0
+  right - left
+}
 
 // Follows one side of a hump down through the grass, and returns where it levels out. That's the
 // lowest point, once each has been marked up for how far out it lies.
@@ -78,4 +93,28 @@ fn foot(side: [Point]) -> Size {
   }
 
   best
+}
+
+// Follows one side of a hump down through the grass, and returns where it first runs level for long
+// enough to be a walk, or else its last point. A drop after that is no part of the hump.
+fn slope_end(side: [Point]) -> Size {
+  require side.size > 0
+  claim result < side.size
+
+  for i in 0..side.size {
+    if runs_level(side, i) { return i }
+  }
+
+  side.size - 1
+}
+
+// The slope is measured from `start`, so that a shake between two points doesn't count as a drop.
+fn runs_level(side: [Point], start: Size) -> Bool {
+  for i in start..side.size {
+    across = (side[i].x - side[start].x).abs()
+    if (side[start].height - side[i].height) * level_run > across { return false }
+    if across > widest_wobble { return true }
+  }
+
+  false
 }
