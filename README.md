@@ -22,21 +22,22 @@ These are **proved**, for every line and every setting of the sliders:
 
 - Every frame belongs to exactly one action. Each action starts on the frame after the one before it, and from the spot where that one ended.
 - A stretch of the line becomes a jump only if it rises above the grass, and every point above the grass is part of a jump.
-- A jump's first and last frames are on the ground, directly under the two ends of its stretch of the line. Its middle frame is above the grass. Choosing where a rough hump begins and ends is only tested.
+- A jump's first and last frames are on the ground, directly under the two ends of its stretch of the line. Its middle frame is above the grass.
+- Once a hump has come down, no jump takes in a level stretch of more than 1 m in the grass. Level means that no point of it is on a slope of over one in six from either of its ends.
 - A jump falls with steady gravity, to within rounding. No action overshoots its ends or takes the serval's position below the ground.
 - Every jump has a crouch before it and a squash after it.
 - The serval starts where the line starts, and ends where it ends.
 - The chart's layout has a row for each action, with as many marks as it has frames. Where they go is only tested.
 - The code in a link reads back as the same line and timing.
 
-The proofs don't say that the code never panics, or what the views draw. So these are **only tested**: how many frames each action gets; where pauses and turns are found; the poses; drawing with a pointer; what the field, the chart and the notes show; and Undo, saving, opening a link and downloading.
+The proofs don't say that the code never panics, or what the views draw. So these are **only tested**: just where a rough hump begins and ends, and which dips split a jump; how many frames each action gets; where pauses and turns are found; the poses; drawing with a pointer; what the field, the chart and the notes show; and Undo, saving, opening a link and downloading.
 
 ## Where the brief was silent
 
 - The field is 10 m wide, its grass is 80 cm tall, and there are 24 frames a second. A hump that only touches the tips of the grass is a walk.
 - A spot is a place along the ground. If the line starts, ends or bounces in the air, the serval uses the ground directly below.
 - Take the line's points from where it comes back into the grass until it next rises above it, or ends. If they spread over more than 1 m of ground, the jump lands at the foot of its hump, however low that was. Otherwise, or above the grass, a dip of less than 25 cm is a wobble, and doesn't split a jump.
-- A hump's foot is where the line levels out, to a slope of one in six or less. If the line then goes more than 1 m without falling faster than that, a later drop is no part of the hump.
+- A hump's foot is where the line levels out, to a slope of one in six or less. If the line then goes more than 1 m without falling faster than that, a later drop is no part of the hump. The same goes, backward, for every takeoff but the line's first, which can still take in such a ledge.
 - A run-up of 20 cm or less counts as part of the jump.
 - A jump is as high as its hump, up to 3.2 m. Its time in the air comes from that height and from gravity.
 - The crouch and the squash are actions of their own.

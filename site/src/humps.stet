@@ -1,5 +1,6 @@
 // Finds where a hump in a rough line leaves the ground, and where it comes back.
 import ./line { Line, Point }
+import ./rules { skips_no_walk, starts_level_stretch }
 
 // A smaller rise or fall than this is a wobble of the hand, and not a bounce.
 const least_bounce = 250
@@ -27,8 +28,9 @@ pub fn next_clearing(line: Line, start: Size) -> Size? {
 
 // Returns where the hump that clears the grass at `clearing` begins, which is `start` or later.
 pub fn takeoff(line: Line, start: Size, clearing: Size) -> Size {
-  require start <= clearing < line.size
+  require start <= clearing < line.size and line[clearing].clears_grass()
   claim result == start or start < result < clearing
+  claim skips_no_walk(line, result, clearing)
 
   if clearing == start { return start }
   found = clearing - 1 - foot(line[start..clearing].reversed())
@@ -36,17 +38,30 @@ pub fn takeoff(line: Line, start: Size, clearing: Size) -> Size {
     point => (point.x - line[start].x).abs() <= bounce_width and not point.is_rest()
   )
 
-  if is_same_spot { start } else { found }
+  earliest = if is_same_spot { start } else { found }
+
+  // Once a hump has come down, a level stretch is walked, even if the line is lower before it.
+  is_first_hump = next_clearing(line, 0) == clearing
+  if is_first_hump { return earliest }
+  clearing - 1 - slope_end(line[earliest..clearing].reversed())
 }
 
 // Returns where the hump that clears the grass at `clearing` ends. That's at its foot in the grass,
 // at a bounce that was drawn above the grass, or else at the end of the line.
 pub fn landing(line: Line, clearing: Size) -> Size {
-  require clearing < line.size
+  require clearing < line.size and line[clearing].clears_grass()
   claim clearing < result < line.size or result == line.size - 1
+  claim every i in clearing..result { not starts_level_stretch(line, i) }
 
   var top = clearing, bottom = clearing
   for i in clearing + 1..line.size {
+    // Each dip that the line has gone into so far is too narrow to hold a level stretch.
+    invariant every passed in clearing..(next_clearing(line, i - 1) else line.size) {
+      not starts_level_stretch(line, passed)
+    }
+
+    invariant bottom < i
+
     height = line[i].height
     if is_well_above(line[top], line[bottom]) and is_well_above(line[i], line[bottom]) {
       return bottom
@@ -83,6 +98,7 @@ fn spread(points: [Point]) -> Int {
 fn foot(side: [Point]) -> Size {
   require side.size > 0
   claim result < side.size
+  claim every i in 0..result { not side[i].clears_grass() }
 
   var best: Size = 0, best_score: Int = side[0].height
   for i, point in side {
@@ -100,6 +116,7 @@ fn foot(side: [Point]) -> Size {
 fn slope_end(side: [Point]) -> Size {
   require side.size > 0
   claim result < side.size
+  claim every i in 0..result { not starts_level_stretch(side, i) }
 
   for i in 0..side.size {
     if runs_level(side, i) { return i }

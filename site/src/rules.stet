@@ -58,8 +58,12 @@ pub spec fn skips_no_walk(line: Line, first: Size, last: Size) -> Bool {
   }
 }
 
+pub spec fn starts_level_stretch(line: [Point], from: Int) -> Bool {
+  any to in from..line.size { is_level_stretch(line, from, to) }
+}
+
 // It crosses more than 1 m in the grass, and slopes by at most one in six as seen from either end.
-pub spec fn is_level_stretch(line: [Point], from: Int, to: Int) -> Bool {
+spec fn is_level_stretch(line: [Point], from: Int, to: Int) -> Bool {
   0 <= from <= to < line.size
     and (line[to].x - line[from].x).abs() > 1000
     and every i in from..=to {
