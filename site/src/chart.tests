@@ -65,3 +65,10 @@ test "the rings dip as the body does" {
   expect marks(tab, 3)[7] == "94.0 31.0"
   expect marks(tab, 5)[1] == "34.0 32.0"
 }
+
+test "a hand that runs on as it stops adds no row" {
+  tab = open_tab("/")
+  draw(tab, [(100, 10), (200, 200), (300, 10), (306, 10)])
+  expect tab.texts(css(".chart-row .title")) == ["Crouch 1–9", "Jump 10–40", "Squash 41–47"]
+  expect attribute(tab, ".pins", "d") == "M100.0 448.0l6 10h-12ZM306.0 448.0l6 10h-12Z"
+}

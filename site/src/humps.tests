@@ -75,3 +75,28 @@ test "a shallow dip splits a jump just if two of its points are more than 1 m ap
   is_wide = points.any(a => points.any(b => a.x - b.x > 1000))
   expect jumps([at(4000, 900)] + points + [at(6000, 900)]).size == if is_wide { 2 } else { 1 }
 }
+
+// This hump's foot is at 3 m.
+fn hump_then(rest: List<Point>) -> Line {
+  in_centimeters([(100, 10), (200, 200), (300, 10)]) + rest
+}
+
+test "a run-out of up to 20 cm is part of the jump, as a run-up is" {
+  expect sheet(hump_then([at(3060, 100)])) == "jump 306 (31): 47"
+  expect sheet(hump_then([at(3060, 100)]).reversed()) == "jump 100 (31): 47"
+  expect sheet(hump_then([at(3200, 100)])) == "jump 320 (31): 47"
+  expect sheet(hump_then([at(3210, 100)])) == "jump 300 (31), walk 321 (6): 53"
+}
+
+test "a jump lands at a pause that's just past its foot" {
+  expect sheet(hump_then([at(3150, 100, hold: 24), at(4650, 100)]))
+    == "jump 315 (31), pause 315 (24), walk 465 (29): 100"
+  expect sheet(hump_then([at(3150, 100), at(4650, 100)])) == "jump 300 (31), walk 465 (31): 78"
+}
+
+test "a run-out ends at its first pause, even if that's at the foot" {
+  (held, x) = each((2, 300), (3, 305))
+  var line = hump_then([at(3050, 100), at(3100, 100)])
+  line[held].hold = 24
+  expect sheet(line) == "jump {x} (31), pause {x} (24), walk 310 (2): 73"
+}
