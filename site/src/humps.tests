@@ -100,3 +100,22 @@ test "a run-out ends at its first pause, even if that's at the foot" {
   line[held].hold = 24
   expect sheet(line) == "jump {x} (31), pause {x} (24), walk 310 (2): 73"
 }
+
+type NearFoot = Int where 2780 <= it <= 3220
+type RunOut = List<(NearFoot, InGrass)> where it.size <= 10
+
+test "a jump lands where the line stops just if it stays within 20 cm of the foot" (
+  tail: RunOut,
+  pauses: Bool,
+) {
+  var line =
+    in_centimeters([(100, 0), (200, 200), (300, 0)]) + tail.map(((x, height)) => at(x, height))
+  stop = line.size - 1
+  if pauses {
+    line[stop].hold = 24
+    line.push(at(6000, 0))
+  }
+
+  stays_near = tail.all(((x, _)) => 2800 <= x <= 3200)
+  expect jumps(line) == [(1000, if stays_near { Int(line[stop].x) } else { 3000 })]
+}

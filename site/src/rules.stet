@@ -44,9 +44,11 @@ spec fn is_faithful(line: Line, action: Action) -> Bool {
   }
 }
 
-// A jump takes in no walk that was drawn.
+// A jump takes in no walk that was drawn, and leaves none behind that wasn't.
 pub spec fn has_fair_ends(line: Line, jump: Move) -> Bool {
-  jump.last < line.size and skips_no_walk(line, jump.first, jump.last)
+  jump.last < line.size
+    and skips_no_walk(line, jump.first, jump.last)
+    and leaves_no_run_out(line, jump.last)
 }
 
 // Once a hump has come down, no level stretch lies between the points at `first` and `last`.
@@ -75,6 +77,20 @@ spec fn is_level_stretch(line: [Point], from: Int, to: Int) -> Bool {
 
 spec fn is_level(a: Point, b: Point) -> Bool {
   (a.height - b.height).abs() * 6 <= (a.x - b.x).abs()
+}
+
+// Unless a jump lands at a pause, the line leaves the grass or gets more than 20 cm away before it
+// next pauses or ends.
+pub spec fn leaves_no_run_out(line: Line, landing: Size) -> Bool {
+  landing < line.size
+    and ((line[landing].hold > 0 and line[landing].height <= grass_height)
+      or every stop in landing + 1..line.size {
+        if line[stop].hold > 0 or stop == line.size - 1 {
+          any i in landing..=stop {
+            line[i].height > grass_height or (line[i].x - line[landing].x).abs() > 200
+          }
+        }
+      })
 }
 
 // The actions go from the line's first point to the one at `last`, and leave out no hump on the
