@@ -1,6 +1,6 @@
 // Finds where a hump in a rough line leaves the ground, and where it comes back.
 import ./line { Line, Point }
-import ./rules { skips_no_walk, starts_level_stretch }
+import ./rules { leaves_no_run_out, skips_no_walk, starts_level_stretch }
 
 // A smaller rise or fall than this is a wobble of the hand, and not a bounce.
 const least_bounce = 250
@@ -11,7 +11,8 @@ const widest_wobble = 1000
 // A slope of less than one in this many is level ground, and not the side of a hump.
 const level_run = 6
 
-// A rounded bounce is one spot, and not a landing, a tiny walk and a takeoff.
+// A rounded bounce is one spot, and not a landing, a tiny walk and a takeoff. A run-up or a run-out
+// that's no wider than this is part of its jump too.
 const bounce_width = 200
 
 // Returns the first point from `start` on that clears the grass.
@@ -79,6 +80,21 @@ pub fn landing(line: Line, clearing: Size) -> Size {
 
     if height > line[top].height { (top, bottom) = (i, i) }
     if height < line[bottom].height { bottom = i }
+  }
+
+  line.size - 1
+}
+
+// A hand runs on a little as it stops. Returns the next pause or the line's end, if the line stays
+// close to `landed` until then, and otherwise `landed`.
+pub fn run_out(line: Line, landed: Size) -> Size {
+  require landed < line.size
+  claim landed <= result < line.size and leaves_no_run_out(line, result)
+  claim every i in landed..=result { (line[i].x - line[landed].x).abs() <= bounce_width }
+
+  for i in landed..line.size {
+    if line[i].clears_grass() or (line[i].x - line[landed].x).abs() > bounce_width { return landed }
+    if line[i].is_rest() { return i }
   }
 
   line.size - 1

@@ -43,7 +43,7 @@ fn next_move(line: Line, first: Size) -> Move {
   clearing = humps.next_clearing(line, first) else return walk(line, first, line.size - 1)
   takeoff = humps.takeoff(line, first, clearing)
   if takeoff > first { return walk(line, first, takeoff) }
-  Move { kind: :jump, first, last: humps.landing(line, clearing) }
+  Move { kind: :jump, first, last: humps.run_out(line, humps.landing(line, clearing)) }
 }
 
 // A walk goes on to `limit`, unless the line rests or doubles back before that.
