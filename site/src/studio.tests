@@ -65,3 +65,16 @@ test "two tabs keep their own work, and the latest change is the one that's save
   expect strip(first) == bounding and strip(second) == near_miss
   expect strip(open_tab("/")) == bounding
 }
+
+// Both hold the same line: a walk, a low hop, a walk, and a leap with a run-out of 6 cm.
+const old_link = "/#gvwBGLSoA_9ui61-5Bm8Ahn0AQAZvAIZuAsAGYQDGawNABm8AhmgDwAZvAIZWBsAGdAHGUAfABhkGSgjABhkGWQjAIS5IkwtpqXE6xiWGGQHCQ"
+const old_save = `{"line":[{"x":500,"height":700,"hold":0},{"x":3000,"height":700,"hold":0},{"x":3500,"height":900,"hold":0},{"x":4000,"height":700,"hold":0},{"x":7000,"height":700,"hold":0},{"x":8000,"height":2000,"hold":0},{"x":9000,"height":100,"hold":0},{"x":9060,"height":100,"hold":0}],"timing":{"gravity":100,"crouch":9,"squash":7,"pace":150}}`
+
+test "work and links from the page's first version open, and are read by today's rules" {
+  tab = open_blank_tab()
+  is_saved = each(true, false)
+  if is_saved { tab.store(:local, "work", old_save) }
+  tab.visit(if is_saved { "/" } else { old_link })
+  expect strip(tab) == "walk crouch jump squash walk crouch jump squash"
+  expect visitor.counter(tab) == "1 / {45 + 37 + 53 + 47}"
+}
