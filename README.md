@@ -16,6 +16,10 @@ The page is written in Stet, whose pages are experimental. It has only been trie
     stet prove
     stet release        # writes the site to site/dist
 
+## An open question
+
+Should the line's first takeoff leave a level ledge to be walked? If the line steps up in the grass, runs level for just over 1 m and then jumps, a first jump can take off before the step. Later jumps don't, since such a stretch has to be walked once a hump has come down.
+
 ## The rules
 
 These are **proved**, for every line and every setting of the sliders:
@@ -24,7 +28,7 @@ These are **proved**, for every line and every setting of the sliders:
 - A stretch of the line becomes a jump only if it rises above the grass, and every point above the grass is part of a jump.
 - A jump's first and last frames are on the ground, directly under the two ends of its stretch of the line. Its middle frame is above the grass.
 - Once a hump has come down, no jump takes in a level stretch of more than 1 m in the grass. Level means that no point of it is on a slope of over one in six from either of its ends.
-- No run-out of 20 cm or less is left between a jump and the next pause, or the line's end.
+- A run-out is never a walk of its own. If a jump lands in the grass, and not at a pause or the line's end, the line gets more than 20 cm away or leaves the grass before it next pauses or ends.
 - A jump falls with steady gravity, to within rounding. No action overshoots its ends or takes the serval's position below the ground.
 - Every jump has a crouch before it and a squash after it.
 - The serval starts where the line starts, and ends where it ends.
@@ -38,7 +42,7 @@ The proofs don't say that the code never panics, or what the views draw. So thes
 - The field is 10 m wide, its grass is 80 cm tall, and there are 24 frames a second. A hump that only touches the tips of the grass is a walk.
 - A spot is a place along the ground. If the line starts, ends or bounces in the air, the serval uses the ground directly below.
 - Take the line's points from where it comes back into the grass until it next rises above it, or ends. If they spread over more than 1 m of ground, the jump lands at the foot of its hump, however low that was. Otherwise, or above the grass, a dip of less than 25 cm is a wobble, and doesn't split a jump.
-- A hump's foot is where the line levels out, to a slope of one in six or less. If the line then goes more than 1 m without falling faster than that, a later drop is no part of the hump. The same goes, backward, for every takeoff but the line's first, which can still take in such a ledge.
+- A hump's foot is where the line levels out, to a slope of one in six or less. If the line then goes more than 1 m without falling faster than that, a later drop is no part of the hump. The same goes, backward, for every takeoff but the line's first.
 - A run-up of 20 cm or less counts as part of the jump. So does a run-out: if the line goes on from a hump's foot to a pause or to its end, and stays in the grass and within 20 cm across of that foot, the serval lands at the pause or the end.
 - A jump is as high as its hump, up to 3.2 m. Its time in the air comes from that height and from gravity.
 - The crouch and the squash are actions of their own.
