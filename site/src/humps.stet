@@ -1,6 +1,6 @@
 // Finds where a hump in a rough line leaves the ground, and where it comes back.
 import ./line { Line, Point }
-import ./rules { leaves_no_run_out, skips_no_walk, starts_level_stretch }
+import ./rules { is_side, leaves_no_run_out, skips_no_walk, starts_level_stretch }
 
 // A smaller rise or fall than this is a wobble of the hand, and not a bounce.
 const least_bounce = 250
@@ -30,8 +30,10 @@ pub fn next_clearing(line: Line, start: Size) -> Size? {
 // Returns where the hump that clears the grass at `clearing` begins, which is `start` or later.
 pub fn takeoff(line: Line, start: Size, clearing: Size) -> Size {
   require start <= clearing < line.size and line[clearing].clears_grass()
+  proved require every i in start..clearing { not line[i].clears_grass() }
   claim result == start or start < result < clearing
   claim skips_no_walk(line, result, clearing)
+  claim if result == start { rules.takes_off_at_foot(line, start) }
 
   if clearing == start { return start }
   found = clearing - 1 - foot(line[start..clearing].reversed())
@@ -115,6 +117,7 @@ fn foot(side: [Point]) -> Size {
   require side.size > 0
   claim result < side.size
   claim every i in 0..result { not side[i].clears_grass() }
+  claim side[0].clears_grass() or is_side(side, 0, result)
 
   var best: Size = 0, best_score: Int = side[0].height
   for i, point in side {

@@ -66,6 +66,23 @@ test "any hump lands where a level stretch of more than 1 m begins" (
   expect jumps(traced(corners)).first() == (start, down)
 }
 
+type Approach = Int where 1 <= it <= 3000
+
+test "a first jump takes off at its hump's foot, unless the line starts within 20 cm of that" (
+  peak: AboveGrass,
+  level: InGrass,
+  approach: Approach,
+  goes_left: Bool,
+) {
+  way = if goes_left { -1 } else { 1 }
+  (up, down) = (5000 - way * (peak - level), 5000 + way * (peak - level))
+  start = up - way * approach
+  corners: Line = [at(start, level), at(up, level), at(5000, peak), at(down, level)]
+  for line in [corners, traced(corners)] {
+    expect jumps(line) == [(if approach <= 200 { start } else { up }, down)]
+  }
+}
+
 type NearMiddle = Int where 4400 <= it <= 5600
 type NearTips = Int where 700 <= it <= 800
 type Dip = List<(NearMiddle, NearTips)> where it.size <= 20

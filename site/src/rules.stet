@@ -47,8 +47,45 @@ spec fn is_faithful(line: Line, action: Action) -> Bool {
 // A jump takes in no walk that was drawn, and leaves none behind that wasn't.
 pub spec fn has_fair_ends(line: Line, jump: Move) -> Bool {
   jump.last < line.size
+    and takes_off_at_foot(line, jump.first)
     and skips_no_walk(line, jump.first, jump.last)
     and leaves_no_run_out(line, jump.last)
+}
+
+// Before it clears the grass, a jump takes in only a run-up and the side of its hump.
+pub spec fn takes_off_at_foot(line: Line, takeoff: Size) -> Bool {
+  every edge in takeoff..line.size - 1 {
+    if is_in_grass(line, takeoff, edge) and line[edge + 1].height > grass_height {
+      any foot in takeoff..=edge {
+        stays_near(line, takeoff, foot) and is_side(line, edge, foot)
+      }
+    }
+  }
+}
+
+// A hump's side goes down through the grass from `edge` to `foot`, in either direction. Against a
+// slope of one in six from the edge, its foot is its lowest point, and none is over 25 cm above.
+pub spec fn is_side(line: [Point], edge: Int, foot: Int) -> Bool {
+  is_in_grass(line, min(edge, foot), max(edge, foot))
+    and every i in min(edge, foot)..=max(edge, foot) {
+      sixths_above_slope(line[edge], line[i]) < 6 * 251
+        and (i == foot
+          or sixths_above_slope(line[edge], line[foot]) < sixths_above_slope(line[edge], line[i]))
+    }
+}
+
+// In sixths of a millimeter, so that nothing is rounded.
+pub spec fn sixths_above_slope(edge: Point, point: Point) -> Int {
+  6 * (point.height - edge.height) + (point.x - edge.x).abs()
+}
+
+pub spec fn is_in_grass(line: [Point], from: Int, to: Int) -> Bool {
+  0 <= from <= to < line.size and every i in from..=to { line[i].height <= grass_height }
+}
+
+// It stays in the grass, and within 20 cm across of where it began.
+pub spec fn stays_near(line: [Point], from: Int, to: Int) -> Bool {
+  is_in_grass(line, from, to) and every i in from..=to { (line[i].x - line[from].x).abs() <= 200 }
 }
 
 // Once a hump has come down, no level stretch lies between the points at `first` and `last`.

@@ -121,3 +121,15 @@ pub proof fn jumps_play_as_drawn(scene: Scene, index: Size) {
         or (shown.x == scene.line[jump.move.last].x and shown.height == 0))
   }
 }
+
+// The serval never flies over a walk on its way to a hump. It takes off no further from the last
+// point in the grass than a run-up, and six times what the line has climbed from `floor`.
+pub proof fn jumps_start_near_their_humps(scene: Scene, index: Size, edge: Size, floor: Height) {
+  require index < scene.actions.size and scene.actions[index].kind == :jump
+  require rules.is_in_grass(scene.line, scene.actions[index].move.first, edge)
+  require edge + 1 < scene.line.size and scene.line[edge + 1].height > grass_height
+  require every i in scene.actions[index].move.first..=edge { scene.line[i].height >= floor }
+
+  spec climb = scene.line[edge].height - floor
+  claim (scene.actions[index].from - scene.line[edge].x).abs() <= 200 + 6 * climb
+}
