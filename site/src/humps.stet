@@ -1,6 +1,6 @@
 // Finds where a hump in a rough line leaves the ground, and where it comes back.
 import ./line { Line, Point }
-import ./rules { is_side, leaves_no_run_out, skips_no_walk, starts_level_stretch }
+import ./rules { is_side, leaves_no_run_out, skips_no_walk, starts_level_stretch, starts_wide_dip }
 
 // A smaller rise or fall than this is a wobble of the hand, and not a bounce.
 const least_bounce = 250
@@ -55,12 +55,15 @@ pub fn landing(line: Line, clearing: Size) -> Size {
   require clearing < line.size and line[clearing].clears_grass()
   claim clearing < result < line.size or result == line.size - 1
   claim every i in clearing..result { not starts_level_stretch(line, i) }
+  claim every i in clearing..=result {
+    if starts_wide_dip(line, i) { is_side(line, i, result) }
+  }
 
   var top = clearing, bottom = clearing
   for i in clearing + 1..line.size {
-    // Each dip that the line has gone into so far is too narrow to hold a level stretch.
+    // Each dip that the line has gone into so far is narrow, and so holds no level stretch.
     invariant every passed in clearing..(next_clearing(line, i - 1) else line.size) {
-      not starts_level_stretch(line, passed)
+      not starts_wide_dip(line, passed) and not starts_level_stretch(line, passed)
     }
 
     invariant bottom < i
@@ -93,6 +96,7 @@ pub fn run_out(line: Line, landed: Size) -> Size {
   require landed < line.size
   claim landed <= result < line.size and leaves_no_run_out(line, result)
   claim every i in landed..=result { (line[i].x - line[landed].x).abs() <= bounce_width }
+  claim result == landed or rules.is_in_grass(line, landed, result)
 
   for i in landed..line.size {
     if line[i].clears_grass() or (line[i].x - line[landed].x).abs() > bounce_width { return landed }

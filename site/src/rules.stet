@@ -48,6 +48,7 @@ spec fn is_faithful(line: Line, action: Action) -> Bool {
 pub spec fn has_fair_ends(line: Line, jump: Move) -> Bool {
   jump.last < line.size
     and takes_off_at_foot(line, jump.first)
+    and lands_in_wide_dips(line, jump.first, jump.last)
     and skips_no_walk(line, jump.first, jump.last)
     and leaves_no_run_out(line, jump.last)
 }
@@ -60,6 +61,23 @@ pub spec fn takes_off_at_foot(line: Line, takeoff: Size) -> Bool {
         stays_near(line, takeoff, foot) and is_side(line, edge, foot)
       }
     }
+  }
+}
+
+// Once a jump comes down into a wide dip, it takes in only the side of its hump and a run-out.
+pub spec fn lands_in_wide_dips(line: Line, first: Size, last: Size) -> Bool {
+  every edge in first + 1..=last {
+    if starts_wide_dip(line, edge) {
+      any foot in edge..=last { is_side(line, edge, foot) and stays_near(line, foot, last) }
+    }
+  }
+}
+
+// The line comes back into the grass at `edge`, and spreads over more than 1 m before it leaves.
+pub spec fn starts_wide_dip(line: [Point], edge: Int) -> Bool {
+  0 < edge < line.size and line[edge - 1].height > grass_height and any far in edge..line.size {
+    is_in_grass(line, edge, far)
+      and any near in edge..=far { (line[far].x - line[near].x).abs() > 1000 }
   }
 }
 

@@ -133,3 +133,16 @@ pub proof fn jumps_start_near_their_humps(scene: Scene, index: Size, edge: Size,
   spec climb = scene.line[edge].height - floor
   claim (scene.actions[index].from - scene.line[edge].x).abs() <= 200 + 6 * climb
 }
+
+// Two humps are never flown as one if there's more than 1 m of line in the grass between them,
+// whatever its shape.
+pub proof fn wide_dips_split_jumps(scene: Scene, index: Size, from: Size, to: Size) {
+  require index < scene.actions.size and scene.actions[index].kind == :jump
+  require rules.is_in_grass(scene.line, from, to)
+  require (scene.line[to].x - scene.line[from].x).abs() > 1000
+
+  spec move = scene.actions[index].move
+  claim if move.first <= from and to <= move.last {
+    rules.is_in_grass(scene.line, move.first, from) or rules.is_in_grass(scene.line, to, move.last)
+  }
+}
