@@ -1,6 +1,6 @@
 // Finds where a hump in a rough line leaves the ground, and where it comes back.
 import ./line { Line, Point }
-import ./rules { is_side, leaves_no_run_out, skips_no_walk, starts_level_stretch, starts_wide_dip }
+import ./rules
 
 // A smaller rise or fall than this is a wobble of the hand, and not a bounce.
 const least_bounce = 250
@@ -32,7 +32,7 @@ pub fn takeoff(line: Line, start: Size, clearing: Size) -> Size {
   require start <= clearing < line.size and line[clearing].clears_grass()
   proved require every i in start..clearing { not line[i].clears_grass() }
   claim result == start or start < result < clearing
-  claim skips_no_walk(line, result, clearing)
+  claim rules.skips_no_walk(line, result, clearing)
   claim if result == start { rules.takes_off_at_foot(line, start) }
 
   if clearing == start { return start }
@@ -54,19 +54,28 @@ pub fn takeoff(line: Line, start: Size, clearing: Size) -> Size {
 pub fn landing(line: Line, clearing: Size) -> Size {
   require clearing < line.size and line[clearing].clears_grass()
   claim clearing < result < line.size or result == line.size - 1
-  claim every i in clearing..result { not starts_level_stretch(line, i) }
+  claim every i in clearing..result { not rules.starts_level_stretch(line, i) }
   claim every i in clearing..=result {
-    if starts_wide_dip(line, i) { is_side(line, i, result) }
+    if rules.starts_wide_dip(line, i) { rules.is_side(line, i, result) }
   }
+
+  claim rules.skips_no_bounce(line, clearing, result)
+  claim rules.is_stop(line, result) or rules.has_come_down(line, clearing, result)
 
   var top = clearing, bottom = clearing
   for i in clearing + 1..line.size {
     // Each dip that the line has gone into so far is narrow, and so holds no level stretch.
     invariant every passed in clearing..(next_clearing(line, i - 1) else line.size) {
-      not starts_wide_dip(line, passed) and not starts_level_stretch(line, passed)
+      not rules.starts_wide_dip(line, passed) and not rules.starts_level_stretch(line, passed)
     }
 
-    invariant bottom < i
+    // `top` is the highest point so far, and `bottom` is the lowest since then.
+    invariant clearing <= top <= bottom < i
+    invariant every passed in clearing..i { line[passed].height <= line[top].height }
+    invariant every passed in top..i { line[passed].height >= line[bottom].height }
+    invariant line[bottom].clears_grass() or not is_well_above(line[top], line[bottom])
+    invariant every dip in clearing..top { not rules.is_under_hump(line, dip, clearing, dip) }
+    invariant rules.skips_no_bounce(line, clearing, i - 1)
 
     height = line[i].height
     if is_well_above(line[top], line[bottom]) and is_well_above(line[i], line[bottom]) {
@@ -94,9 +103,10 @@ pub fn landing(line: Line, clearing: Size) -> Size {
 // close to `landed` until then, and otherwise `landed`.
 pub fn run_out(line: Line, landed: Size) -> Size {
   require landed < line.size
-  claim landed <= result < line.size and leaves_no_run_out(line, result)
+  claim landed <= result < line.size and rules.leaves_no_run_out(line, result)
   claim every i in landed..=result { (line[i].x - line[landed].x).abs() <= bounce_width }
-  claim result == landed or rules.is_in_grass(line, landed, result)
+  claim result == landed
+    or (rules.is_in_grass(line, landed, result) and rules.is_stop(line, result))
 
   for i in landed..line.size {
     if line[i].clears_grass() or (line[i].x - line[landed].x).abs() > bounce_width { return landed }
@@ -121,10 +131,14 @@ fn foot(side: [Point]) -> Size {
   require side.size > 0
   claim result < side.size
   claim every i in 0..result { not side[i].clears_grass() }
-  claim side[0].clears_grass() or is_side(side, 0, result)
+  claim side[0].clears_grass() or rules.is_side(side, 0, result)
+  claim side[0].clears_grass() or side[result].is_rest() or levels_out(side, result)
 
   var best: Size = 0, best_score: Int = side[0].height
   for i, point in side {
+    invariant best_score == side[best].height + (side[best].x - side[0].x).abs() / level_run
+    invariant i <= best + 1 or levels_out(side, best)
+
     score = point.height + (point.x - side[0].x).abs() / level_run
     if point.clears_grass() or score > best_score + least_bounce { break }
     if score < best_score { (best, best_score) = (i, score) }
@@ -139,7 +153,8 @@ fn foot(side: [Point]) -> Size {
 fn slope_end(side: [Point]) -> Size {
   require side.size > 0
   claim result < side.size
-  claim every i in 0..result { not starts_level_stretch(side, i) }
+  claim every i in 0..result { not rules.starts_level_stretch(side, i) }
+  claim levels_out(side, result)
 
   for i in 0..side.size {
     if runs_level(side, i) { return i }
@@ -157,4 +172,8 @@ fn runs_level(side: [Point], start: Size) -> Bool {
   }
 
   false
+}
+
+spec fn levels_out(side: [Point], at: Size) -> Bool {
+  at >= side.size - 1 or not rules.falls_steeply(side[at], side[at + 1])
 }

@@ -93,6 +93,20 @@ test "a shallow dip splits a jump just if two of its points are more than 1 m ap
   expect jumps([at(4000, 900)] + points + [at(6000, 900)]).size == if is_wide { 2 } else { 1 }
 }
 
+type InSky = Int where 1200 <= it <= 1300
+
+test "a dip above the grass splits a jump just if it's 25 cm below the humps on both sides" (
+  before: InSky,
+  after: InSky,
+) {
+  line: Line = [at(0, 0), at(1000, before), at(2000, 1000), at(3000, after), at(4000, 0)]
+  if min(before, after) >= 1250 {
+    expect jumps(line) == [(0, 2000), (2000, 4000)]
+  } else {
+    expect jumps(line) == [(0, 4000)]
+  }
+}
+
 // This hump's foot is at 3 m.
 fn hump_then(rest: List<Point>) -> Line {
   in_centimeters([(100, 10), (200, 200), (300, 10)]) + rest

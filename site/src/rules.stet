@@ -44,12 +44,14 @@ spec fn is_faithful(line: Line, action: Action) -> Bool {
   }
 }
 
-// A jump takes in no walk that was drawn, and leaves none behind that wasn't.
+// A jump takes in no walk or bounce that was drawn, and leaves none behind that wasn't.
 pub spec fn has_fair_ends(line: Line, jump: Move) -> Bool {
   jump.last < line.size
     and takes_off_at_foot(line, jump.first)
     and lands_in_wide_dips(line, jump.first, jump.last)
     and skips_no_walk(line, jump.first, jump.last)
+    and skips_no_bounce(line, jump.first, jump.last)
+    and (is_stop(line, jump.last) or has_come_down(line, jump.first, jump.last))
     and leaves_no_run_out(line, jump.last)
 }
 
@@ -133,6 +135,48 @@ spec fn is_level_stretch(line: [Point], from: Int, to: Int) -> Bool {
 spec fn is_level(a: Point, b: Point) -> Bool {
   (a.height - b.height).abs() * 6 <= (a.x - b.x).abs()
 }
+
+// Between two points above the grass, the line never dips 25 cm below them both.
+pub spec fn skips_no_bounce(line: Line, first: Size, last: Size) -> Bool {
+  last < line.size and every dip in first..=last {
+    not (is_under_hump(line, dip, first, dip) and is_under_hump(line, dip, dip, last))
+  }
+}
+
+// Some point from `from` to `to` clears the grass, and is 25 cm or more above the one at `dip`.
+pub spec fn is_under_hump(line: [Point], dip: Int, from: Int, to: Int) -> Bool {
+  0 <= dip < line.size and 0 <= from and to < line.size and any i in from..=to {
+    line[i].height > grass_height and line[i].height - line[dip].height >= 250
+  }
+}
+
+// The line pauses here, or ends.
+pub spec fn is_stop(line: Line, at: Size) -> Bool {
+  at < line.size
+    and (at == line.size - 1 or (line[at].hold > 0 and line[at].height <= grass_height))
+}
+
+// A jump doesn't land at a wobble, or partway down its hump.
+pub spec fn has_come_down(line: Line, first: Size, last: Size) -> Bool {
+  if last >= line.size - 1 or falls_steeply(line[last], line[last + 1]) { return false }
+  has_fallen = is_under_hump(line, last, first, last)
+  if line[last].height > grass_height {
+    has_fallen and rises_again(line, last)
+  } else {
+    has_fallen or any edge in first..=last { starts_wide_dip(line, edge) }
+  }
+}
+
+// The line climbs 25 cm from here before it goes any lower.
+spec fn rises_again(line: Line, dip: Size) -> Bool {
+  any top in dip..line.size {
+    line[top].height - line[dip].height >= 250
+      and every i in dip..=top { line[i].height >= line[dip].height }
+  }
+}
+
+// By more than one in six, with a millimeter allowed for rounding.
+pub spec fn falls_steeply(from: Point, to: Point) -> Bool { sixths_above_slope(from, to) <= -6 }
 
 // Unless a jump lands at a pause, the line leaves the grass or gets more than 20 cm away before it
 // next pauses or ends.
