@@ -33,7 +33,11 @@ pub fn takeoff(line: Line, start: Size, clearing: Size) -> Size {
   proved require every i in start..clearing { not line[i].clears_grass() }
   claim result == start or start < result < clearing
   claim rules.skips_no_walk(line, result, clearing)
-  claim if result == start { rules.takes_off_at_foot(line, start) }
+  claim if result == start {
+    rules.takes_off_at_foot(line, start)
+  } else {
+    line[result].is_rest() or not rules.falls_steeply(line[result], line[result - 1])
+  }
 
   if clearing == start { return start }
   found = clearing - 1 - foot(line[start..clearing].reversed())

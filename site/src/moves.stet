@@ -1,7 +1,7 @@
 // Divides a line into walks, pauses and jumps. Nothing here is timed yet.
 import ./humps
 import ./line { Line, grass_height }
-import ./rules { has_fair_ends }
+import ./rules { climbs_no_hump, has_fair_ends, is_in_grass, turns_back }
 
 // The serval only turns round if the line doubles back at least this far.
 const least_turn = 250
@@ -16,6 +16,7 @@ pub spec fn is_read_fairly(line: Line, move: Move) -> Bool {
   move.first <= move.last < line.size
     and (move.kind == :jump) == (any i in move.first..=move.last { line[i].height > grass_height })
     and (move.kind != :jump or has_fair_ends(line, move))
+    and (move.kind != :walk or climbs_no_hump(line, move))
     and (move.kind != :pause or (move.first == move.last and line[move.first].hold > 0))
 }
 
@@ -50,6 +51,9 @@ fn next_move(line: Line, first: Size) -> Move {
 fn walk(line: Line, first: Size, limit: Size) -> Move {
   require first < limit < line.size
   claim result.kind == :walk and result.first == first < result.last <= limit
+  claim if result.last < limit and is_in_grass(line, first, limit) {
+    line[result.last].is_rest() or turns_back(line, first, result.last)
+  }
 
   var farthest = first
   for i in first + 1..=limit {

@@ -8,7 +8,11 @@ pub spec fn is_well_formed(line: Line, actions: [Action]) -> Bool {
     and crouches_and_squashes(actions)
     and every action in actions { is_faithful(line, action) }
     and every action in actions {
-      if action.kind == :jump { has_fair_ends(line, action.move) }
+      match action.kind {
+        :jump => has_fair_ends(line, action.move)
+        :walk => climbs_no_hump(line, action.move)
+        :pause | :crouch | :squash => true
+      }
     }
 }
 
@@ -53,6 +57,24 @@ pub spec fn has_fair_ends(line: Line, jump: Move) -> Bool {
     and skips_no_bounce(line, jump.first, jump.last)
     and (is_stop(line, jump.last) or has_come_down(line, jump.first, jump.last))
     and leaves_no_run_out(line, jump.last)
+}
+
+// A walk doesn't go partway up a hump, and so put off its takeoff, unless the line stops or turns
+// there.
+pub spec fn climbs_no_hump(line: Line, walk: Move) -> Bool {
+  walk.first < walk.last < line.size
+    and (is_stop(line, walk.last)
+      or turns_back(line, walk.first, walk.last)
+      or not falls_steeply(line[walk.last], line[walk.last - 1]))
+}
+
+// From `turn`, the line goes 25 cm back the way that it came, before it leaves the grass.
+pub spec fn turns_back(line: Line, first: Size, turn: Size) -> Bool {
+  first < turn < line.size and any back in turn..line.size {
+    onward = line[back].x - line[turn].x
+    is_in_grass(line, turn, back)
+      and if line[turn].x > line[first].x { onward <= -250 } else { onward >= 250 }
+  }
 }
 
 // Before it clears the grass, a jump takes in only a run-up and the side of its hump.
