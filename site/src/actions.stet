@@ -112,3 +112,14 @@ pub proof fn falls_freely(jump: Action, step: Int) {
   claim (rise_before - rise_after - 2) * last * last < 8 * jump.peak
   claim (rise_before - rise_after + 2) * last * last > 8 * jump.peak
 }
+
+// A jump crosses at an even pace. Each frame is less than a millimeter from its share of the way,
+// and so is each gap between two frames.
+pub proof fn crosses_evenly(jump: Action, step: Int) {
+  require jump.kind == :jump and 0 < step < jump.length
+
+  spec last = jump.length - 1
+  spec across = jump.to - jump.from
+  claim ((jump.position(step).x - jump.from) * last - across * step).abs() < last
+  claim ((jump.position(step).x - jump.position(step - 1).x) * last - across).abs() < last
+}

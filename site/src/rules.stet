@@ -9,7 +9,7 @@ pub spec fn is_well_formed(line: Line, actions: [Action]) -> Bool {
     and every action in actions { is_faithful(line, action) }
     and every action in actions {
       match action.kind {
-        :jump => has_fair_ends(line, action.move)
+        :jump => has_fair_ends(line, action.move) and is_as_high_as_drawn(line, action)
         :walk => climbs_no_hump(line, action.move)
         :pause | :crouch | :squash => true
       }
@@ -45,6 +45,15 @@ spec fn is_faithful(line: Line, action: Action) -> Bool {
     :jump => clears and keeps_ends and action.peak > grass_height and action.length % 2 == 1
     :walk => not clears and keeps_ends
     :pause | :crouch | :squash => action.from == action.to
+  }
+}
+
+// A jump is as high as its hump, up to 3.2 m.
+spec fn is_as_high_as_drawn(line: Line, jump: Action) -> Bool {
+  (first, last) = (jump.move.first, jump.move.last)
+  last < line.size and any top in first..=last {
+    jump.peak == min(line[top].height, 3200)
+      and every i in first..=last { line[i].height <= line[top].height }
   }
 }
 

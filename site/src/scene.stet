@@ -102,6 +102,11 @@ pub fn Scene.index_at(self, frame: Int) -> Size {
 }
 
 pub fn Scene.position(self, frame: Int) -> Position {
+  // So what's proved of an action's positions is true of the frames that are played.
+  claim every owner in @actions {
+    if owner.has(frame) { result == owner.position(frame - owner.start) }
+  }
+
   action = @actions[@index_at(frame)]
   action.position(frame - action.start)
 }
@@ -119,6 +124,21 @@ pub proof fn jumps_play_as_drawn(scene: Scene, index: Size) {
       and (step != jump.length / 2 or shown.height > grass_height)
       and (step != jump.length - 1
         or (shown.x == scene.line[jump.move.last].x and shown.height == 0))
+  }
+}
+
+// On a jump's middle frame the serval has reached every point of its hump, or else 3.2 m, and on no
+// frame is it higher than the hump or that limit.
+pub proof fn jumps_rise_as_drawn(scene: Scene, index: Size, frame: Int) {
+  require index < scene.actions.size and scene.actions[index].kind == :jump
+  require 0 <= frame < scene.length() and scene.actions[index].has(frame)
+
+  spec jump = scene.actions[index]
+  spec shown = scene.position(frame).height
+  claim shown <= 3200
+    and any i in jump.move.first..=jump.move.last { shown <= scene.line[i].height }
+  claim if frame == jump.start + jump.length / 2 {
+    every i in jump.move.first..=jump.move.last { shown >= min(scene.line[i].height, 3200) }
   }
 }
 
@@ -144,5 +164,19 @@ pub proof fn wide_dips_split_jumps(scene: Scene, index: Size, from: Size, to: Si
   spec move = scene.actions[index].move
   claim if move.first <= from and to <= move.last {
     rules.is_in_grass(scene.line, move.first, from) or rules.is_in_grass(scene.line, to, move.last)
+  }
+
+  if move.first <= from { finds_wide_dip(scene.line, move.first, from, from, to) }
+}
+
+// Going back from `edge`, the line stays in the grass as far as `first`, or else a wide dip begins.
+proof fn finds_wide_dip(line: Line, first: Size, edge: Size, near: Size, far: Size) {
+  require first <= edge <= near <= far and rules.is_in_grass(line, edge, far)
+  require (line[far].x - line[near].x).abs() > 1000
+  claim rules.is_in_grass(line, first, edge)
+    or any i in first + 1..=edge { rules.starts_wide_dip(line, i) }
+
+  if edge > first and line[edge - 1].height <= grass_height {
+    finds_wide_dip(line, first, edge - 1, near, far)
   }
 }
