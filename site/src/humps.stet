@@ -32,6 +32,7 @@ pub fn takeoff(line: Line, start: Size, clearing: Size) -> Size {
   require start <= clearing < line.size and line[clearing].clears_grass()
   proved require every i in start..clearing { not line[i].clears_grass() }
   claim result == start or start < result < clearing
+  claim every i in result + 1..clearing { not line[i].is_rest() }
   claim rules.skips_no_walk(line, result, clearing)
   claim if result == start {
     rules.takes_off_at_foot(line, start)
@@ -58,6 +59,7 @@ pub fn takeoff(line: Line, start: Size, clearing: Size) -> Size {
 pub fn landing(line: Line, clearing: Size) -> Size {
   require clearing < line.size and line[clearing].clears_grass()
   claim clearing < result < line.size or result == line.size - 1
+  claim every i in clearing..result { not line[i].is_rest() }
   claim every i in clearing..result { not rules.starts_level_stretch(line, i) }
   claim every i in clearing..=result {
     if rules.starts_wide_dip(line, i) { rules.is_side(line, i, result) }
@@ -108,6 +110,7 @@ pub fn landing(line: Line, clearing: Size) -> Size {
 pub fn run_out(line: Line, landed: Size) -> Size {
   require landed < line.size
   claim landed <= result < line.size and rules.leaves_no_run_out(line, result)
+  claim every i in landed..result { not line[i].is_rest() }
   claim every i in landed..=result { (line[i].x - line[landed].x).abs() <= bounce_width }
   claim result == landed
     or (rules.is_in_grass(line, landed, result) and rules.is_stop(line, result))
@@ -134,7 +137,7 @@ fn spread(points: [Point]) -> Int {
 fn foot(side: [Point]) -> Size {
   require side.size > 0
   claim result < side.size
-  claim every i in 0..result { not side[i].clears_grass() }
+  claim every i in 0..result { not side[i].clears_grass() and not side[i].is_rest() }
   claim side[0].clears_grass() or rules.is_side(side, 0, result)
   claim side[0].clears_grass() or side[result].is_rest() or levels_out(side, result)
 

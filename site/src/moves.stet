@@ -27,6 +27,13 @@ pub fn divide(line: Line) -> List<Move> {
   claim result.size > 0 and result[0].first == 0 and result[result.size - 1].last == line.size - 1
   claim every i in 1..result.size { result[i].first == result[i - 1].last }
 
+  // No hold is walked past, or jumped over.
+  claim every i, point in line {
+    if point.is_rest() {
+      any move in result { move.kind == :pause and move.first == i }
+    }
+  }
+
   var moves = List<Move>(), at: Size = 0
   loop {
     if line[at].is_rest() { moves.push(Move { kind: :pause, first: at, last: at }) }
@@ -40,6 +47,7 @@ pub fn divide(line: Line) -> List<Move> {
 fn next_move(line: Line, first: Size) -> Move {
   require first < line.size - 1
   claim result.first == first < result.last and is_read_fairly(line, result)
+  claim every i in first + 1..result.last { not line[i].is_rest() }
 
   clearing = humps.next_clearing(line, first) else return walk(line, first, line.size - 1)
   takeoff = humps.takeoff(line, first, clearing)
@@ -51,6 +59,7 @@ fn next_move(line: Line, first: Size) -> Move {
 fn walk(line: Line, first: Size, limit: Size) -> Move {
   require first < limit < line.size
   claim result.kind == :walk and result.first == first < result.last <= limit
+  claim every i in first + 1..result.last { not line[i].is_rest() }
   claim if result.last < limit and is_in_grass(line, first, limit) {
     line[result.last].is_rest() or turns_back(line, first, result.last)
   }

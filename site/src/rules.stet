@@ -11,7 +11,8 @@ pub spec fn is_well_formed(line: Line, actions: [Action]) -> Bool {
       match action.kind {
         :jump => has_fair_ends(line, action.move) and is_as_high_as_drawn(line, action)
         :walk => climbs_no_hump(line, action.move)
-        :pause | :crouch | :squash => true
+        :pause => is_as_long_as_held(line, action)
+        :crouch | :squash => true
       }
     }
 }
@@ -56,6 +57,14 @@ spec fn is_as_high_as_drawn(line: Line, jump: Action) -> Bool {
       and every i in first..=last { line[i].height <= line[top].height }
   }
 }
+
+// A pause is at a hold in the grass, and lasts as long. No action is shorter than two frames.
+spec fn is_as_long_as_held(line: Line, pause: Action) -> Bool {
+  held = line.get(pause.move.first) else return false
+  is_held(held) and pause.from == held.x and pause.length == max(2, held.hold)
+}
+
+pub spec fn is_held(point: Point) -> Bool { point.hold > 0 and point.height <= grass_height }
 
 // A jump takes in no walk or bounce that was drawn, and leaves none behind that wasn't.
 pub spec fn has_fair_ends(line: Line, jump: Move) -> Bool {
@@ -183,8 +192,7 @@ pub spec fn is_under_hump(line: [Point], dip: Int, from: Int, to: Int) -> Bool {
 
 // The line pauses here, or ends.
 pub spec fn is_stop(line: Line, at: Size) -> Bool {
-  at < line.size
-    and (at == line.size - 1 or (line[at].hold > 0 and line[at].height <= grass_height))
+  at < line.size and (at == line.size - 1 or is_held(line[at]))
 }
 
 // A jump doesn't land at a wobble, or partway down its hump.
@@ -213,14 +221,13 @@ pub spec fn falls_steeply(from: Point, to: Point) -> Bool { sixths_above_slope(f
 // next pauses or ends.
 pub spec fn leaves_no_run_out(line: Line, landing: Size) -> Bool {
   landing < line.size
-    and ((line[landing].hold > 0 and line[landing].height <= grass_height)
-      or every stop in landing + 1..line.size {
-        if line[stop].hold > 0 or stop == line.size - 1 {
-          any i in landing..=stop {
-            line[i].height > grass_height or (line[i].x - line[landing].x).abs() > 200
-          }
+    and (is_held(line[landing]) or every stop in landing + 1..line.size {
+      if line[stop].hold > 0 or stop == line.size - 1 {
+        any i in landing..=stop {
+          line[i].height > grass_height or (line[i].x - line[landing].x).abs() > 200
         }
-      })
+      }
+    })
 }
 
 // The actions go from the line's first point to the one at `last`, and leave out no hump on the
@@ -236,5 +243,14 @@ pub spec fn follows(line: Line, last: Int, actions: [Action]) -> Bool {
 spec fn is_jumped(point: Int, actions: [Action]) -> Bool {
   any action in actions {
     action.kind == :jump and action.move.first <= point <= action.move.last
+  }
+}
+
+// If the pen was held in the grass at this point, there's a pause for it.
+pub spec fn keeps_hold(line: Line, point: Int, actions: [Action]) -> Bool {
+  if 0 <= point < line.size and is_held(line[point]) {
+    any action in actions { action.kind == :pause and action.move.first == point }
+  } else {
+    true
   }
 }

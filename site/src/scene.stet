@@ -11,6 +11,7 @@ pub const highest_jump = 3200
 pub type Scene { pub readonly line: Line, pub readonly actions: List<Action> }
   claim is_well_formed(@line, @actions)
   claim follows(@line, @line.size - 1, @actions)
+  claim every i in 0..@line.size { rules.keeps_hold(@line, i, @actions) }
 
 pub fn Scene.new(take line: Line, timing: Timing) -> Scene {
   claim result.line == line
@@ -21,6 +22,9 @@ pub fn Scene.new(take line: Line, timing: Timing) -> Scene {
     // The actions so far keep the rules, and reach the end of the previous move.
     invariant is_well_formed(line, actions) and (i == 0) == actions.is_empty()
     invariant i == 0 or follows(line, divided[i - 1].last, actions)
+    invariant every done in divided[..i] {
+      if done.kind == :pause { rules.keeps_hold(line, done.first, actions) }
+    }
 
     add_move(edit actions, line, move, timing)
   }
@@ -37,6 +41,11 @@ fn add_move(edit actions: List<Action>, line: Line, move: Move, timing: Timing) 
   }
 
   claim is_well_formed(line, actions) and follows(line, move.last, actions)
+  claim every i in 0..line.size {
+    if rules.keeps_hold(line, i, old actions) or (move.kind == :pause and move.first == i) {
+      rules.keeps_hold(line, i, actions)
+    }
+  }
 
   (from, to) = (line[move.first].x, line[move.last].x)
   start = actions.last()?.end() else 0
