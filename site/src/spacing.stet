@@ -33,14 +33,52 @@ pub fn rows(scene: Scene) -> List<Row> {
   }
 
   // All rows share one scale across, so a wider gap always means a faster move.
-  widest = max(2400, scene.actions.map(action => action.distance()).max() else 0)
+  claim every row in result {
+    match row.action.kind {
+      :walk | :jump => shows_positions(row, ground_shown(scene))
+      :pause | :crouch | :squash => runs_left_to_right(row)
+    }
+  }
+
+  widest = ground_shown(scene)
   List.filled_by(scene.actions.size, i => match scene.actions[i].kind {
-    :walk | :jump => traveling(scene.actions[i], span / F64(widest))
+    :walk | :jump => traveling(scene.actions[i], widest)
     :pause | :crouch | :squash => on_the_spot(scene.actions, i)
   })
 }
 
-fn traveling(action: Action, scale: F64) -> Row {
+// How much ground the width of a row stands for.
+fn ground_shown(scene: Scene) -> Int {
+  claim 2400 <= result <= 10_000 and every action in scene.actions { action.distance() <= result }
+  claim result == 2400 or any action in scene.actions { action.distance() == result }
+
+  max(2400, scene.actions.map(action => action.distance()).max() else 0)
+}
+
+// Measuring a frame's mark gives back where the serval is on that frame, and no mark is cut off.
+spec fn shows_positions(row: Row, widest: Int) -> Bool {
+  row.marks.size == row.action.length and every step, mark in row.marks {
+    position = row.action.position(step)
+    across = position.x - min(row.action.from, row.action.to)
+    ((mark.x - 24.0) * F64(widest) / 240.0 - F64(across)).abs() <= 0.001
+      and ((row.floor - mark.y) * 25.0 - F64(position.height)).abs() <= 0.001
+      and 0.0 < mark.x < width
+      and 0.0 < mark.y < row.height()
+  }
+}
+
+// Each mark is to the right of the one before it, and none runs off the side.
+spec fn runs_left_to_right(row: Row) -> Bool {
+  every step, mark in row.marks {
+    0.0 < mark.x < width and (step == 0 or row.marks[step - 1].x < mark.x)
+  }
+}
+
+fn traveling(action: Action, widest: Int) -> Row {
+  require 2400 <= widest <= 10_000 and action.distance() <= widest
+  claim result.action == action and shows_positions(result, widest)
+
+  scale = span / F64(widest)
   var row = Row { action, floor: headroom + F64(action.peak) / millimeters_per_pixel_up, marks: [] }
   row.marks = action.positions().map(
     position => vec(
@@ -53,6 +91,10 @@ fn traveling(action: Action, scale: F64) -> Row {
 
 // These frames would all fall on one mark. So they're set side by side, and dip as the body does.
 fn on_the_spot(actions: [Action], index: Int) -> Row {
+  require 0 <= index < actions.size
+  claim result.action == actions[index] and result.marks.size == result.action.length
+  claim runs_left_to_right(result)
+
   action = actions[index]
   pitch = min(widest_pitch, span / F64(action.length - 1))
   marks = List.filled_by(action.length, step => {
