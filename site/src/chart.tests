@@ -1,6 +1,10 @@
 import test_tabs { BrowserTab, css, open_tab, wait }
 
-import ./visitor { attribute, counter, draw, draw_one_jump }
+import ./scene { Scene }
+import ./sketches { ShortLine }
+import ./timing { Timing }
+import ./visitor { attribute, counter, draw, draw_one_jump, is_at, place_in, places }
+import ./work { Work }
 
 with test_tabs
 
@@ -71,4 +75,34 @@ test "a hand that runs on as it stops adds no row" {
   draw(tab, [(100, 10), (200, 200), (300, 10), (306, 10)])
   expect tab.texts(css(".chart-row .title")) == ["Crouch 1–9", "Jump 10–40", "Squash 41–47"]
   expect attribute(tab, ".pins", "d") == "M100.0 448.0l6 10h-12ZM306.0 448.0l6 10h-12Z"
+}
+
+test "for any line, the chart marks where the serval is on every frame" (
+  line: ShortLine,
+  timing: Timing,
+) {
+  set_time_limit(120s)
+  tab = open_tab("/#{Work { line, timing }.code()}")
+  scene = Scene(line, timing)
+  widest = max(2400, scene.actions.map(it => (it.to - it.from).abs()).max() else 0)
+  expect tab.count(css(".chart-row")) == scene.actions.size
+
+  for i, action in scene.actions {
+    drawn = places(tab, "#chart-rows li:nth-child({i + 1}) .marks")
+    expect drawn.size == action.length
+    for step, mark in drawn {
+      serval = scene.position(action.start + step)
+      if action.kind is :walk | :jump {
+        across = F64((serval.x - min(action.from, action.to)) * 240) / F64(widest)
+        expect is_at(mark, 24.0 + across, 22.0 + F64(action.peak - serval.height) / 25.0)
+      } else {
+        across = F64(step * 240) / F64(max(24, action.length - 1))
+        expect is_at(mark, 24.0 + across, mark.y) and 0.0 < mark.y < 44.0
+      }
+    }
+
+    chosen = action.length / 3
+    tab.type("Frame", "{action.start + chosen + 1}")
+    expect place_in(attribute(tab, ".now", "transform"), "(", ")") == drawn[chosen]
+  }
 }

@@ -1,6 +1,9 @@
 // Short ways for tests to write a line.
 import ./line { Height, Hold, Line, Point, Spot }
 
+// For tests that look at every frame, which a long line would make slow.
+pub type ShortLine = List<Point> where 2 <= it.size <= 6
+
 pub fn at(x: Spot, height: Height, hold: Hold = 0) -> Point { Point { x, height, hold } }
 
 // A round hump from 3 m to 6 m, with level ground on both sides, drawn by a hand that shakes.

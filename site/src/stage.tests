@@ -1,6 +1,9 @@
 import test_tabs { css, open_tab, wait }
 
+import ./sketches { ShortLine }
+import ./timing { Timing }
 import ./visitor { attribute, counter, draw, draw_one_jump, move_through, start_stroke, strip }
+import ./work { Work }
 
 with test_tabs
 
@@ -106,4 +109,27 @@ test "a hop and a leap each get their own pins, with the walk between them" {
   expect counter(tab) == "1 / 205" and tab.count(css(".pins")) == 2
   expect tab.count(css(`.pins[d="M200.0 448.0l6 10h-12ZM300.0 448.0l6 10h-12Z"]`)) == 1
   expect tab.count(css(`.pins[d="M700.0 448.0l6 10h-12ZM860.0 448.0l6 10h-12Z"]`)) == 1
+}
+
+test "for any line, the field has a dot for every frame, and the serval stands on them" (
+  line: ShortLine,
+  timing: Timing,
+) {
+  set_time_limit(120s)
+  tab = open_tab("/#{Work { line, timing }.code()}")
+  scene = Scene(line, timing)
+  expect tab.count(css(".stage .dots")) == scene.actions.size
+
+  for i, action in scene.actions {
+    dots = visitor.places(tab, ".stage :nth-child({i + 1} of .dots)")
+    expect dots.size == action.length
+    for step, dot in dots {
+      serval = scene.position(action.start + step)
+      expect visitor.is_at(dot, F64(serval.x) / 10.0, 440.0 - F64(serval.height) / 10.0)
+    }
+
+    chosen = action.length / 3
+    tab.type("Frame", "{action.start + chosen + 1}")
+    expect visitor.place_in(visitor.serval(tab), "(", ")") == dots[chosen]
+  }
 }

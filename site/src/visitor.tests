@@ -1,10 +1,30 @@
 // What page tests do to the page, and read back from it.
 import test_tabs { BrowserTab, css }
 
+import ./shapes { Vec, vec }
+
 pub fn counter(tab: BrowserTab) -> Text { tab.texts(css(".counter")).join("") }
 
 pub fn attribute(tab: BrowserTab, selector: Str, name: Str) -> Text {
   tab.attribute(css(selector), name) else panic("the attribute is missing")
+}
+
+// Reads the "x y" that's between `before` and `after`.
+pub fn place_in(text: Str, before: Str, after: Str) -> Vec {
+  rest = text.cut_text(before).1 else panic("there's no place")
+  numbers = rest.cut_text(after).0.split(' ').list().filter_map(it => it.to_float())
+  vec(numbers[0], numbers[1])
+}
+
+// Where each mark in a path of dots or ticks is.
+pub fn places(tab: BrowserTab, selector: Str) -> List<Vec> {
+  path = attribute(tab, selector, "d").replace("m0-5v10", "h0")
+  path.split('M').list()[1..].map(mark => place_in("M{mark}", "M", "h"))
+}
+
+// Pictures are written to a tenth of a unit.
+pub fn is_at(place: Vec, x: F64, y: F64) -> Bool {
+  place.x.is_near(x, 0.0501) and place.y.is_near(y, 0.0501)
 }
 
 // Where the serval is in the field's picture, and which way it faces.
