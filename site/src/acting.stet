@@ -14,6 +14,11 @@ pub data Cel { place: Vec, facing: F64, pose: Pose }
 pub fn Cel.transform(self) -> Text { "translate({pair(@place)}) scale({@facing.to_fixed(1)} -1)" }
 
 pub fn cel(scene: Scene, frame: Int) -> Cel {
+  // The field and the download both draw the serval here, in centimeters from the top left corner.
+  spec played = scene.position(frame)
+  claim (result.place.x * 10.0 - F64(played.x)).abs() <= 0.001
+  claim ((440.0 - result.place.y) * 10.0 - F64(played.height)).abs() <= 0.001
+
   index = scene.index_at(frame)
   step = frame - scene.actions[index].start
   position = scene.position(frame)
