@@ -4,12 +4,15 @@ import widgets/tooltips
 
 import ./chart { Chart }
 import ./close_up { CloseUp }
+import ./copying { BrowserCopier, Copier }
 import ./dials { Dials }
 import ./keys
 import ./layers { Layers }
 import ./stage { Stage }
 import ./toolbar { Toolbar }
 import ./transport { Transport }
+
+with Copier = BrowserCopier {}
 
 view Page() {
   <div class="page" on.keydown={keys.press(event)}>

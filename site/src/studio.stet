@@ -32,6 +32,9 @@ task open_link {
     return
   }
 
+  // A link that couldn't be copied is put in the address bar, and that shouldn't move the playhead.
+  if opened == @work { return }
+
   @history.change(edit @work.line, it => it = opened.line)
   @work.timing = opened.timing
   player.restart()

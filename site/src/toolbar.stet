@@ -5,6 +5,7 @@ import router
 import widgets/menus
 import widgets/toasts
 
+import ./copying { Copier }
 import ./examples { Example }
 import ./film
 import ./help { Help }
@@ -60,7 +61,7 @@ action copy_link() {
   skip if running
 
   link = "{window.location.origin}{window.location.pathname}#{studio.work.code()}"
-  if await Clipboard.write(link) {
+  if await Copier.write(link) is :copied {
     toasts.show("Copied a link to this animation.", kind: :success)
   } else {
     router.replace("#{studio.work.code()}")

@@ -1,5 +1,6 @@
 import test_tabs { open_tab }
 
+import ./copying { Copier }
 import ./visitor { choose_example, strip }
 
 with test_tabs
@@ -36,4 +37,48 @@ test "an animation of over a minute isn't downloaded, and the page says why" {
   tab.click("Download")
   expect tab.downloads().is_empty()
   expect tab.is_visible("Only an animation of up to a minute can be downloaded.")
+}
+
+const copied = "Copied a link to this animation."
+const not_copied = "This browser wouldn't copy the link, so it's in the address bar."
+
+type RefusingCopier {}
+
+RefusingCopier is Copier {
+  fn write(self, _text: Str) -> Copier.write { :refused }
+}
+
+test "a link that's copied is a whole address, and the page's own stays as it was" {
+  tab = open_tab("/")
+  tab.click("Copy link")
+  link = tab.copied() else panic("nothing was copied")
+  expect link.starts_with("http") and link.contains("/#") and tab.address() == "/"
+  expect tab.is_visible(copied) and not tab.is_visible(not_copied)
+}
+
+test "if the clipboard is refused, the link is in the address bar" with Copier = RefusingCopier {} {
+  tab = open_tab("/")
+  choose_example(tab, "Too low, then over")
+  for gravity in ["50", "60"] {
+    tab.type("Gravity", gravity)
+    expect tab.address() == "/"
+    tab.click("Copy link")
+    expect tab.is_visible(not_copied) and not tab.is_visible(copied) and tab.copied() is none
+
+    friend = open_tab(tab.address(), browser: "friend")
+    expect strip(friend) == "walk pause crouch jump squash walk"
+      and friend.value("Gravity") == gravity
+  }
+}
+
+test "a refused copy keeps the frame that was being looked at, and what can be redone"
+    with Copier = RefusingCopier {} {
+  tab = open_tab("/")
+  choose_example(tab, "Bounding")
+  tab.click("Undo line")
+  tab.type("Frame", "75")
+  tab.click("Copy link")
+  expect tab.is_visible(not_copied)
+  expect tab.is_disabled("Undo line") and tab.is_enabled("Redo line")
+  expect visitor.counter(tab) == "75 / 167" and tab.is_visible("Play")
 }
