@@ -59,6 +59,18 @@ test "a walk turns round where the line doubles back, but not for a slip of the 
   expect reading([at(5000, 0), at(6000, 0), at(5900, 0), at(7000, 0)]) == "walk 5000-7000"
 }
 
+test "a turn takes 25 cm out and 25 cm back, whichever way the walk goes" {
+  (way, out, back) = (each(-1, 1), each(249, 250), each(249, 250))
+  (turn, end) = (5000 + way * out, 5000 + way * (out - back))
+  expected = if min(out, back) == 250 {
+    "walk 5000-{turn}, walk {turn}-{end}"
+  } else {
+    "walk 5000-{end}"
+  }
+
+  expect reading([at(5000, 0), at(turn, 0), at(end, 0)]) == expected
+}
+
 test "every hold in the grass is one pause" (line: Line) {
   pauses = divide(line).filter(move => move.kind == :pause)
   expect pauses.map(move => line[move.first])

@@ -26,6 +26,21 @@ test "a quarter of the gravity keeps the serval up for twice as long" {
     == "crouch 0+9, jump 9+49, squash 58+7"
 }
 
+test "a jump's way down takes as long as a real fall, to the nearest frame" {
+  for gravity in 15..=200 {
+    for drawn in 801..=4400 by 59 {
+      timing = Timing { ..Feel.lifelike.timing, gravity }
+      jump = Scene([at(0, 0), at(900, drawn), at(2000, 0)], timing).actions[1]
+      fallen = [-0.5, 0.5].map(slack => {
+        seconds = (F64(jump.length / 2) + slack) / 24.0
+        98.1 * F64(gravity) * seconds * seconds / 2.0
+      })
+
+      expect fallen[0] <= F64(min(drawn, 3200)) <= fallen[1]
+    }
+  }
+}
+
 test "a hump that's too high is lowered" {
   expect Scene([at(0, 0), at(900, 4400), at(2000, 0)], Feel.moon.timing).actions[1].peak == 3200
 }
