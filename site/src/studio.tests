@@ -41,6 +41,35 @@ test "a change to a friend's work outlasts a reload" {
   expect strip(tab) == bounding and tab.value("Gravity") == "50"
 }
 
+test "a link plays from its start, and Undo brings back your own line" {
+  link = friends_link()
+  tab = open_tab("/")
+  choose_example(tab, "Too low, then over")
+  tab.type("Frame", "40")
+  tab.visit(link)
+  expect strip(tab) == bounding and tab.value("Frame") == "1" and tab.is_visible("Stop")
+  tab.click("Undo line")
+  expect strip(tab) == near_miss
+}
+
+test "a link to the line that's already open still brings its timing" {
+  link = friends_link()
+  tab = open_tab("/")
+  choose_example(tab, "Bounding")
+  tab.visit(link)
+  expect tab.value("Gravity") == "17"
+}
+
+test "undoing and redoing are saved too" {
+  tab = open_tab("/")
+  choose_example(tab, "Too low, then over")
+  choose_example(tab, "Bounding")
+  tab.click("Undo line")
+  expect strip(open_tab("/")) == near_miss
+  tab.click("Redo line")
+  expect strip(open_tab("/")) == bounding
+}
+
 test "a link that was cut short says so" {
   tab = open_tab(friends_link().first_bytes(200))
   expect tab.is_visible("That link couldn't be read. It may have been cut short.")
