@@ -22,6 +22,7 @@ pub spec fn is_read_fairly(line: Line, move: Move) -> Bool {
 
 pub fn divide(line: Line) -> List<Move> {
   claim every move in result { is_read_fairly(line, move) }
+  claim result.size <= 2 * line.size
 
   // No part of the line is left out or used twice.
   claim result.size > 0 and result[0].first == 0 and result[result.size - 1].last == line.size - 1
@@ -36,6 +37,8 @@ pub fn divide(line: Line) -> List<Move> {
 
   var moves = List<Move>(), at: Size = 0
   loop {
+    invariant moves.size <= 2 * at
+
     if line[at].is_rest() { moves.push(Move { kind: :pause, first: at, last: at }) }
     if at == line.size - 1 { return moves }
     move = next_move(line, at)

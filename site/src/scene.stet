@@ -16,6 +16,10 @@ pub type Scene { pub readonly line: Line, pub readonly actions: List<Action> }
 pub fn Scene.new(take line: Line, timing: Timing) -> Scene {
   claim result.line == line
 
+  // The rules say nothing of a scene that's never made, and a link can hold any line.
+  claim never panics
+  claim terminates
+
   divided = moves.divide(line)
   var actions = List<Action>()
   for i, move in divided {
@@ -25,6 +29,9 @@ pub fn Scene.new(take line: Line, timing: Timing) -> Scene {
     invariant every done in divided[..i] {
       if done.kind == :pause { rules.keeps_hold(line, done.first, actions) }
     }
+
+    // So the count of frames can't overflow.
+    invariant if actions.last() is some(latest) { 0 <= latest.start <= 1500 * i }
 
     add_move(edit actions, line, move, timing)
   }
@@ -46,6 +53,9 @@ fn add_move(edit actions: List<Action>, line: Line, move: Move, timing: Timing) 
       rules.keeps_hold(line, i, actions)
     }
   }
+
+  spec latest_start = (old actions).last()?.start else 0
+  claim latest_start <= actions[actions.size - 1].start <= latest_start + 1500
 
   (from, to) = (line[move.first].x, line[move.last].x)
   start = actions.last()?.end() else 0
