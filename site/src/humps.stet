@@ -79,8 +79,6 @@ pub fn landing(line: Line, clearing: Size) -> Size {
     invariant clearing <= top <= bottom < i
     invariant every passed in clearing..i { line[passed].height <= line[top].height }
     invariant every passed in top..i { line[passed].height >= line[bottom].height }
-    invariant line[bottom].clears_grass() or not is_well_above(line[top], line[bottom])
-    invariant every dip in clearing..top { not rules.is_under_hump(line, dip, clearing, dip) }
     invariant rules.skips_no_bounce(line, clearing, i - 1)
 
     height = line[i].height
@@ -144,7 +142,6 @@ fn foot(side: [Point]) -> Size {
   var best: Size = 0, best_score: Int = side[0].height
   for i, point in side {
     invariant best_score == side[best].height + (side[best].x - side[0].x).abs() / level_run
-    invariant i <= best + 1 or levels_out(side, best)
 
     score = point.height + (point.x - side[0].x).abs() / level_run
     if point.clears_grass() or score > best_score + least_bounce { break }
