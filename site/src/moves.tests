@@ -110,3 +110,11 @@ test "a takeoff takes in a ledge of just 1 m, or a wider one if no hump has come
   expect reading([at(3000, 100), at(3100, 700), at(4300, 700), at(5000, 2000), at(6000, 100)])
     == "jump 3000-6000"
 }
+
+// This is the other case in README.md's open question.
+test "a first takeoff takes in a walk out and back, but not one that strays over 1.5 m" {
+  hump: List<Point> = [at(3000, 100), at(2500, 2000), at(2000, 100)]
+  expect reading([at(3000, 0), at(4500, 100)] + hump) == "jump 3000-2000"
+  expect reading([at(3000, 0), at(4510, 100)] + hump)
+    == "walk 3000-4510, walk 4510-3000, jump 3000-2000"
+}
