@@ -18,24 +18,66 @@ The page is written in Stet, whose pages are experimental. It has only been trie
 
 ## An open question
 
-Should the line's first takeoff leave a level ledge to be walked? If the line steps up in the grass, runs level for just over 1 m and then jumps, a first jump can take off before the step. Later jumps don't, since such a stretch has to be walked once a hump has come down.
+Should the line's first takeoff leave a level ledge to be walked? If the line steps up in the grass, runs level for just over 1 m and then jumps, a first jump can take off before the step. Later jumps don't, since such a stretch has to be walked once a hump has come down. For the same reason, a first jump can swallow a walk of about 1.5 m out and back, if the line comes back higher than it set out. Both are left as they are, since an earlier ticket asked that takeoffs stay. To walk them, remove `is_first_hump` from humps.stet.
 
 ## The rules
 
-These are **proved**, for every line and every setting of the sliders:
+These are **proved**, for every line and every setting of the sliders.
 
+### Frames
+
+- Every line makes a scene. Making it never panics or hangs.
 - Every frame belongs to exactly one action. Each action starts on the frame after the one before it, and from the spot where that one ended.
+- The serval starts where the line starts, and ends where it ends.
+- Every jump has a crouch before it and a squash after it.
+- Every hold in the grass has a pause at its spot, which lasts as long, and for at least two frames. There's no pause anywhere else.
+
+### Where a jump begins and ends
+
+These go by the line's points, and not by the ink between them. Slopes are measured to within a millimeter of height.
+
 - A stretch of the line becomes a jump only if it rises above the grass, and every point above the grass is part of a jump.
-- A jump's first and last frames are on the ground, directly under the two ends of its stretch of the line. Its middle frame is above the grass.
+- Before it clears the grass, any jump, even the first, takes in only a run-up of 20 cm and the side of its hump. Against a slope of one in six down from the hump's nearest point in the grass, a side is lowest at its foot, and is nowhere over 25 cm above. So a takeoff is no further from that point than 20 cm plus six times the climb to it.
+- A walk never ends partway up a hump, on a climb of over one in six, unless the line pauses, ends or turns back there.
+- If the line comes back into the grass and spreads over more than 1 m, in any shape, the jump takes in only the side of its hump and a run-out of 20 cm. So such a dip always splits a jump.
+- A dip of 25 cm or more below two points that clear the grass splits a jump too.
+- No wobble splits a jump. It lands only at a pause, at the line's end, in a dip of over 1 m, or 25 cm or more below its top. Unless the line pauses or ends there, it's no longer falling by over one in six, and above the grass it goes on to climb 25 cm.
 - Once a hump has come down, no jump takes in a level stretch of more than 1 m in the grass. Level means that no point of it is on a slope of over one in six from either of its ends.
 - A run-out is never a walk of its own. If a jump lands in the grass, and not at a pause or the line's end, the line gets more than 20 cm away or leaves the grass before it next pauses or ends.
-- A jump falls with steady gravity, to within rounding. No action overshoots its ends or takes the serval's position below the ground.
-- Every jump has a crouch before it and a squash after it.
-- The serval starts where the line starts, and ends where it ends.
-- The chart's layout has a row for each action, with as many marks as it has frames. Where they go is only tested.
+
+### The arc
+
+- A jump's first and last frames are on the ground, directly under the two ends of its stretch of the line.
+- Its middle frame is just as high as that stretch's highest point, up to 3.2 m, and no frame is higher.
+- It crosses at an even pace, to within a millimeter, and falls with steady gravity, to within rounding.
+- No action overshoots its ends or takes the serval's position below the ground.
+
+### What's shown and shared
+
+- The chart's layout has a row for each action, with as many marks as it has frames.
+- In a walk's or a jump's row, each mark is where the serval is on that frame, and is inside the row. All those rows have the same scales. In the other rows, the marks run from left to right and don't leave the sides.
+- The place that's worked out for each drawing of the serval, in the field or a download, is its position on that frame.
 - The code in a link reads back as the same line and timing.
 
-The proofs don't say that the code never panics, or what the views draw. So these are **only tested**: just where a rough hump begins and ends, and which dips split a jump; how many frames each action gets; where pauses and turns are found; the poses; drawing with a pointer; what the field, the chart and the notes show; and Undo, saving, opening a link and downloading.
+### Where the proofs stop
+
+They begin with the line's points and end with values. They don't say what the views draw or what's written in the SVG, or that playing a scene and laying it out never panic. Indexes and ranges that aren't proved are checked at run time.
+
+These are **only tested**, on generated lines as well as fixed ones:
+
+- that the chart and the field draw every frame's mark in its place, and that the serval stands on them
+- that a download has every frame at its time and in its place
+- that a short run-up joins its jump
+- that a hold makes no more than one pause
+
+These are **only tested**, on chosen cases:
+
+- which foot a hump gets if it levels out more than once
+- how many frames a walk, a crouch, a jump or a squash gets, and where a walk turns
+- the poses, and how far the chart's rings dip
+- drawing with a pointer, and what counts as a hold
+- the notes, and the rest of what the field and the chart show
+- Undo, saving, and opening or copying a link. A refused clipboard is tested with a fake one.
 
 ## Where the brief was silent
 
@@ -49,6 +91,7 @@ The proofs don't say that the code never panics, or what the views draw. So thes
 - A hold of 0.4 s or more is a pause, which lasts as long, up to 3 s. A hold above the grass is ignored.
 - A line has at most 800 points, and a download lasts at most a minute.
 - One piece of work is saved, which is the last that was changed in any tab. Opening a link doesn't replace it until you change something.
+- If the browser won't copy a link, it's put in the address bar, and the animation stays where it was.
 
 ## The code
 
@@ -62,6 +105,7 @@ It's all in site/src.
 | poses, acting, serval, effects, field, shapes | Turn a frame into shapes |
 | spacing, lessons, film, work, examples | Make the chart's layout, the notes, the download, the link and the examples |
 | studio, player, drawing, keys | Hold the page's state |
+| copying | Puts the clipboard behind a port, which a test can fake |
 | app and the rest | Draw the views |
 
 It uses Stet's look, icons, menus, dialog, toasts, tooltips, shortcuts and extra/undo. It leaves out extra/data_table, since the chart is a list of drawings that only makes sense in order of time; extra/zoomable, since a drag on the field has to draw and not pan; and extra/panes, since the chart has a fixed scale and moves below the field on a phone.
