@@ -18,15 +18,16 @@ pub fn in_centimeters(points: [(Int, Int)]) -> Line {
   points.map(((x, height)) => at(x * 10, height * 10))
 }
 
-// The same line, with a point about every 5 cm across, as a pen would leave it.
+// The same line, with a point about every 5 cm along it, as a pen would leave it.
 pub fn traced(corners: Line) -> Line {
   var points: List<Point> = [corners[0]]
   for i in 1..corners.size {
     (from, to) = (corners[i - 1], corners[i])
-    steps = (to.x - from.x).abs() / 50
+    (across, up) = (to.x - from.x, to.height - from.height)
+    length = F64(across * across + up * up).sqrt().to_int() else panic("a length is finite")
+    steps = length / 50
     for step in 1..steps {
-      x = from.x + (to.x - from.x) * step / steps
-      points.push(at(x, from.height + (to.height - from.height) * step / steps))
+      points.push(at(from.x + across * step / steps, from.height + up * step / steps))
     }
 
     points.push(to)
