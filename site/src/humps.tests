@@ -150,3 +150,65 @@ test "a jump lands where the line stops just if it stays within 20 cm of the foo
   stays_near = tail.all(((x, _)) => 2800 <= x <= 3200)
   expect jumps(line) == [(1000, if stays_near { Int(line[stop].x) } else { 3000 })]
 }
+
+// A line with just these points, and the same line as a pointer would give it.
+fn drawings(points: [(Int, Int)]) -> List<Line> {
+  corners = in_centimeters(points)
+  [corners, traced(corners)]
+}
+
+test "a leap back the way it came takes off where the line turns" {
+  for line in drawings([(50, 10), (600, 10), (400, 120), (200, 10)]) {
+    expect sheet(line) == "walk 600 (93), jump 200 (25): 134"
+  }
+
+  for line in drawings([(950, 10), (400, 10), (600, 120), (800, 10)]) {
+    expect sheet(line) == "walk 400 (93), jump 800 (25): 134"
+  }
+}
+
+test "a short walk back under a hump is kept" {
+  for line in drawings([(200, 10), (400, 120), (600, 10), (510, 10)]) {
+    expect sheet(line) == "jump 600 (25), walk 510 (19): 60"
+    expect sheet(line.reversed()) == "walk 600 (19), jump 200 (25): 60"
+  }
+}
+
+test "a short walk between two humps is kept, whichever of them it passes under" {
+  for line in drawings([(100, 10), (200, 200), (300, 10), (380, 10), (180, 120), (20, 10)]) {
+    expect sheet(line) == "jump 300 (31), walk 380 (17), jump 20 (25): 105"
+  }
+
+  for line in drawings([(200, 10), (400, 120), (600, 10), (520, 10), (720, 200), (900, 10)]) {
+    expect sheet(line) == "jump 600 (25), walk 520 (17), jump 900 (31): 105"
+  }
+}
+
+test "a run-up or a run-out under a hump is part of the jump, up to 20 cm" {
+  for line in drawings([(580, 10), (600, 10), (400, 120), (200, 10)]) {
+    expect sheet(line) == "jump 200 (25): 41"
+    expect sheet(line.reversed()) == "jump 580 (25): 41"
+  }
+
+  for line in drawings([(579, 10), (600, 10), (400, 120), (200, 10)]) {
+    expect sheet(line) == "walk 600 (6), jump 200 (25): 47"
+    expect sheet(line.reversed()) == "jump 600 (25), walk 579 (6): 47"
+  }
+}
+
+test "a side that bulges is all part of its hump" {
+  for line in drawings([
+    (50, 10), (300, 10), (270, 70), (400, 200), (530, 70), (500, 10), (900, 10),
+  ]) {
+    expect sheet(line) == "walk 300 (45), jump 500 (31), walk 900 (69): 161"
+  }
+}
+
+test "a walk out and back is kept, even if it comes back at another height" {
+  (turn, frames, total) = each((420, 24, 95), (390, 19, 85))
+  walks = "walk {turn} ({frames}), walk 300 ({frames})"
+  for line in drawings([(300, 10), (turn, 20), (300, 30), (250, 200), (200, 10)]) {
+    expect sheet(line) == "{walks}, jump 200 (31): {total}"
+    expect sheet(line.reversed()) == "jump 300 (31), {walks}: {total}"
+  }
+}

@@ -111,10 +111,9 @@ test "a takeoff takes in a ledge of just 1 m, or a wider one if no hump has come
     == "jump 3000-6000"
 }
 
-// This is the other case in README.md's open question.
-test "a first takeoff takes in a walk out and back, but not one that strays over 1.5 m" {
+test "a first takeoff leaves a walk out and back, however far it strays" {
   hump: List<Point> = [at(3000, 100), at(2500, 2000), at(2000, 100)]
-  expect reading([at(3000, 0), at(4500, 100)] + hump) == "jump 3000-2000"
-  expect reading([at(3000, 0), at(4510, 100)] + hump)
-    == "walk 3000-4510, walk 4510-3000, jump 3000-2000"
+  turn = each(4500, 4510)
+  expect reading([at(3000, 0), at(turn, 100)] + hump)
+    == "walk 3000-{turn}, walk {turn}-3000, jump 3000-2000"
 }

@@ -1,7 +1,7 @@
 import test_tabs { css, open_tab, wait }
 
-import ./sketches { ShortLine }
-import ./timing { Timing }
+import ./sketches { ShortLine, in_centimeters, traced }
+import ./timing { Feel, Timing }
 import ./visitor { attribute, counter, draw, draw_one_jump, move_through, start_stroke, strip }
 import ./work { Work }
 
@@ -109,6 +109,13 @@ test "a hop and a leap each get their own pins, with the walk between them" {
   expect counter(tab) == "1 / 205" and tab.count(css(".pins")) == 2
   expect tab.count(css(`.pins[d="M200.0 448.0l6 10h-12ZM300.0 448.0l6 10h-12Z"]`)) == 1
   expect tab.count(css(`.pins[d="M700.0 448.0l6 10h-12ZM860.0 448.0l6 10h-12Z"]`)) == 1
+}
+
+test "a leap back the way it came has its pins at the two feet of the hump" {
+  line = traced(in_centimeters([(50, 10), (600, 10), (400, 120), (200, 10)]))
+  tab = open_tab("/#{Work { line, timing: Feel.lifelike.timing }.code()}")
+  expect attribute(tab, ".pins", "d") == "M600.0 448.0l6 10h-12ZM200.0 448.0l6 10h-12Z"
+  expect strip(tab) == "walk crouch jump squash" and counter(tab) == "1 / 134"
 }
 
 test "for any line, the field has a dot for every frame, and the serval stands on them" (
