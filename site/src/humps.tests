@@ -212,3 +212,36 @@ test "a walk out and back is kept, even if it comes back at another height" {
     expect sheet(line.reversed()) == "jump 300 (31), {walks}: {total}"
   }
 }
+
+type Across = Int where -1200 <= it <= 1200
+type Tilt = Int where -10 <= it <= 10
+type Strides = List<(Across, Tilt)> where it.size <= 4
+type LowInGrass = Int where 0 <= it <= 550
+
+// Level line that goes on from `start`. A tilt of 10 is a slope of one in six.
+fn wander(start: Point, strides: Strides) -> List<Point> {
+  var points: List<Point> = [start]
+  for (across, tilt) in strides {
+    tip = points[points.size - 1]
+    points.push(at(tip.x + across, (tip.height + across.abs() * tilt / 60).clamp(0, 800)))
+  }
+
+  points
+}
+
+test "level line never moves a foot, whichever way it wanders and the hump's side leans" (
+  peak: AboveGrass,
+  level: LowInGrass,
+  lean: Across,
+  strides: Strides,
+) {
+  walk = wander(at(5000, level), strides)
+  corners: Line = [at(3000, 0), at(5000 + lean, peak)] + walk
+  end = Int(walk[walk.size - 1].x)
+  is_run_out = walk.all(point => (point.x - 5000).abs() <= 200)
+  is_run_up = walk.all(point => (point.x - end).abs() <= 200)
+  for line in [corners, traced(corners)] {
+    expect jumps(line) == [(3000, if is_run_out { end } else { 5000 })]
+    expect jumps(line.reversed()) == [(if is_run_up { end } else { 5000 }, 3000)]
+  }
+}

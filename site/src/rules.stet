@@ -71,6 +71,7 @@ pub spec fn has_fair_ends(line: Line, jump: Move) -> Bool {
   jump.last < line.size
     and takes_off_at_foot(line, jump.first)
     and lands_in_wide_dips(line, jump.first, jump.last)
+    and lands_in_deep_dips(line, jump.first, jump.last)
     and skips_no_walk(line, jump.first, jump.last)
     and skips_no_bounce(line, jump.first, jump.last)
     and (is_stop(line, jump.last) or has_come_down(line, jump.first, jump.last))
@@ -123,14 +124,37 @@ pub spec fn starts_wide_dip(line: [Point], edge: Int) -> Bool {
   }
 }
 
-// A hump's side goes down through the grass from `edge` to `foot`, in either direction. Against a
-// slope of one in six from the edge, its foot is its lowest point, and none is over 25 cm above.
+// A deep dip is no wobble either, so there too a jump takes in only its way down and a run-out.
+pub spec fn lands_in_deep_dips(line: Line, first: Size, last: Size) -> Bool {
+  every edge in first + 1..=last {
+    if starts_deep_dip(line, first, edge) {
+      any foot in edge..=last { falls_to(line, edge, foot) and stays_near(line, foot, last) }
+    }
+  }
+}
+
+// The line comes back into the grass at `edge`. Before it leaves, it gets 25 cm or more below its
+// highest point since `first`.
+pub spec fn starts_deep_dip(line: [Point], first: Int, edge: Int) -> Bool {
+  0 < edge < line.size and line[edge - 1].height > grass_height and any low in edge..line.size {
+    is_in_grass(line, edge, low) and is_under_hump(line, low, first, edge)
+  }
+}
+
+// A hump's side goes down through the grass from `edge` to `foot`, in either direction. None of it
+// is over 25 cm above a slope of one in six from the edge.
 pub spec fn is_side(line: [Point], edge: Int, foot: Int) -> Bool {
+  falls_to(line, edge, foot) and every i in min(edge, foot)..=max(edge, foot) {
+    sixths_above_slope(line[edge], line[i]) < 6 * 251
+  }
+}
+
+// From every point on the way there, `foot` is down a slope of over one in six, to the left or to
+// the right. So the line doesn't get there by running level.
+pub spec fn falls_to(line: [Point], edge: Int, foot: Int) -> Bool {
   is_in_grass(line, min(edge, foot), max(edge, foot))
     and every i in min(edge, foot)..=max(edge, foot) {
-      sixths_above_slope(line[edge], line[i]) < 6 * 251
-        and (i == foot
-          or sixths_above_slope(line[edge], line[foot]) < sixths_above_slope(line[edge], line[i]))
+      i == foot or sixths_above_slope(line[i], line[foot]) < 0
     }
 }
 
@@ -170,6 +194,11 @@ spec fn is_level_stretch(line: [Point], from: Int, to: Int) -> Bool {
         and is_level(line[from], line[i])
         and is_level(line[to], line[i])
     }
+}
+
+// It stays in the grass, and never slopes by over one in six, whichever way it runs.
+pub spec fn stays_level(line: [Point], from: Int, to: Int) -> Bool {
+  is_in_grass(line, from, to) and every i in from..to { is_level(line[i], line[i + 1]) }
 }
 
 spec fn is_level(a: Point, b: Point) -> Bool {

@@ -173,6 +173,26 @@ pub proof fn jumps_start_near_their_humps(scene: Scene, index: Size, edge: Size,
   claim (scene.actions[index].from - scene.line[edge].x).abs() <= 200 + 6 * climb
 }
 
+// A jump never begins by flying over a level walk, whichever way that runs. It's a run-up at most.
+pub proof fn takeoffs_leave_level_walks(scene: Scene, index: Size, to: Size) {
+  require index < scene.actions.size and scene.actions[index].kind == :jump
+  require rules.stays_level(scene.line, scene.actions[index].move.first, to)
+
+  claim rules.stays_near(scene.line, scene.actions[index].move.first, to)
+}
+
+// Nor does it end with one. Unless its dip is a wobble, any level line there is part of a run-out.
+pub proof fn landings_leave_level_walks(scene: Scene, index: Size, edge: Size, from: Size) {
+  require index < scene.actions.size and scene.actions[index].kind == :jump
+  require scene.actions[index].move.first < edge <= from
+  require rules.stays_level(scene.line, from, scene.actions[index].move.last)
+  require rules.starts_wide_dip(scene.line, edge)
+    or rules.starts_deep_dip(scene.line, scene.actions[index].move.first, edge)
+
+  spec last = scene.actions[index].move.last
+  claim any foot in edge..=from { rules.stays_near(scene.line, foot, last) }
+}
+
 // Two humps are never flown as one if there's more than 1 m of line in the grass between them,
 // whatever its shape.
 pub proof fn wide_dips_split_jumps(scene: Scene, index: Size, from: Size, to: Size) {
