@@ -18,7 +18,7 @@ The page is written in Stet, whose pages are experimental. It has only been trie
 
 ## An open question
 
-Should the line's first takeoff leave a level ledge to be walked? If the line steps up in the grass, runs level for just over 1 m and then jumps, a first jump can take off before the step. Later jumps don't, since such a stretch has to be walked once a hump has come down. For the same reason, a first jump can swallow a walk of about 1.5 m out and back, if the line comes back higher than it set out. Both are left as they are, since an earlier ticket asked that takeoffs stay. To walk them, remove `is_first_hump` from humps.stet.
+Should the line's first takeoff leave a level ledge to be walked? If the line steps up in the grass, runs level for just over 1 m and then jumps, a first jump can take off before the step. Later jumps don't, since such a stretch has to be walked once a hump has come down. It's left as it is, since an earlier ticket asked that takeoffs stay. To walk it, remove `is_first_hump` from humps.stet.
 
 ## The rules
 
@@ -84,7 +84,8 @@ These are **only tested**, on chosen cases:
 - The field is 10 m wide, its grass is 80 cm tall, and there are 24 frames a second. A hump that only touches the tips of the grass is a walk.
 - A spot is a place along the ground. If the line starts, ends or bounces in the air, the serval uses the ground directly below.
 - Take the line's points from where it comes back into the grass until it next rises above it, or ends. If they spread over more than 1 m of ground, the jump lands at the foot of its hump, however low that was. Otherwise, or above the grass, a dip of less than 25 cm is a wobble, and doesn't split a jump.
-- A hump's foot is where the line levels out, to a slope of one in six or less. If the line then goes more than 1 m without falling faster than that, a later drop is no part of the hump. The same goes, backward, for every takeoff but the line's first.
+- A hump's foot is where the line levels out, to a slope of one in six or less, whichever way it runs from there. Line that stays level never moves a foot, even if it passes back under the hump, or goes out and comes back at another height. It's walked, and turns where any walk would. A side that bulges, and curves back under its hump while it's still steep, is all part of the hump.
+- If the line levels out and then goes more than 1 m without falling faster than that, a later drop is no part of the hump. The same goes, backward, for every takeoff but the line's first.
 - A run-up of 20 cm or less counts as part of the jump. So does a run-out: if the line goes on from a hump's foot to a pause or to its end, and stays in the grass and within 20 cm across of that foot, the serval lands at the pause or the end.
 - A jump is as high as its hump, up to 3.2 m. Its time in the air comes from that height and from gravity.
 - The crouch and the squash are actions of their own.

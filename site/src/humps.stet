@@ -131,7 +131,8 @@ fn spread(points: [Point]) -> Int {
 }
 
 // Follows one side of a hump down through the grass, and returns where it levels out. That's the
-// lowest point, once each has been marked up for how far out it lies.
+// lowest point, once each has been marked up for all the ground that the line has covered to get
+// there. Going back counts as much as going out, so level line never scores lower.
 fn foot(side: [Point]) -> Size {
   require side.size > 0
   claim result < side.size
@@ -139,11 +140,10 @@ fn foot(side: [Point]) -> Size {
   claim side[0].clears_grass() or rules.is_side(side, 0, result)
   claim side[0].clears_grass() or side[result].is_rest() or levels_out(side, result)
 
-  var best: Size = 0, best_score: Int = side[0].height
+  var best: Size = 0, best_score: Int = side[0].height, covered = 0
   for i, point in side {
-    invariant best_score == side[best].height + (side[best].x - side[0].x).abs() / level_run
-
-    score = point.height + (point.x - side[0].x).abs() / level_run
+    if i > 0 { covered += (point.x - side[i - 1].x).abs() }
+    score = point.height + covered / level_run
     if point.clears_grass() or score > best_score + least_bounce { break }
     if score < best_score { (best, best_score) = (i, score) }
     if point.is_rest() { break }
