@@ -216,7 +216,6 @@ test "a walk out and back is kept, even if it comes back at another height" {
 type Across = Int where -1200 <= it <= 1200
 type Tilt = Int where -10 <= it <= 10
 type Strides = List<(Across, Tilt)> where it.size <= 4
-type LowInGrass = Int where 0 <= it <= 550
 
 // Level line that goes on from `start`. A tilt of 10 is a slope of one in six.
 fn wander(start: Point, strides: Strides) -> List<Point> {
@@ -231,7 +230,7 @@ fn wander(start: Point, strides: Strides) -> List<Point> {
 
 test "level line never moves a foot, whichever way it wanders and the hump's side leans" (
   peak: AboveGrass,
-  level: LowInGrass,
+  level: InGrass,
   lean: Across,
   strides: Strides,
 ) {
@@ -241,7 +240,30 @@ test "level line never moves a foot, whichever way it wanders and the hump's sid
   is_run_out = walk.all(point => (point.x - 5000).abs() <= 200)
   is_run_up = walk.all(point => (point.x - end).abs() <= 200)
   for line in [corners, traced(corners)] {
-    expect jumps(line) == [(3000, if is_run_out { end } else { 5000 })]
+    dip = line[(line.find_last_where(point => point.height > 800) else panic("no hump")) + 1..]
+    is_wobble = dip.all(a => peak - a.height < 250 and dip.all(b => a.x - b.x <= 1000))
+    expect jumps(line) == [(3000, if is_run_out or is_wobble { end } else { 5000 })]
     expect jumps(line.reversed()) == [(if is_run_up { end } else { 5000 }, 3000)]
   }
+}
+
+test "a walk that sinks gently after a low hop is kept, unless it's only a wobble" {
+  for line in drawings([(300, 70), (350, 90), (400, 70), (470, 65)]) {
+    expect sheet(line) == "jump 400 (21), walk 470 (16): 53"
+  }
+
+  for line in drawings([(300, 70), (350, 90), (400, 70), (470, 66)]) {
+    expect sheet(line) == "jump 470 (21): 37"
+  }
+}
+
+test "a low hop doesn't land at a wobble on its way down" {
+  for line in drawings([(300, 10), (350, 82), (370, 60), (420, 79), (440, 10)]) {
+    expect sheet(line) == "jump 440 (21): 37"
+  }
+}
+
+test "a side that's only just steeper than one in six is followed to its foot" {
+  line = traced([at(3000, 0), at(4501, 801), at(5000, 711), at(3999, 711)])
+  expect jumps(line) == [(3000, 5000)]
 }
