@@ -154,7 +154,7 @@ pub spec fn is_side(line: [Point], edge: Int, foot: Int) -> Bool {
 pub spec fn falls_to(line: [Point], edge: Int, foot: Int) -> Bool {
   is_in_grass(line, min(edge, foot), max(edge, foot))
     and every i in min(edge, foot)..=max(edge, foot) {
-      i == foot or sixths_above_slope(line[i], line[foot]) < 0
+      i == foot or falls_steeply(line[i], line[foot])
     }
 }
 
@@ -243,8 +243,8 @@ spec fn rises_again(line: Line, dip: Size) -> Bool {
   }
 }
 
-// By more than one in six, with a millimeter allowed for rounding.
-pub spec fn falls_steeply(from: Point, to: Point) -> Bool { sixths_above_slope(from, to) <= -6 }
+// By more than one in six.
+pub spec fn falls_steeply(from: Point, to: Point) -> Bool { sixths_above_slope(from, to) < 0 }
 
 // Unless a jump lands at a pause, the line leaves the grass or gets more than 20 cm away before it
 // next pauses or ends.
