@@ -34,7 +34,7 @@ These are **proved**, for every line and every setting of the sliders.
 
 ### Where a jump begins and ends
 
-These go by the line's points, and not by the ink between them. Slopes are measured to within a millimeter of height.
+These go by the line's points, and not by the ink between them.
 
 - A stretch of the line becomes a jump only if it rises above the grass, and every point above the grass is part of a jump.
 - Before it clears the grass, any jump, even the first, takes in only a run-up of 20 cm and the side of its hump. Against a slope of one in six down from the hump's nearest point in the grass, a side is lowest at its foot, and is nowhere over 25 cm above. So a takeoff is no further from that point than 20 cm plus six times the climb to it.

@@ -140,11 +140,11 @@ fn foot(side: [Point]) -> Size {
   claim side[0].clears_grass() or rules.is_side(side, 0, result)
   claim side[0].clears_grass() or side[result].is_rest() or levels_out(side, result)
 
-  var best: Size = 0, best_score: Int = side[0].height, covered = 0
+  var best: Size = 0, best_score = side[0].height * level_run, covered = 0
   for i, point in side {
     if i > 0 { covered += (point.x - side[i - 1].x).abs() }
-    score = point.height + covered / level_run
-    if point.clears_grass() or score > best_score + least_bounce { break }
+    score = point.height * level_run + covered
+    if point.clears_grass() or (score - best_score) / level_run > least_bounce { break }
     if score < best_score { (best, best_score) = (i, score) }
     if point.is_rest() { break }
   }
