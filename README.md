@@ -41,7 +41,7 @@ These go by the line's points, and not by the ink between them.
 - A walk never ends partway up a hump, on a climb of over one in six, unless the line pauses, ends or turns back there.
 - If the line comes back into the grass and spreads over more than 1 m, in any shape, the jump takes in only the side of its hump and a run-out of 20 cm. So such a dip always splits a jump.
 - A dip of 25 cm or more below two points that clear the grass splits a jump too.
-- No wobble splits a jump. It lands only at a pause, at the line's end, in a dip of over 1 m, or 25 cm or more below its top. Unless the line pauses or ends there, it's no longer falling by over one in six, and above the grass it goes on to climb 25 cm.
+- No wobble splits a jump. It lands only at a pause, at the line's end, or in a dip that's over 1 m wide or gets 25 cm or more below its top. Unless the line pauses or ends there, it's no longer falling by over one in six, and above the grass it goes on to climb 25 cm.
 - Once a hump has come down, no jump takes in a level stretch of more than 1 m in the grass. Level means that no point of it is on a slope of over one in six from either of its ends.
 - A run-out is never a walk of its own. If a jump lands in the grass, and not at a pause or the line's end, the line gets more than 20 cm away or leaves the grass before it next pauses or ends.
 
@@ -83,7 +83,7 @@ These are **only tested**, on chosen cases:
 
 - The field is 10 m wide, its grass is 80 cm tall, and there are 24 frames a second. A hump that only touches the tips of the grass is a walk.
 - A spot is a place along the ground. If the line starts, ends or bounces in the air, the serval uses the ground directly below.
-- Take the line's points from where it comes back into the grass until it next rises above it, or ends. If they spread over more than 1 m of ground, the jump lands at the foot of its hump, however low that was. Otherwise, or above the grass, a dip of less than 25 cm is a wobble, and doesn't split a jump.
+- Take the line's points from where it comes back into the grass until it next rises above it, or ends. If they spread over more than 1 m of ground, or get 25 cm or more below the hump's top, the jump lands at the foot of its hump, however low that was. Otherwise, or above the grass, a dip of less than 25 cm is a wobble, and doesn't split a jump.
 - A hump's foot is where the line levels out, to a slope of one in six or less, whichever way it runs from there. Line that stays level never moves a foot, even if it passes back under the hump, or goes out and comes back at another height. It's walked, and turns where any walk would. A side that bulges, and curves back under its hump while it's still steep, is all part of the hump.
 - If the line levels out and then goes more than 1 m without falling faster than that, a later drop is no part of the hump. The same goes, backward, for every takeoff but the line's first.
 - A run-up of 20 cm or less counts as part of the jump. So does a run-out: if the line goes on from a hump's foot to a pause or to its end, and stays in the grass and within 20 cm across of that foot, the serval lands at the pause or the end.

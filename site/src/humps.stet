@@ -90,10 +90,9 @@ pub fn landing(line: Line, clearing: Size) -> Size {
     if line[i - 1].clears_grass() and not line[i].clears_grass() {
       dip = line[i..(next_clearing(line, i) else line.size)]
       if spread(dip) > widest_wobble { return i + foot(dip[..=slope_end(dip)]) }
-    }
-
-    if is_well_above(line[top], line[i]) and not line[i].clears_grass() {
-      return i + foot(line[i..])
+      if dip.find_where(point => is_well_above(line[top], point)) is some(fallen) {
+        return i + foot(dip, wobbles_until: fallen)
+      }
     }
 
     if height > line[top].height { (top, bottom) = (i, i) }
@@ -132,19 +131,22 @@ fn spread(points: [Point]) -> Int {
 
 // Follows one side of a hump down through the grass, and returns where it levels out. That's the
 // lowest point, once each has been marked up for all the ground that the line has covered to get
-// there. Going back counts as much as going out, so level line never scores lower.
-fn foot(side: [Point]) -> Size {
+// there. Going back counts as much as going out, so level line never scores lower. The search ends
+// where the score has risen by a bounce, but not before the point at `wobbles_until`.
+fn foot(side: [Point], wobbles_until: Size = 0) -> Size {
   require side.size > 0
+  proved require every point in side { not point.clears_grass() }
   claim result < side.size
-  claim every i in 0..result { not side[i].clears_grass() and not side[i].is_rest() }
-  claim side[0].clears_grass() or rules.is_side(side, 0, result)
-  claim side[0].clears_grass() or side[result].is_rest() or levels_out(side, result)
+  claim every i in 0..result { not side[i].is_rest() }
+  claim rules.falls_to(side, 0, result)
+  claim wobbles_until > 0 or rules.is_side(side, 0, result)
+  claim side[result].is_rest() or levels_out(side, result)
 
   var best: Size = 0, best_score = side[0].height * level_run, covered = 0
   for i, point in side {
     if i > 0 { covered += (point.x - side[i - 1].x).abs() }
     score = point.height * level_run + covered
-    if point.clears_grass() or (score - best_score) / level_run > least_bounce { break }
+    if i >= wobbles_until and (score - best_score) / level_run > least_bounce { break }
     if score < best_score { (best, best_score) = (i, score) }
     if point.is_rest() { break }
   }

@@ -235,7 +235,8 @@ test "level line never moves a foot, whichever way it wanders and the hump's sid
   strides: Strides,
 ) {
   walk = wander(at(5000, level), strides)
-  corners: Line = [at(3000, 0), at(5000 + lean, peak)] + walk
+  widest_lean = 5 * (peak - level)  // Any more, and the side itself could be level.
+  corners: Line = [at(3000, 0), at(5000 + lean.clamp(-widest_lean, widest_lean), peak)] + walk
   end = Int(walk[walk.size - 1].x)
   is_run_out = walk.all(point => (point.x - 5000).abs() <= 200)
   is_run_up = walk.all(point => (point.x - end).abs() <= 200)

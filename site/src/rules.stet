@@ -231,7 +231,9 @@ pub spec fn has_come_down(line: Line, first: Size, last: Size) -> Bool {
   if line[last].height > grass_height {
     has_fallen and rises_again(line, last)
   } else {
-    has_fallen or any edge in first..=last { starts_wide_dip(line, edge) }
+    has_fallen or any edge in first..=last {
+      starts_wide_dip(line, edge) or starts_deep_dip(line, first, edge)
+    }
   }
 }
 
