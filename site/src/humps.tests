@@ -268,3 +268,28 @@ test "a side that's only just steeper than one in six is followed to its foot" {
   line = traced([at(3000, 0), at(4501, 801), at(5000, 711), at(3999, 711)])
   expect jumps(line) == [(3000, 5000)]
 }
+
+fn ledge_until(x: Int) -> List<Line> {
+  drawings([(50, 40), (200, 40), (205, 70), (x, 70), (380, 200), (450, 10), (600, 10)])
+}
+
+test "a ledge of over 1 m is walked, even before the line's first jump" {
+  for line in ledge_until(310) {
+    expect sheet(line) == "walk 310 (46), jump 450 (31), walk 600 (29): 122"
+  }
+}
+
+test "a ledge of just 1 m is part of its hump, however many points the drop from it has" {
+  for line in ledge_until(305) {
+    expect sheet(line) == "walk 200 (29), jump 450 (31), walk 600 (29): 105"
+    expect sheet(line.reversed()) == "walk 450 (29), jump 200 (31), walk 50 (29): 105"
+  }
+}
+
+test "a ledge of over 1 m is walked, even if it doubles back as it sinks" {
+  for line in drawings([
+    (100, 10), (200, 200), (300, 70), (360, 62), (330, 58), (410, 48), (415, 10),
+  ]) {
+    expect jumps(line) == [(1000, 3000)] and jumps(line.reversed()) == [(3000, 1000)]
+  }
+}

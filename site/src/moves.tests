@@ -103,12 +103,12 @@ test "a level stretch between two humps is walked, even if the line is lower bef
     == "jump 1000-3000, walk 3000-4200, walk 4200-3000, jump 3000-2000"
 }
 
-test "a takeoff takes in a ledge of just 1 m, or a wider one if no hump has come before" {
+test "a takeoff takes in a ledge of just 1 m, but not a wider one, even if no hump has come before" {
   hump: List<Point> = [at(1000, 100), at(2000, 2000), at(3000, 100)]
   expect reading(hump + [at(3100, 700), at(4100, 700), at(5000, 2000), at(6000, 100)])
     == "jump 1000-3000, jump 3000-6000"
   expect reading([at(3000, 100), at(3100, 700), at(4300, 700), at(5000, 2000), at(6000, 100)])
-    == "jump 3000-6000"
+    == "walk 3000-4300, jump 4300-6000"
 }
 
 test "a first takeoff leaves a walk out and back, however far it strays" {
