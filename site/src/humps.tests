@@ -293,3 +293,23 @@ test "a ledge of over 1 m is walked, even if it doubles back as it sinks" {
     expect jumps(line) == [(1000, 3000)] and jumps(line.reversed()) == [(3000, 1000)]
   }
 }
+
+type Sinking = Int where -10 <= it <= 0
+
+test "a ledge is walked just if it's over 1 m wide, at a landing or at any takeoff" (
+  lean: Across,
+  ledge: Across,
+  tilt: Sinking,
+  drop: Across,
+  is_first: Bool,
+) {
+  bottom = 5000 + ledge + drop
+  var corners: List<Point> = [at(3000, 0), at(5000 + lean, 2000)]
+  corners += wander(at(5000, 700), [(ledge, tilt)]) + [at(bottom, 0)]
+  if not is_first { corners.push(at(bottom, 1000)) }
+
+  foot = if ledge.abs() > 1000 { 5000 } else { bottom }
+  for line in [corners, traced(corners)] {
+    expect jumps(line).first() == (3000, foot) and jumps(line.reversed()).last() == (foot, 3000)
+  }
+}

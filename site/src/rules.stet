@@ -172,12 +172,10 @@ pub spec fn stays_near(line: [Point], from: Int, to: Int) -> Bool {
   is_in_grass(line, from, to) and every i in from..=to { (line[i].x - line[from].x).abs() <= 200 }
 }
 
-// Once a hump has come down, no level stretch lies between the points at `first` and `last`.
+// No level stretch lies between the points at `first` and `last`.
 pub spec fn skips_no_walk(line: Line, first: Size, last: Size) -> Bool {
   every from in first..=last {
-    every to in from..=last {
-      not is_level_stretch(line, from, to) or every i in 0..from { line[i].height <= grass_height }
-    }
+    every to in from..=last { not is_level_stretch(line, from, to) }
   }
 }
 
@@ -185,15 +183,13 @@ pub spec fn starts_level_stretch(line: [Point], from: Int) -> Bool {
   any to in from..line.size { is_level_stretch(line, from, to) }
 }
 
-// It crosses more than 1 m in the grass, and slopes by at most one in six as seen from either end.
+// It crosses more than 1 m in the grass, and slopes by at most one in six, either from each point
+// to the next or as seen from both of its ends.
 spec fn is_level_stretch(line: [Point], from: Int, to: Int) -> Bool {
-  0 <= from <= to < line.size
+  is_in_grass(line, from, to)
     and (line[to].x - line[from].x).abs() > 1000
-    and every i in from..=to {
-      line[i].height <= grass_height
-        and is_level(line[from], line[i])
-        and is_level(line[to], line[i])
-    }
+    and (stays_level(line, from, to)
+      or every i in from..=to { is_level(line[from], line[i]) and is_level(line[to], line[i]) })
 }
 
 // It stays in the grass, and never slopes by over one in six, whichever way it runs.
