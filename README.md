@@ -16,10 +16,6 @@ The page is written in Stet, whose pages are experimental. It has only been trie
     stet prove
     stet release        # writes the site to site/dist
 
-## An open question
-
-Should the line's first takeoff leave a level ledge to be walked? If the line steps up in the grass, runs level for just over 1 m and then jumps, a first jump can take off before the step. Later jumps don't, since such a stretch has to be walked once a hump has come down. It's left as it is, since an earlier ticket asked that takeoffs stay. To walk it, remove `is_first_hump` from humps.stet.
-
 ## The rules
 
 These are **proved**, for every line and every setting of the sliders.
@@ -42,7 +38,7 @@ These go by the line's points, and not by the ink between them.
 - If the line comes back into the grass and spreads over more than 1 m, in any shape, the jump takes in only the side of its hump and a run-out of 20 cm. So such a dip always splits a jump.
 - A dip of 25 cm or more below two points that clear the grass splits a jump too.
 - No wobble splits a jump. It lands only at a pause, at the line's end, or in a dip that's over 1 m wide or gets 25 cm or more below its top. Unless the line pauses or ends there, it's no longer falling by over one in six, and above the grass it goes on to climb 25 cm.
-- Once a hump has come down, no jump takes in a level stretch of more than 1 m in the grass. Level means that no point of it is on a slope of over one in six from either of its ends.
+- No jump, not even the line's first, takes in a level stretch in the grass whose ends are more than 1 m apart. Level means that it never slopes by over one in six from one point to the next, or else never as seen from either of its ends.
 - A run-out is never a walk of its own. If a jump lands in the grass, and not at a pause or the line's end, the line gets more than 20 cm away or leaves the grass before it next pauses or ends.
 
 ### The arc
@@ -85,7 +81,8 @@ These are **only tested**, on chosen cases:
 - A spot is a place along the ground. If the line starts, ends or bounces in the air, the serval uses the ground directly below.
 - Take the line's points from where it comes back into the grass until it next rises above it, or ends. If they spread over more than 1 m of ground, or get 25 cm or more below the hump's top, the jump lands at the foot of its hump, however low that was. Otherwise, or above the grass, a dip of less than 25 cm is a wobble, and doesn't split a jump.
 - A hump's foot is where the line levels out, to a slope of one in six or less, whichever way it runs from there. Line that stays level never moves a foot, even if it passes back under the hump, or goes out and comes back at another height. It's walked, and turns where any walk would. A side that bulges, and curves back under its hump while it's still steep, is all part of the hump.
-- If the line levels out and then goes more than 1 m without falling faster than that, a later drop is no part of the hump. The same goes, backward, for every takeoff but the line's first.
+- A ledge of 1 m or less partway down a side is part of the hump, if the drop after it makes the two together steeper than one in six. A wider ledge is walked, and a later drop is no part of the hump. One that goes to and fro within 1 m is walked too, once that adds up to about 1.5 m of flat line.
+- Every takeoff, even the line's first, finds its foot by those same rules, backward.
 - A run-up of 20 cm or less counts as part of the jump. So does a run-out: if the line goes on from a hump's foot to a pause or to its end, and stays in the grass and within 20 cm across of that foot, the serval lands at the pause or the end.
 - A jump is as high as its hump, up to 3.2 m. Its time in the air comes from that height and from gravity.
 - The crouch and the squash are actions of their own.

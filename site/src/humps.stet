@@ -43,15 +43,10 @@ pub fn takeoff(line: Line, start: Size, clearing: Size) -> Size {
   if clearing == start { return start }
   found = clearing - 1 - foot(line[start..clearing].reversed())
   is_same_spot = line[start + 1..found + 1].all(
-    point => (point.x - line[start].x).abs() <= bounce_width and not point.is_rest()
+    point => across(line[start], point) <= bounce_width and not point.is_rest()
   )
 
-  earliest = if is_same_spot { start } else { found }
-
-  // Once a hump has come down, a level stretch is walked, even if the line is lower before it.
-  is_first_hump = next_clearing(line, 0) == clearing
-  if is_first_hump { return earliest }
-  clearing - 1 - slope_end(line[earliest..clearing].reversed())
+  if is_same_spot { start } else { found }
 }
 
 // Returns where the hump that clears the grass at `clearing` ends. That's at its foot in the grass,
@@ -89,7 +84,7 @@ pub fn landing(line: Line, clearing: Size) -> Size {
     if line[i].is_rest() { return i }
     if line[i - 1].clears_grass() and not line[i].clears_grass() {
       dip = line[i..(next_clearing(line, i) else line.size)]
-      if spread(dip) > widest_wobble { return i + foot(dip[..=slope_end(dip)]) }
+      if spread(dip) > widest_wobble { return i + foot(dip) }
       if dip.find_where(point => is_well_above(line[top], point)) is some(fallen) {
         return i + foot(dip, wobbles_until: fallen)
       }
@@ -113,7 +108,7 @@ pub fn run_out(line: Line, landed: Size) -> Size {
     or (rules.is_in_grass(line, landed, result) and rules.is_stop(line, result))
 
   for i in landed..line.size {
-    if line[i].clears_grass() or (line[i].x - line[landed].x).abs() > bounce_width { return landed }
+    if line[i].clears_grass() or across(line[landed], line[i]) > bounce_width { return landed }
     if line[i].is_rest() { return i }
   }
 
@@ -121,6 +116,8 @@ pub fn run_out(line: Line, landed: Size) -> Size {
 }
 
 fn is_well_above(upper: Point, lower: Point) -> Bool { upper.height - lower.height >= least_bounce }
+fn is_steep(fall: Int, ground: Int) -> Bool { fall * level_run > ground }
+fn across(a: Point, b: Point) -> Int { (a.x - b.x).abs() }
 
 // How much ground lies between the leftmost point and the rightmost.
 fn spread(points: [Point]) -> Int {
@@ -137,44 +134,38 @@ fn foot(side: [Point], wobbles_until: Size = 0) -> Size {
   require side.size > 0
   proved require every point in side { not point.clears_grass() }
   claim result < side.size
-  claim every i in 0..result { not side[i].is_rest() }
+  claim every i in 0..result {
+    not side[i].is_rest() and not rules.starts_level_stretch(side, i)
+  }
+
   claim rules.falls_to(side, 0, result)
   claim wobbles_until > 0 or rules.is_side(side, 0, result)
   claim side[result].is_rest() or levels_out(side, result)
 
   var best: Size = 0, best_score = side[0].height * level_run, covered = 0
   for i, point in side {
-    if i > 0 { covered += (point.x - side[i - 1].x).abs() }
+    if i > 0 { covered += across(side[i - 1], point) }
     score = point.height * level_run + covered
     if i >= wobbles_until and (score - best_score) / level_run > least_bounce { break }
     if score < best_score { (best, best_score) = (i, score) }
-    if point.is_rest() { break }
+    if point.is_rest() or runs_level(side, i) { break }
   }
 
   best
 }
 
-// Follows one side of a hump down through the grass, and returns where it first runs level for long
-// enough to be a walk, or else its last point. A drop after that is no part of the hump.
-fn slope_end(side: [Point]) -> Size {
-  require side.size > 0
-  claim result < side.size
-  claim every i in 0..result { not rules.starts_level_stretch(side, i) }
-  claim levels_out(side, result)
-
-  for i in 0..side.size {
-    if runs_level(side, i) { return i }
-  }
-
-  side.size - 1
-}
-
-// The slope is measured from `start`, so that a shake between two points doesn't count as a drop.
+// Whether the line runs level from `start` for long enough to be a walk. A drop after that is no
+// part of the hump. The slope is measured from `start`, so that a shake doesn't count as a drop.
 fn runs_level(side: [Point], start: Size) -> Bool {
-  for i in start..side.size {
-    across = (side[i].x - side[start].x).abs()
-    if (side[start].height - side[i].height) * level_run > across { return false }
-    if across > widest_wobble { return true }
+  var covered = 0
+  for i in start + 1..side.size {
+    stride = across(side[i - 1], side[i])
+    covered += stride
+    if is_steep(side[start].height - side[i].height, covered) { return false }
+
+    // The top of a drop doesn't make the ledge before it any wider.
+    is_dropping = is_steep(side[i - 1].height - side[i].height, stride)
+    if across(side[start], side[i]) > widest_wobble and not is_dropping { return true }
   }
 
   false
