@@ -147,8 +147,15 @@ fn foot(side: [Point], wobbles_until: Size = 0) -> Size {
     if i > 0 { covered += across(side[i - 1], point) }
     score = point.height * level_run + covered
     if i >= wobbles_until and (score - best_score) / level_run > least_bounce { break }
-    if score < best_score { (best, best_score) = (i, score) }
-    if point.is_rest() or runs_level(side, i) { break }
+    if score < best_score {
+      for passed in best..i {
+        if runs_level(side, passed) { return best }
+      }
+
+      (best, best_score) = (i, score)
+    }
+
+    if point.is_rest() { break }
   }
 
   best
