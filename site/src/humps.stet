@@ -42,6 +42,16 @@ pub fn takeoff(line: Line, start: Size, clearing: Size) -> Size {
 
   if clearing == start { return start }
   found = clearing - 1 - foot(line[start..clearing].reversed())
+  prove rules.is_side(line, clearing - 1, found)
+
+  // So no level stretch can lead from a run-up onto the side.
+  prove found == clearing - 1 or rules.falls_steeply(line[found + 1], line[found])
+  prove every from in found..clearing {
+    every to in from..clearing { not rules.is_level_stretch(line, from, to) }
+  } by {
+    is_level_backward(line, start, clearing, from, to)
+  }
+
   is_same_spot = line[start + 1..found + 1].all(
     point => across(line[start], point) <= bounce_width and not point.is_rest()
   )
@@ -60,6 +70,10 @@ pub fn landing(line: Line, clearing: Size) -> Size {
     if rules.starts_wide_dip(line, i) { rules.is_side(line, i, result) }
   }
 
+  claim every i in clearing..=result {
+    if rules.starts_deep_dip(line, clearing, i) { rules.falls_to(line, i, result) }
+  }
+
   claim rules.skips_no_bounce(line, clearing, result)
   claim rules.is_stop(line, result) or rules.has_come_down(line, clearing, result)
 
@@ -69,6 +83,9 @@ pub fn landing(line: Line, clearing: Size) -> Size {
     invariant every passed in clearing..(next_clearing(line, i - 1) else line.size) {
       not rules.starts_wide_dip(line, passed) and not rules.starts_level_stretch(line, passed)
     }
+
+    // None of them is deep, either.
+    invariant every passed in clearing..i { not rules.starts_deep_dip(line, clearing, passed) }
 
     // `top` is the highest point so far, and `bottom` is the lowest since then.
     invariant clearing <= top <= bottom < i
@@ -144,6 +161,21 @@ fn foot(side: [Point], wobbles_until: Size = 0) -> Size {
 
   var best: Size = 0, best_score = side[0].height * level_run, covered = 0
   for i, point in side {
+    // The line covers at least as much ground as lies between any two of its points.
+    spec latest = max(0, i - 1)
+
+    invariant covered >= across(side[0], side[latest]) and best_score <= side[0].height * level_run
+    invariant every earlier in side[..=latest] {
+      best_score <= earlier.height * level_run + covered - across(earlier, side[latest])
+    }
+
+    invariant best <= latest and rules.falls_to(side, 0, best)
+    invariant if best == latest {
+      best_score == side[best].height * level_run + covered
+    } else {
+      levels_out(side, best)
+    }
+
     if i > 0 { covered += across(side[i - 1], point) }
     score = point.height * level_run + covered
     if i >= wobbles_until and (score - best_score) / level_run > least_bounce { break }
@@ -164,8 +196,17 @@ fn foot(side: [Point], wobbles_until: Size = 0) -> Size {
 // Whether the line runs level from `start` for long enough to be a walk. A drop after that is no
 // part of the hump. The slope is measured from `start`, so that a shake doesn't count as a drop.
 fn runs_level(side: [Point], start: Size) -> Bool {
+  require start < side.size
+  claim if result { levels_out(side, start) } else { not rules.starts_level_stretch(side, start) }
+
   var covered = 0
   for i in start + 1..side.size {
+    invariant covered >= across(side[start], side[i - 1])
+    invariant if i == start + 1 { covered == 0 } else { levels_out(side, start) }
+    invariant if rules.stays_level(side, start, i - 1) {
+      (side[start].height - side[i - 1].height) * level_run <= covered
+    }
+
     stride = across(side[i - 1], side[i])
     covered += stride
     if is_steep(side[start].height - side[i].height, covered) { return false }
@@ -180,4 +221,12 @@ fn runs_level(side: [Point], start: Size) -> Bool {
 
 spec fn levels_out(side: [Point], at: Size) -> Bool {
   at >= side.size - 1 or not rules.falls_steeply(side[at], side[at + 1])
+}
+
+// A level stretch is still one when the line from `start` to `end` is reversed.
+proof fn is_level_backward(line: Line, start: Size, end: Size, from: Int, to: Int) {
+  require start <= from <= to < end <= line.size
+  claim if rules.is_level_stretch(line, from, to) {
+    rules.is_level_stretch(line[start..end].reversed(), end - 1 - to, end - 1 - from)
+  }
 }

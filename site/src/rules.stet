@@ -185,11 +185,12 @@ pub spec fn starts_level_stretch(line: [Point], from: Int) -> Bool {
 
 // It crosses more than 1 m in the grass, and slopes by at most one in six, either from each point
 // to the next or as seen from both of its ends.
-spec fn is_level_stretch(line: [Point], from: Int, to: Int) -> Bool {
+pub spec fn is_level_stretch(line: [Point], from: Int, to: Int) -> Bool {
   is_in_grass(line, from, to)
     and (line[to].x - line[from].x).abs() > 1000
-    and (stays_level(line, from, to)
-      or every i in from..=to { is_level(line[from], line[i]) and is_level(line[to], line[i]) })
+    and (stays_level(line, from, to) or every i in from..=to {
+      is_level(line[from], line[i]) and is_level(line[to], line[i])
+    })
 }
 
 // It stays in the grass, and never slopes by over one in six, whichever way it runs.

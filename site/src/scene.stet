@@ -1,5 +1,6 @@
 // A scene is a line that has been timed. No code can make one that breaks the page's rules.
 import ./actions { Action, Kind, Length, Position }
+import ./humps
 import ./line { Height, Line, grass_height }
 import ./moves { Move }
 import ./rules { follows, is_well_formed }
@@ -178,7 +179,16 @@ pub proof fn takeoffs_leave_level_walks(scene: Scene, index: Size, to: Size) {
   require index < scene.actions.size and scene.actions[index].kind == :jump
   require rules.stays_level(scene.line, scene.actions[index].move.first, to)
 
-  claim rules.stays_near(scene.line, scene.actions[index].move.first, to)
+  spec first = scene.actions[index].move.first
+  claim rules.stays_near(scene.line, first, to)
+
+  // The level line can't go past the foot, since the hump's side is steep there.
+  spec edge = (humps.next_clearing(scene.line, first) else 0) - 1
+  prove to <= edge and rules.is_in_grass(scene.line, first, edge)
+  prove any foot in first..=edge {
+    rules.stays_near(scene.line, first, foot)
+      and (foot == edge or rules.falls_steeply(scene.line[foot + 1], scene.line[foot]))
+  }
 }
 
 // Nor does it end with one. Unless its dip is a wobble, any level line there is part of a run-out.
