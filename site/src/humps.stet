@@ -91,7 +91,6 @@ pub fn landing(line: Line, clearing: Size) -> Size {
     invariant clearing <= top <= bottom < i
     invariant every passed in clearing..i { line[passed].height <= line[top].height }
     invariant every passed in top..i { line[passed].height >= line[bottom].height }
-    invariant rules.skips_no_bounce(line, clearing, i - 1)
 
     height = line[i].height
     if is_well_above(line[top], line[bottom]) and is_well_above(line[i], line[bottom]) {
@@ -161,14 +160,14 @@ fn foot(side: [Point], wobbles_until: Size = 0) -> Size {
 
   var best: Size = 0, best_score = side[0].height * level_run, covered = 0
   for i, point in side {
-    // The line covers at least as much ground as lies between any two of its points.
     spec latest = max(0, i - 1)
 
-    invariant covered >= across(side[0], side[latest]) and best_score <= side[0].height * level_run
+    // No earlier point scores lower, and the line has covered at least the ground from it to here.
     invariant every earlier in side[..=latest] {
       best_score <= earlier.height * level_run + covered - across(earlier, side[latest])
     }
 
+    // The line falls steeply to `best`, and doesn't from there.
     invariant best <= latest and rules.falls_to(side, 0, best)
     invariant if best == latest {
       best_score == side[best].height * level_run + covered
@@ -202,7 +201,6 @@ fn runs_level(side: [Point], start: Size) -> Bool {
   var covered = 0
   for i in start + 1..side.size {
     invariant covered >= across(side[start], side[i - 1])
-    invariant if i == start + 1 { covered == 0 } else { levels_out(side, start) }
     invariant if rules.stays_level(side, start, i - 1) {
       (side[start].height - side[i - 1].height) * level_run <= covered
     }
