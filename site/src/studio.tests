@@ -107,3 +107,16 @@ test "work and links from the page's first version open, and are read by today's
   expect strip(tab) == "walk crouch jump squash walk crouch jump squash"
   expect visitor.counter(tab) == "1 / {45 + 37 + 53 + 47}"
 }
+
+// Both hold a line with a ledge of 105 cm before its only jump.
+const ledge_link = "/#gvwBGLSnA_9ui61-5BmQARn0AQAZkAEZ0AcAGbwCGQIIABm8AhkcDAAZ0AcZ2A4AGGQZlBEAGGQZcBcAhLkiTC2mpcTrGJYYZAcJ"
+const ledge_save = `{"line":[{"x":500,"height":400,"hold":0},{"x":2000,"height":400,"hold":0},{"x":2050,"height":700,"hold":0},{"x":3100,"height":700,"hold":0},{"x":3800,"height":2000,"hold":0},{"x":4500,"height":100,"hold":0},{"x":6000,"height":100,"hold":0}],"timing":{"gravity":100,"crouch":9,"squash":7,"pace":150}}`
+
+test "old work and links whose first jump flew over a ledge open, and walk it" {
+  tab = open_blank_tab()
+  is_saved = each(true, false)
+  if is_saved { tab.store(:local, "work", ledge_save) }
+  tab.visit(if is_saved { "/" } else { ledge_link })
+  expect visitor.attribute(tab, ".pins", "d") == "M310.0 448.0l6 10h-12ZM450.0 448.0l6 10h-12Z"
+  expect visitor.counter(tab) == "1 / 122"
+}
