@@ -35,3 +35,13 @@ test "a pen that has run dry keeps what it drew" {
   for i in 1..1000 { pen.move_to(at(i * 10, 0), F64(i)) }
   expect pen.is_dry() and pen.tip() == at(7990, 0) and pen.line() is not none
 }
+
+test "a hand that goes on moving after the ink runs out leaves no pause" {
+  var pen = Pen(at(0, 0), 0.0, 5)
+  for i in 1..1000 {
+    pen.move_to(at(i * 10, 0), F64(i) * 16.0)
+    pen.wait_until(F64(i) * 16.0 + 8.0)
+  }
+
+  expect pen.tip() == at(7990, 0)
+}
