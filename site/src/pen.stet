@@ -19,12 +19,17 @@ pub fn Pen.tip(self) -> Point { @points[@points.size - 1] }
 pub fn Pen.is_dry(self) -> Bool { @points.size == max_points }
 
 pub fn Pen.wait_until(edit self, now: F64) {
+  claim if old @is_dry() { @points == old @points }
+
   waited = now - @arrived_at
   frames = (waited * F64(frames_per_second) / 1000.0).round().to_int_clamped(0, longest_hold)
   @points[@points.size - 1].hold = if waited >= least_hold_time { frames } else { 0 }
 }
 
 pub fn Pen.move_to(edit self, point: Point, now: F64) {
+  // The line ends where the ink does, whatever the hand does after that.
+  claim if old @is_dry() { @points == old @points }
+
   @wait_until(now)
   if @is_dry() or gap(@tip(), point) < @tremor { return }
   @points.push(point)
