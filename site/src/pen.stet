@@ -21,6 +21,7 @@ pub fn Pen.is_dry(self) -> Bool { @points.size == max_points }
 pub fn Pen.wait_until(edit self, now: F64) {
   claim if old @is_dry() { @points == old @points }
 
+  if @is_dry() { return }
   waited = now - @arrived_at
   frames = (waited * F64(frames_per_second) / 1000.0).round().to_int_clamped(0, longest_hold)
   @points[@points.size - 1].hold = if waited >= least_hold_time { frames } else { 0 }
