@@ -45,3 +45,17 @@ test "a hand that goes on moving after the ink runs out leaves no pause" {
 
   expect pen.tip() == at(7990, 0)
 }
+
+test "a tremble doesn't split a hold or lose it, even if the hand stopped past the last point" {
+  (half, frames) = each((1000.0, 48), (375.0, 18))
+  var pen = Pen(at(1000, 0), 0.0, 50)
+  pen.move_to(at(3000, 0), 0.0)
+  pen.move_to(at(3040, 0), 0.0)
+  pen.move_to(at(3050, 0), half)
+  pen.move_to(at(5000, 0), 2.0 * half)
+  expect holds(pen) == [frames]
+}
+
+fn holds(pen: Pen) -> List<Int> {
+  pen.points.map(point => Int(point.hold)).filter(hold => hold > 0)
+}
