@@ -59,3 +59,40 @@ test "a tremble doesn't split a hold or lose it, even if the hand stopped past t
 fn holds(pen: Pen) -> List<Int> {
   pen.points.map(point => Int(point.hold)).filter(hold => hold > 0)
 }
+
+type Overshoot = Int where -60 <= it <= 60
+type Tremble = Int where 0 <= it < 50
+type Milliseconds = Int where 0 <= it <= 500
+type Trembles = List<(Tremble, Tremble, Milliseconds)> where 1 <= it.size <= 12
+
+test "wherever a hand stops and however it trembles, 0.4 s or more is one hold of that length" (
+  overshoot: (Overshoot, Overshoot),
+  trembles: Trembles,
+) {
+  var pen = Pen(at(1000, 300), 0.0, 50), elapsed = 0
+  pen.move_to(at(3000, 300), 0.0)
+  for (across, up, time) in trembles {
+    pen.move_to(at(3000 + overshoot.0 + across, 300 + overshoot.1 + up), F64(elapsed))
+    elapsed += time
+  }
+
+  pen.move_to(at(5000, 300), F64(elapsed))
+  expect holds(pen) == if elapsed >= 400 { [min(72, (elapsed * 24 + 500) / 1000)] } else { [] }
+}
+
+type Stride = Int where 1 <= it <= 100
+
+test "a hand that covers a tremor in less than 0.4 s is moving, however small its steps" (
+  stride: Stride,
+) {
+  interval = 399.0 / F64(50.ceil_div(stride))
+  var pen = Pen(at(0, 0), 0.0, 50)
+  for i in 1..=100 { pen.move_to(at(i * stride, 0), F64(i) * interval) }
+  expect holds(pen) == [] and pen.tip().x > 100 * stride - 50
+}
+
+test "a hand that shakes to both sides of a point is holding still" {
+  var pen = Pen(at(1000, 0), 0.0, 50)
+  for i in 1..=10 { pen.move_to(at(951 + i % 2 * 98, 0), F64(i) * 100.0) }
+  expect pen.points == [at(1000, 0, hold: 24)]
+}
