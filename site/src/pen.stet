@@ -7,12 +7,22 @@ const least_hold_time = 400.0
 // A stroke that stays this close to where it began is a slip, and shouldn't replace anyone's work.
 const least_stroke = 300
 
-pub type Pen { pub readonly points: List<Point>, tremor: Int, arrived_at: F64 }
-  claim 1 <= @points.size <= max_points
+data Movement { to: Point, time: F64 }
+
+pub type Pen {
+  pub readonly points: List<Point>,
+  tremor: Int,
+  arrived_at: F64,  // When the last point was added.
+
+  // The latest movements that are all within a tremor of each other. A hand seldom stops right on
+  // the last point, so these tell whether it's holding still somewhere past it.
+  lingering: List<Movement>,
+}
+  claim 1 <= @points.size <= max_points and @lingering.size >= 1
 
 // A movement of less than `tremor` counts as holding still.
 pub fn Pen.new(start: Point, now: F64, tremor: Int) -> Pen {
-  Pen { points: [start], tremor, arrived_at: now }
+  Pen { points: [start], tremor, arrived_at: now, lingering: [Movement { to: start, time: now }] }
 }
 
 pub fn Pen.tip(self) -> Point { @points[@points.size - 1] }
@@ -22,7 +32,7 @@ pub fn Pen.wait_until(edit self, now: F64) {
   claim if old @is_dry() { @points == old @points }
 
   if @is_dry() { return }
-  waited = now - @arrived_at
+  waited = now - min(@arrived_at, @lingering[0].time)
   frames = (waited * F64(frames_per_second) / 1000.0).round().to_int_clamped(0, longest_hold)
   @points[@points.size - 1].hold = if waited >= least_hold_time { frames } else { 0 }
 }
@@ -32,7 +42,20 @@ pub fn Pen.move_to(edit self, point: Point, now: F64) {
   claim if old @is_dry() { @points == old @points }
 
   @wait_until(now)
-  if @is_dry() or gap(@tip(), point) < @tremor { return }
+  if @is_dry() { return }
+  is_at_tip = gap(@tip(), point) < @tremor
+
+  // Once a hold has begun, it lasts until the hand leaves the place where it stopped.
+  if @tip().hold > 0 {
+    if is_at_tip or gap(@lingering[@lingering.size - 1].to, point) < @tremor { return }
+  }
+
+  if @lingering.find_last_where(earlier => gap(earlier.to, point) >= @tremor) is some(left) {
+    @lingering.remove_range(0, left + 1)
+  }
+
+  @lingering.push(Movement { to: point, time: now })
+  if is_at_tip { return }
   @points.push(point)
   @arrived_at = now
 }
