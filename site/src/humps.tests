@@ -315,3 +315,18 @@ test "a ledge is walked just if it's over 1 m wide, at a landing or at any takeo
     expect jumps(line).first() == (3000, foot) and jumps(line.reversed()).last() == (foot, 3000)
   }
 }
+
+test "a walk to and fro is kept, even if the line drops after it" {
+  for line in drawings([(200, 10), (250, 200), (300, 40), (390, 27), (300, 14), (300, 4)]) {
+    expect sheet(line) == "jump 300 (31), walk 390 (19), walk 300 (19): 85"
+    expect sheet(line.reversed()) == "walk 390 (19), walk 300 (19), jump 200 (31): 85"
+  }
+}
+
+test "a low hop doesn't fly over a walk to and fro" {
+  for line in drawings([
+    (100, 10), (280, 90), (300, 75), (390, 75), (300, 75), (390, 75), (300, 75), (305, 0),
+  ]) {
+    expect jumps(line) == [(1000, 3000)]
+  }
+}
