@@ -71,7 +71,7 @@ pub fn landing(line: Line, clearing: Size) -> Size {
   }
 
   claim every i in clearing..=result {
-    if rules.starts_deep_dip(line, clearing, i) { rules.falls_to(line, i, result) }
+    if rules.starts_deep_dip(line, clearing, i) { rules.is_way_down(line, i, result) }
   }
 
   claim rules.skips_no_bounce(line, clearing, result)
@@ -154,7 +154,7 @@ fn foot(side: [Point], wobbles_until: Size = 0) -> Size {
     not side[i].is_rest() and not rules.starts_level_stretch(side, i)
   }
 
-  claim rules.falls_to(side, 0, result)
+  claim rules.is_way_down(side, 0, result)
   claim wobbles_until > 0 or rules.is_side(side, 0, result)
   claim side[result].is_rest() or levels_out(side, result)
 

@@ -330,3 +330,20 @@ test "a low hop doesn't fly over a walk to and fro" {
     expect jumps(line) == [(1000, 3000)]
   }
 }
+
+type Pacing = Int where -500 <= it <= 500
+type GentleSinking = Int where -8 <= it <= 0
+type Paces = List<(Pacing, GentleSinking)> where it.size <= 4
+
+test "a ledge that goes to and fro is walked just if it adds up to over 1 m" (
+  peak: AboveGrass,
+  paces: Paces,
+) {
+  ledge = wander(at(5000, 750), paces.map(((across, tilt)) => (Across(across), Tilt(tilt))))
+  bottom = ledge[ledge.size - 1].x + 10
+  corners: Line = [at(3000, 0), at(4900, peak)] + ledge + [at(bottom, 0)]
+  foot = if paces.sum(((across, _)) => across.abs()) > 1000 { 5000 } else { bottom }
+  for line in [corners, traced(corners)] {
+    expect jumps(line) == [(3000, foot)] and jumps(line.reversed()) == [(foot, 3000)]
+  }
+}

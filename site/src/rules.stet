@@ -128,7 +128,7 @@ pub spec fn starts_wide_dip(line: [Point], edge: Int) -> Bool {
 pub spec fn lands_in_deep_dips(line: Line, first: Size, last: Size) -> Bool {
   every edge in first + 1..=last {
     if starts_deep_dip(line, first, edge) {
-      any foot in edge..=last { falls_to(line, edge, foot) and stays_near(line, foot, last) }
+      any foot in edge..=last { is_way_down(line, edge, foot) and stays_near(line, foot, last) }
     }
   }
 }
@@ -144,9 +144,26 @@ pub spec fn starts_deep_dip(line: [Point], first: Int, edge: Int) -> Bool {
 // A hump's side goes down through the grass from `edge` to `foot`, in either direction. None of it
 // is over 25 cm above a slope of one in six from the edge.
 pub spec fn is_side(line: [Point], edge: Int, foot: Int) -> Bool {
-  falls_to(line, edge, foot) and every i in min(edge, foot)..=max(edge, foot) {
+  is_way_down(line, edge, foot) and every i in min(edge, foot)..=max(edge, foot) {
     sixths_above_slope(line[edge], line[i]) < 6 * 251
   }
+}
+
+// The line falls to `foot`, and no ledge on the way has over 1 m of line, however it turns.
+pub spec fn is_way_down(line: [Point], edge: Int, foot: Int) -> Bool {
+  falls_to(line, edge, foot) and every from in min(edge, foot)..=max(edge, foot) {
+    every to in from..=max(edge, foot) { not is_long_ledge(line, from, to) }
+  }
+}
+
+pub spec fn is_long_ledge(line: [Point], from: Int, to: Int) -> Bool {
+  stays_level(line, from, to) and ground_covered(line, from, to) > 1000
+}
+
+// Going back counts as much as going out.
+pub spec fn ground_covered(line: [Point], from: Int, to: Int) -> Int {
+  if not 0 <= from < to < line.size { return 0 }
+  ground_covered(line, from, to - 1) + (line[to].x - line[to - 1].x).abs()
 }
 
 // From every point on the way there, `foot` is down a slope of over one in six, to the left or to
