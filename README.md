@@ -37,6 +37,7 @@ These go by the line's points, and not by the ink between them.
 - A walk never ends partway up a hump, on a climb of over one in six, unless the line pauses, ends or turns back there.
 - If the line comes back into the grass and spreads over more than 1 m, in any shape, the jump takes in only the side of its hump and a run-out of 20 cm. So such a dip always splits a jump.
 - If it gets 25 cm or more below the hump's top before it leaves the grass, the jump takes in only its way down to such a foot, and a run-out.
+- No such side or way down has over 1 m of unbroken level line, counting the way back as well as the way out.
 - So level line at a jump's start is no more than a run-up, whichever way it runs. At its end it's no more than a run-out, unless the dip there is a wobble.
 - A dip of 25 cm or more below two points that clear the grass splits a jump too.
 - No wobble splits a jump. It lands only at a pause, at the line's end, or in a dip that's over 1 m wide or gets 25 cm or more below its top. Unless the line pauses or ends there, it's no longer falling by over one in six, and above the grass it goes on to climb 25 cm.
@@ -84,7 +85,7 @@ These are **only tested**, on chosen cases:
 - A spot is a place along the ground. If the line starts, ends or bounces in the air, the serval uses the ground directly below.
 - Take the line's points from where it comes back into the grass until it next rises above it, or ends. If they spread over more than 1 m of ground, or get 25 cm or more below the hump's top, the jump lands at the foot of its hump, however low that was. Otherwise, or above the grass, a dip of less than 25 cm is a wobble, and doesn't split a jump.
 - A hump's foot is where the line levels out, to a slope of one in six or less, whichever way it runs from there. Line that stays level never moves a foot, even if it passes back under the hump, or goes out and comes back at another height. It's walked, and turns where any walk would. A side that bulges, and curves back under its hump while it's still steep, is all part of the hump.
-- A ledge of 1 m or less partway down a side is part of the hump, if the drop after it makes the two together steeper than one in six. A wider ledge is walked, and a later drop is no part of the hump. One that goes to and fro within 1 m is walked too, once that adds up to about 1.5 m of flat line, or more if it sinks.
+- A ledge of 1 m or less partway down a side is part of the hump, if the drop after it makes the two together steeper than one in six. A longer ledge is walked, and a later drop is no part of the hump. If it goes to and fro, the way back counts as much as the way out.
 - Every takeoff, even the line's first, finds its foot by those same rules, backward.
 - A run-up of 20 cm or less counts as part of the jump. So does a run-out: if the line goes on from a hump's foot to a pause or to its end, and stays in the grass and within 20 cm across of that foot, the serval lands at the pause or the end.
 - A jump is as high as its hump, up to 3.2 m. Its time in the air comes from that height and from gravity.

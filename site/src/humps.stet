@@ -42,6 +42,12 @@ pub fn takeoff(line: Line, start: Size, clearing: Size) -> Size {
 
   if clearing == start { return start }
   found = clearing - 1 - foot(line[start..clearing].reversed())
+  prove every from in found..clearing {
+    every to in from..clearing { not rules.is_long_ledge(line, from, to) }
+  } by {
+    is_ledge_backward(line, start, clearing, from, to)
+  }
+
   prove rules.is_side(line, clearing - 1, found)
 
   // So no level stretch can lead from a run-up onto the side.
@@ -100,9 +106,9 @@ pub fn landing(line: Line, clearing: Size) -> Size {
     if line[i].is_rest() { return i }
     if line[i - 1].clears_grass() and not line[i].clears_grass() {
       dip = line[i..(next_clearing(line, i) else line.size)]
-      if spread(dip) > widest_wobble { return i + foot(dip) }
+      if spread(dip) > widest_wobble { return landing_foot(line, i, i + dip.size) }
       if dip.find_where(point => is_well_above(line[top], point)) is some(fallen) {
-        return i + foot(dip, wobbles_until: fallen)
+        return landing_foot(line, i, i + dip.size, wobbles_until: fallen)
       }
     }
 
@@ -111,6 +117,23 @@ pub fn landing(line: Line, clearing: Size) -> Size {
   }
 
   line.size - 1
+}
+
+// Returns the foot of the side that comes down into the dip from `edge` to `end`.
+fn landing_foot(line: Line, edge: Size, end: Size, wobbles_until: Size = 0) -> Size {
+  require edge < end <= line.size
+  proved require every i in edge..end { not line[i].clears_grass() }
+  claim edge <= result < end and rules.is_way_down(line, edge, result)
+  claim wobbles_until > 0 or rules.is_side(line, edge, result)
+
+  found = edge + foot(line[edge..end], wobbles_until: wobbles_until)
+  prove every from in edge..=found {
+    every to in from..=found { not rules.is_long_ledge(line, from, to) }
+  } by {
+    is_ledge_in_part(line, edge, end, from, to)
+  }
+
+  found
 }
 
 // A hand runs on a little as it stops. Returns the next pause or the line's end, if the line stays
@@ -154,7 +177,8 @@ fn foot(side: [Point], wobbles_until: Size = 0) -> Size {
     not side[i].is_rest() and not rules.starts_level_stretch(side, i)
   }
 
-  claim rules.is_way_down(side, 0, result)
+  claim rules.skips_no_ledge(side, 0, result)
+  claim rules.falls_to(side, 0, result)
   claim wobbles_until > 0 or rules.is_side(side, 0, result)
   claim side[result].is_rest() or levels_out(side, result)
 
@@ -175,11 +199,20 @@ fn foot(side: [Point], wobbles_until: Size = 0) -> Size {
       levels_out(side, best)
     }
 
+    invariant rules.skips_no_ledge(side, 0, best)
+    invariant every passed in 0..best {
+      every to in passed..side.size { not rules.is_long_ledge(side, passed, to) }
+    }
+
     if i > 0 { covered += across(side[i - 1], point) }
     score = point.height * level_run + covered
     if i >= wobbles_until and (score - best_score) / level_run > least_bounce { break }
     if score < best_score {
       for passed in best..i {
+        invariant every from in 0..passed {
+          every to in from..side.size { not rules.is_long_ledge(side, from, to) }
+        }
+
         if runs_level(side, passed) { return best }
       }
 
@@ -192,15 +225,19 @@ fn foot(side: [Point], wobbles_until: Size = 0) -> Size {
   best
 }
 
-// Whether the line runs level from `start` for long enough to be a walk. A drop after that is no
-// part of the hump. The slope is measured from `start`, so that a shake doesn't count as a drop.
+// Whether the line runs level from `start` for long enough to be a walk, however it turns. A drop
+// after that is no part of the hump. The slope is measured from `start`, so that a shake doesn't
+// count as a drop.
 fn runs_level(side: [Point], start: Size) -> Bool {
   require start < side.size
   claim if result { levels_out(side, start) } else { not rules.starts_level_stretch(side, start) }
+  claim result or every to in start..side.size { not rules.is_long_ledge(side, start, to) }
 
   var covered = 0
   for i in start + 1..side.size {
+    invariant covered == rules.ground_covered(side, start, i - 1)
     invariant covered >= across(side[start], side[i - 1])
+    invariant every to in start..i { not rules.is_long_ledge(side, start, to) }
     invariant if rules.stays_level(side, start, i - 1) {
       (side[start].height - side[i - 1].height) * level_run <= covered
     }
@@ -211,7 +248,7 @@ fn runs_level(side: [Point], start: Size) -> Bool {
 
     // The top of a drop doesn't make the ledge before it any wider.
     is_dropping = is_steep(side[i - 1].height - side[i].height, stride)
-    if across(side[start], side[i]) > widest_wobble and not is_dropping { return true }
+    if covered > widest_wobble and not is_dropping { return true }
   }
 
   false
@@ -227,4 +264,46 @@ proof fn is_level_backward(line: Line, start: Size, end: Size, from: Int, to: In
   claim if rules.is_level_stretch(line, from, to) {
     rules.is_level_stretch(line[start..end].reversed(), end - 1 - to, end - 1 - from)
   }
+}
+
+// So is a ledge, and it covers as much ground.
+proof fn is_ledge_backward(line: Line, start: Size, end: Size, from: Int, to: Int) {
+  require start <= from <= to < end <= line.size
+  claim if rules.is_long_ledge(line, from, to) {
+    rules.is_long_ledge(line[start..end].reversed(), end - 1 - to, end - 1 - from)
+  }
+
+  covers_as_much_backward(line, line[start..end].reversed(), end - 1, from, to)
+}
+
+proof fn covers_as_much_backward(line: [Point], backward: [Point], last: Int, from: Int, to: Int) {
+  require 0 <= from <= to <= last < line.size and last - from < backward.size
+  require every i in from..=to { backward[last - i] == line[i] }
+  claim rules.ground_covered(line, from, to)
+    == rules.ground_covered(backward, last - to, last - from)
+
+  if from < to {
+    covers_as_much_backward(line, backward, last, from, to - 1)
+    covers_first_stride(backward, last - to, last - from)
+  }
+}
+
+proof fn covers_first_stride(line: [Point], from: Int, to: Int) {
+  require 0 <= from < to < line.size
+  claim rules.ground_covered(line, from, to)
+    == (line[from + 1].x - line[from].x).abs() + rules.ground_covered(line, from + 1, to)
+
+  if from + 1 < to { covers_first_stride(line, from, to - 1) }
+}
+
+// A ledge is still one when the line is cut down to the part from `start` to `end`.
+proof fn is_ledge_in_part(line: Line, start: Size, end: Size, from: Int, to: Int) {
+  require start <= from <= to < end <= line.size
+  claim rules.ground_covered(line, from, to)
+    == rules.ground_covered(line[start..end], from - start, to - start)
+  claim if rules.is_long_ledge(line, from, to) {
+    rules.is_long_ledge(line[start..end], from - start, to - start)
+  }
+
+  if from < to { is_ledge_in_part(line, start, end, from, to - 1) }
 }

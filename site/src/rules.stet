@@ -128,7 +128,9 @@ pub spec fn starts_wide_dip(line: [Point], edge: Int) -> Bool {
 pub spec fn lands_in_deep_dips(line: Line, first: Size, last: Size) -> Bool {
   every edge in first + 1..=last {
     if starts_deep_dip(line, first, edge) {
-      any foot in edge..=last { is_way_down(line, edge, foot) and stays_near(line, foot, last) }
+      any foot in edge..=last {
+        is_way_down(line, edge, foot) and stays_near(line, foot, last)
+      }
     }
   }
 }
@@ -151,8 +153,12 @@ pub spec fn is_side(line: [Point], edge: Int, foot: Int) -> Bool {
 
 // The line falls to `foot`, and no ledge on the way has over 1 m of line, however it turns.
 pub spec fn is_way_down(line: [Point], edge: Int, foot: Int) -> Bool {
-  falls_to(line, edge, foot) and every from in min(edge, foot)..=max(edge, foot) {
-    every to in from..=max(edge, foot) { not is_long_ledge(line, from, to) }
+  falls_to(line, edge, foot) and skips_no_ledge(line, min(edge, foot), max(edge, foot))
+}
+
+pub spec fn skips_no_ledge(line: [Point], first: Int, last: Int) -> Bool {
+  every from in first..last {
+    every to in from..=last { not is_long_ledge(line, from, to) }
   }
 }
 
