@@ -347,3 +347,11 @@ test "a ledge that goes to and fro is walked just if it adds up to over 1 m" (
     expect jumps(line) == [(3000, foot)] and jumps(line.reversed()) == [(foot, 3000)]
   }
 }
+
+test "a shake of 2 cm on the way down isn't a second jump, even at the tips of the grass" {
+  low = each(81, 77, 79)
+  for line in drawings([(100, 10), (200, 200), (290, low), (300, low + 2), (340, 10), (500, 10)]) {
+    expect sheet(line.reversed()) == "walk 340 (30), jump 100 (31): 77"
+    expect sheet(line) == "jump 340 (31), walk 500 (30): 77"
+  }
+}
