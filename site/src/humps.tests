@@ -355,3 +355,35 @@ test "a shake of 2 cm on the way down isn't a second jump, even at the tips of t
     expect sheet(line) == "jump 340 (31), walk 500 (30): 77"
   }
 }
+
+type AroundTips = Int where 600 <= it <= 900
+type Shake = Int where 0 <= it <= 200
+type Sway = Int where -250 <= it <= 250
+type Shakes = List<(Sway, Shake)> where it.size <= 3
+
+test "a shaky patch on a steep side never moves a foot, whatever its height" (
+  level: AroundTips,
+  shakes: Shakes,
+) {
+  var corners: List<Point> = [at(3000, 0), at(4900, 2000), at(5000, level)]
+  for (sway, shake) in shakes {
+    corners.push(at(corners[corners.size - 1].x + sway / shakes.size, level + shake))
+  }
+
+  corners += [at(5400, 0), at(7000, 0)]
+  for line in [corners, traced(corners)] {
+    expect jumps(line) == [(3000, 5400)] and jumps(line.reversed()) == [(5400, 3000)]
+  }
+}
+
+test "a hop after a leap is kept if it rises 25 cm, goes over 1 m, gets no lower or follows a hold" {
+  leap: List<Point> = [at(3000, 0), at(4000, 2000)]
+  for (hold, top, end) in [
+    (0, at(5100, 950), at(5200, 0)),
+    (0, at(6001, 900), at(6100, 0)),
+    (0, at(5300, 900), at(5600, 600)),
+    (24, at(5100, 900), at(5200, 0)),
+  ] {
+    expect jumps(leap + [at(5000, 700, hold: hold), top, end]) == [(3000, 5000), (5000, Int(end.x))]
+  }
+}
