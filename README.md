@@ -36,11 +36,11 @@ These go by the line's points, and not by the ink between them.
 - Before it clears the grass, any jump, even the first, takes in only a run-up of 20 cm and the side of its hump. A side's foot is down a slope of over one in six from each of its other points, to the left or the right. None of them is over 25 cm, to the millimeter, above a slope of one in six down from the hump's nearest point in the grass. So a takeoff is no further from that point than 20 cm plus six times the climb to it.
 - A walk never ends partway up a hump, on a climb of over one in six, unless the line pauses, ends or turns back there.
 - If the line comes back into the grass and spreads over more than 1 m, in any shape, the jump takes in only the side of its hump and a run-out of 20 cm. So such a dip always splits a jump.
-- If it gets 25 cm or more below the hump's top before it leaves the grass, the jump takes in only its way down to such a foot, and a run-out.
+- If it gets 25 cm or more below the hump's top before it leaves the grass, the jump takes in only its way down to such a foot, and a run-out. The one exception is a shake, where the line comes out of the grass and falls steeply on within 1 m.
 - No such side or way down has over 1 m of unbroken level line, counting the way back as well as the way out.
-- So level line at a jump's start is no more than a run-up, whichever way it runs. At its end it's no more than a run-out, unless the dip there is a wobble.
+- So level line at a jump's start is no more than a run-up, whichever way it runs. At its end it's no more than a run-out, unless the dip there is a wobble or a shake.
 - A dip of 25 cm or more below two points that clear the grass splits a jump too.
-- No wobble splits a jump. It lands only at a pause, at the line's end, or in a dip that's over 1 m wide or gets 25 cm or more below its top. Unless the line pauses or ends there, it's no longer falling by over one in six, and above the grass it goes on to climb 25 cm.
+- A jump lands only at a pause, at the line's end, or in a dip that's over 1 m wide or gets 25 cm or more below its top. Unless the line pauses or ends there, it's no longer falling by over one in six, and above the grass it goes on to climb 25 cm.
 - No jump, not even the line's first, takes in a level stretch in the grass whose ends are more than 1 m apart. Level means that it never slopes by over one in six from one point to the next, or else never as seen from either of its ends.
 - A run-out is never a walk of its own. If a jump lands in the grass, and not at a pause or the line's end, the line gets more than 20 cm away or leaves the grass before it next pauses or ends.
 
@@ -68,6 +68,7 @@ These are **only tested**, on generated lines as well as fixed ones:
 - that a download has every frame at its time and in its place
 - that a short run-up joins its jump
 - that a ledge of 1 m or less stays part of its hump
+- that a shake on a hump's side doesn't split its jump
 - that a hold makes no more than one pause
 
 These are **only tested**, on chosen cases:
@@ -84,6 +85,7 @@ These are **only tested**, on chosen cases:
 - The field is 10 m wide, its grass is 80 cm tall, and there are 24 frames a second. A hump that only touches the tips of the grass is a walk.
 - A spot is a place along the ground. If the line starts, ends or bounces in the air, the serval uses the ground directly below.
 - Take the line's points from where it comes back into the grass until it next rises above it, or ends. If they spread over more than 1 m of ground, or get 25 cm or more below the hump's top, the jump lands at the foot of its hump, however low that was. Otherwise, or above the grass, a dip of less than 25 cm is a wobble, and doesn't split a jump.
+- A shake at the tips of the grass doesn't split a jump either, however far below the top it is. That's a narrow dip after which the line comes out of the grass, and then falls below it all by over one in six. On the way, it mustn't pause, climb 25 cm or cover more than 1 m of ground.
 - A hump's foot is where the line levels out, to a slope of one in six or less, whichever way it runs from there. Line that stays level never moves a foot, even if it passes back under the hump, or goes out and comes back at another height. It's walked, and turns where any walk would. A side that bulges, and curves back under its hump while it's still steep, is all part of the hump.
 - A ledge of 1 m or less partway down a side is part of the hump, if the drop after it makes the two together steeper than one in six. A longer ledge is walked, and a later drop is no part of the hump. If it goes to and fro, the way back counts as much as the way out.
 - Every takeoff, even the line's first, finds its foot by those same rules, backward.

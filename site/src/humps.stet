@@ -77,7 +77,9 @@ pub fn landing(line: Line, clearing: Size) -> Size {
   }
 
   claim every i in clearing..=result {
-    if rules.starts_deep_dip(line, clearing, i) { rules.is_way_down(line, i, result) }
+    if rules.starts_deep_dip(line, clearing, i) and not rules.starts_shake(line, i) {
+      rules.is_way_down(line, i, result)
+    }
   }
 
   claim rules.skips_no_bounce(line, clearing, result)
@@ -90,8 +92,10 @@ pub fn landing(line: Line, clearing: Size) -> Size {
       not rules.starts_wide_dip(line, passed) and not rules.starts_level_stretch(line, passed)
     }
 
-    // None of them is deep, either.
-    invariant every passed in clearing..i { not rules.starts_deep_dip(line, clearing, passed) }
+    // None of them is deep, either, unless it's a shake.
+    invariant every passed in clearing..i {
+      not rules.starts_deep_dip(line, clearing, passed) or rules.starts_shake(line, passed)
+    }
 
     // `top` is the highest point so far, and `bottom` is the lowest since then.
     invariant clearing <= top <= bottom < i
@@ -105,10 +109,11 @@ pub fn landing(line: Line, clearing: Size) -> Size {
 
     if line[i].is_rest() { return i }
     if line[i - 1].clears_grass() and not line[i].clears_grass() {
-      dip = line[i..(next_clearing(line, i) else line.size)]
-      if spread(dip) > widest_wobble { return landing_foot(line, i, i + dip.size) }
+      end = next_clearing(line, i) else line.size
+      dip = line[i..end]
+      if spread(dip) > widest_wobble { return landing_foot(line, i, end) }
       if dip.find_where(point => is_well_above(line[top], point)) is some(fallen) {
-        return landing_foot(line, i, i + dip.size, wobbles_until: fallen)
+        if not is_shake(line, i, end) { return landing_foot(line, i, end, wobbles_until: fallen) }
       }
     }
 
@@ -117,6 +122,34 @@ pub fn landing(line: Line, clearing: Size) -> Size {
   }
 
   line.size - 1
+}
+
+// Whether the dip from `edge` to `end` is only a shake partway down a hump's side. It is if the
+// line soon goes on down, without a pause or a bounce.
+fn is_shake(line: Line, edge: Size, end: Size) -> Bool {
+  require edge < end <= line.size
+  proved require end == line.size or line[end].clears_grass()
+  claim if result { rules.starts_shake(line, edge) }
+
+  var bottom = edge, covered = 0
+  for i in edge + 1..line.size {
+    invariant covered == rules.ground_covered(line, edge, i - 1)
+
+    point = line[i]
+    if line[i - 1].is_rest() or is_well_above(point, line[bottom]) or covered > widest_wobble {
+      return false
+    }
+
+    covered += across(line[i - 1], point)
+    if point.height >= line[bottom].height { continue }
+    if i > end and line[edge..i].all(it => is_steep(it.height - point.height, across(it, point))) {
+      return true
+    }
+
+    bottom = i
+  }
+
+  false
 }
 
 // Returns the foot of the side that comes down into the dip from `edge` to `end`.

@@ -124,10 +124,10 @@ pub spec fn starts_wide_dip(line: [Point], edge: Int) -> Bool {
   }
 }
 
-// A deep dip is no wobble either, so there too a jump takes in only its way down and a run-out.
+// In a deep dip too, a jump takes in only its way down and a run-out, unless the dip is a shake.
 pub spec fn lands_in_deep_dips(line: Line, first: Size, last: Size) -> Bool {
   every edge in first + 1..=last {
-    if starts_deep_dip(line, first, edge) {
+    if starts_deep_dip(line, first, edge) and not starts_shake(line, edge) {
       any foot in edge..=last {
         is_way_down(line, edge, foot) and stays_near(line, foot, last)
       }
@@ -140,6 +140,16 @@ pub spec fn lands_in_deep_dips(line: Line, first: Size, last: Size) -> Bool {
 pub spec fn starts_deep_dip(line: [Point], first: Int, edge: Int) -> Bool {
   0 < edge < line.size and line[edge - 1].height > grass_height and any low in edge..line.size {
     is_in_grass(line, edge, low) and is_under_hump(line, low, first, edge)
+  }
+}
+
+// From `edge`, the line comes out of the grass on its way further down. It doesn't pause, or cover
+// more than 1 m of ground, before it falls steeply below all of that.
+pub spec fn starts_shake(line: [Point], edge: Int) -> Bool {
+  0 <= edge and any low in edge + 1..line.size {
+    not is_in_grass(line, edge, low)
+      and ground_covered(line, edge, low - 1) <= 1000
+      and every i in edge..low { not is_held(line[i]) and falls_steeply(line[i], line[low]) }
   }
 }
 
