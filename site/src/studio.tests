@@ -52,6 +52,18 @@ test "a link plays from its start, and Undo brings back your own line" {
   expect strip(tab) == near_miss
 }
 
+test "Undo after a link brings back your own timing too" {
+  link = friends_link()
+  tab = open_tab("/")
+  choose_example(tab, each("Too low, then over", "Bounding"))
+  tab.type("Gravity", "50")
+  own = strip(tab)
+  tab.visit(link)
+  tab.click("Undo line")
+  tab.reload()
+  expect strip(tab) == own and tab.value("Gravity") == "50"
+}
+
 test "a link to the line that's already open still brings its timing" {
   link = friends_link()
   tab = open_tab("/")
