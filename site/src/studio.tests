@@ -1,5 +1,7 @@
-import test_tabs { open_blank_tab, open_tab }
+import test_tabs { BrowserTab, open_blank_tab, open_tab }
 
+import ./sketches { at }
+import ./timing { Gravity }
 import ./visitor { choose_example, strip }
 
 with test_tabs
@@ -62,6 +64,50 @@ test "Undo after a link brings back your own timing too" {
   tab.click("Undo line")
   tab.reload()
   expect strip(tab) == own and tab.value("Gravity") == "50"
+}
+
+type Meters = Int where 1 <= it <= 3
+
+// The work in this link is a walk.
+fn link_to(meters: Meters, gravity: Gravity) -> Text {
+  line: Line = [at(0, 0), at(meters * 1000, 0)]
+  "/#{Work { line, timing: Timing { ..Feel.lifelike.timing, gravity } }.code()}"
+}
+
+fn shown(tab: BrowserTab) -> (Text, Text) {
+  (visitor.attribute(tab, ".ink", "d"), tab.value("Gravity"))
+}
+
+type Visits = List<(Meters, Bool)> where 1 <= it.size <= 4
+
+test "Undo and Redo go through each link's work as it was left, retimed or not" (visits: Visits) {
+  tab = open_tab(link_to(1, 50))
+  var left: List<(Text, Text)> = [shown(tab)]
+  for i, (meters, is_retimed) in visits {
+    tab.visit(link_to(meters, 20 + i))
+    if is_retimed { tab.type("Gravity", "{120 + i}") }
+    left.push(shown(tab))
+  }
+
+  for i in reverse 0..visits.size {
+    tab.click("Undo line")
+    expect shown(tab) == left[i]
+  }
+
+  for i in 1..=visits.size {
+    tab.click("Redo line")
+    expect shown(tab) == left[i]
+  }
+}
+
+test "undoing or redoing a line of your own leaves the sliders alone" {
+  tab = open_tab("/")
+  choose_example(tab, "Bounding")
+  for (button, gravity) in [("Undo line", "50"), ("Redo line", "60")] {
+    tab.type("Gravity", gravity)
+    tab.click(button)
+    expect tab.value("Gravity") == gravity
+  }
 }
 
 test "a link to the line that's already open still brings its timing" {
