@@ -14,12 +14,16 @@ import ./work { Work }
 live saved =
   storage.slot("work", Work { line: Example.pounce.line(), timing: Feel.lifelike.timing })
 
+// Opening a link begins another piece of work, which has a timing of its own.
+pub data Version { work: Work, piece: Int }
+
 // Each tab has a copy of its own, so that one doesn't change under someone who's using another.
-pub var work = @saved.value
+var current = Version { work: @saved.value, piece: 0 }
 
 // Each stroke replaces the line, so earlier ones are kept.
-pub var history = undo.History<Line>.new(max_steps: 100)
+pub var history = undo.History<Version>.new(max_steps: 100)
 
+pub live work = @current.work
 pub live scene = Scene(@work.line, @work.timing)
 
 // Looking at a friend's link doesn't replace what's saved. Only a change does.
@@ -35,8 +39,7 @@ task open_link {
   // A link that couldn't be copied is put in the address bar, and that shouldn't move the playhead.
   if opened == @work { return }
 
-  @history.change(edit @work.line, it => it = opened.line)
-  @work.timing = opened.timing
+  @history.change(edit @current, it => it = Version { work: opened, piece: it.piece + 1 })
   player.restart()
 }
 
@@ -48,16 +51,24 @@ fn save() {
 }
 
 pub fn set_line(points: Line) {
-  @history.change(edit @work.line, it => it = points)
+  @history.change(edit @current, it => it.work.line = points)
   save_and_play()
 }
 
 pub fn undo_line() {
-  if @history.undo(edit @work.line) { save_and_play() }
+  left = @current
+  if @history.undo(edit @current) { arrive_from(left) }
 }
 
 pub fn redo_line() {
-  if @history.redo(edit @work.line) { save_and_play() }
+  left = @current
+  if @history.redo(edit @current) { arrive_from(left) }
+}
+
+// Within one piece of work, Undo and Redo change just the line.
+fn arrive_from(left: Version) {
+  if @current.piece == left.piece { @current.work.timing = left.work.timing }
+  save_and_play()
 }
 
 fn save_and_play() {
@@ -66,6 +77,6 @@ fn save_and_play() {
 }
 
 pub fn set_timing(chosen: Timing) {
-  player.keep_place(() => @work.timing = chosen)
+  player.keep_place(() => @current.work.timing = chosen)
   save()
 }
