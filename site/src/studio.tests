@@ -1,4 +1,4 @@
-import test_tabs { BrowserTab, open_blank_tab, open_tab }
+import test_tabs { BrowserTab, css, open_blank_tab, open_tab }
 
 import ./sketches { at }
 import ./timing { Gravity }
@@ -151,6 +151,25 @@ test "two tabs keep their own work, and the latest change is the one that's save
   first.type("Gravity", "50")
   expect strip(first) == bounding and strip(second) == near_miss
   expect strip(open_tab("/")) == bounding
+}
+
+// `place` counts from 1, which is the latest.
+fn bring_back(tab: BrowserTab, place: Int) {
+  tab.click("Earlier work")
+  tab.click(css("[role=menuitem]:nth-child({place})"))
+}
+
+test "your work isn't lost if you retime a friend's link, or an old tab" {
+  (tab, other) = (open_tab("/"), open_tab(each(friends_link(), "/")))
+  choose_example(tab, "Too low, then over")
+  tab.type("Gravity", "50")
+  tab.close()
+  other.click("Cartoon")
+  other.reload()
+  expect strip(other) != near_miss and other.is_visible("Earlier work")
+  bring_back(other, 1)
+  other.reload()
+  expect strip(other) == near_miss and other.value("Gravity") == "50"
 }
 
 // Both hold the same line: a walk, a low hop, a walk, and a leap with a run-out of 6 cm.
