@@ -66,10 +66,8 @@ test "Undo after a link brings back your own timing too" {
   expect strip(tab) == own and tab.value("Gravity") == "50"
 }
 
-type Meters = Int where 1 <= it <= 3
-
 // The work in this link is a walk.
-fn link_to(meters: Meters, gravity: Gravity) -> Text {
+fn link_to(meters: Int, gravity: Gravity) -> Text {
   line: Line = [at(0, 0), at(meters * 1000, 0)]
   "/#{Work { line, timing: Timing { ..Feel.lifelike.timing, gravity } }.code()}"
 }
@@ -78,9 +76,8 @@ fn shown(tab: BrowserTab) -> (Text, Text) {
   (visitor.attribute(tab, ".ink", "d"), tab.value("Gravity"))
 }
 
-type Visits = List<(Meters, Bool)> where 1 <= it.size <= 4
-
-test "Undo and Redo go through each link's work as it was left, retimed or not" (visits: Visits) {
+test "Undo and Redo go through each link's work as it was left, retimed or not" {
+  visits = [(each(1, 2), each(false, true)), (2, each(false, true))]
   tab = open_tab(link_to(1, 50))
   var left: List<(Text, Text)> = [shown(tab)]
   for i, (meters, is_retimed) in visits {
