@@ -1,3 +1,4 @@
+import random
 import test_tabs { BrowserTab, css, open_blank_tab, open_tab }
 
 import ./sketches { at }
@@ -167,6 +168,58 @@ test "your work isn't lost if you retime a friend's link, or an old tab" {
   bring_back(other, 1)
   other.reload()
   expect strip(other) == near_miss and other.value("Gravity") == "50"
+}
+
+type Deed = retime | retime_a_link | choose_a_line | undo | redo
+
+// Bringing work back changes what's saved, so this tries it on a copy of the browser's storage.
+fn latest_set_aside(tab: BrowserTab, browser: Str) -> (Text, Text) {
+  later = open_blank_tab(browser: browser)
+  later.store(:local, "earlier", tab.stored(:local, "earlier") else "")
+  later.visit("/")
+  bring_back(later, 1)
+  found = shown(later)
+  later.close()
+  found
+}
+
+test "whatever two tabs do, saved work is changed by someone who can see it, or else it's kept" {
+  set_time_limit(120s)
+  tabs = [open_tab("/"), open_tab("/")]
+  tabs[0].type("Gravity", "99")
+  var chance = random.new(each(1, 2, 3)), latest = shown(tabs[0])
+  for i in 0..30 {
+    (tab, deed) = (tabs[chance.below(2)], Deed.all[chance.below(Deed.all.size)])
+    if deed is :undo and tab.is_disabled("Undo line") { continue }
+    if deed is :redo and tab.is_disabled("Redo line") { continue }
+    if deed is :retime_a_link { tab.visit(link_to(1 + chance.below(3), 20 + i)) }
+    before = shown(tab)
+    match deed {
+      :retime | :retime_a_link => tab.type("Gravity", "{120 + i}")
+      :choose_a_line => choose_example(tab, "Bounding")
+      :undo => tab.click("Undo line")
+      :redo => tab.click("Redo line")
+    }
+
+    if latest != before and latest != shown(tab) {
+      expect latest_set_aside(tab, "copy {i}") == latest
+    }
+
+    latest = shown(tab)
+  }
+
+  expect shown(open_tab("/")) == latest
+}
+
+test "changing your own work sets nothing aside, even if it can't be saved" {
+  tab = open_tab(each("/", link_to(1, 50)))
+  choose_example(tab, "Bounding")
+  tab.reload()
+  tab.set_storage_full(each(false, true))
+  for gravity in ["60", "70"] { tab.type("Gravity", gravity) }
+  tab.visit(link_to(2, 50))
+  tab.click("Undo line")
+  expect not tab.is_visible("Earlier work")
 }
 
 // Both hold the same line: a walk, a low hop, a walk, and a leap with a run-out of 6 cm.
