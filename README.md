@@ -57,6 +57,7 @@ These go by the line's points, and not by the ink between them.
 - In a walk's or a jump's row, each mark is where the serval is on that frame, and is inside the row. All those rows have the same scales. In the other rows, the marks run from left to right and don't leave the sides.
 - The place that's worked out for each drawing of the serval, in the field or a download, is its position on that frame.
 - The code in a link reads back as the same line and timing.
+- Work that's put in the list of earlier work comes first there, and nothing drops off unless the list has ten.
 
 ### Where the proofs stop
 
@@ -78,7 +79,7 @@ These are **only tested**, on chosen cases:
 - the poses, and how far the chart's rings dip
 - drawing with a pointer, and what counts as a hold
 - the notes, and the rest of what the field and the chart show
-- Undo, saving, and opening or copying a link. A refused clipboard is tested with a fake one.
+- Undo, saving, when work is set aside, and opening or copying a link. A refused clipboard is tested with a fake one.
 
 ## Where the brief was silent
 
@@ -94,7 +95,8 @@ These are **only tested**, on chosen cases:
 - The crouch and the squash are actions of their own.
 - A hold of 0.4 s or more is a pause, which lasts as long, up to 3 s. A hold above the grass is ignored.
 - A line has at most 800 points, and a download lasts at most a minute.
-- One piece of work is saved, which is the last that was changed in any tab. Opening a link doesn't replace it until you change something.
+- One piece of work is saved, which is the last that was changed in any tab. Opening a link doesn't replace it until you change something. If a change replaces what another tab saved, or what was there before a link, that goes in the Earlier work menu, which keeps the latest ten.
+- Undo and Redo leave the sliders alone, except that a link or earlier work comes and goes with its own timing. They last until the page is closed or reloaded.
 - If the browser won't copy a link, it's put in the address bar, and the animation stays where it was.
 
 ## The code
@@ -107,7 +109,7 @@ It's all in site/src.
 | line, pen, humps, moves | Take a stroke, and divide it into walks, pauses and jumps |
 | timing, actions, scene | Turn those into frames |
 | poses, acting, serval, effects, field, shapes | Turn a frame into shapes |
-| spacing, lessons, film, work, examples | Make the chart's layout, the notes, the download, the link and the examples |
+| spacing, lessons, film, work, shelf, examples | Make the chart's layout, the notes, the download, the link, the list of earlier work and the examples |
 | studio, player, drawing, keys | Hold the page's state |
 | copying | Puts the clipboard behind a port, which a test can fake |
 | app and the rest | Draw the views |

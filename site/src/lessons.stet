@@ -13,8 +13,14 @@ pub table principle(kind: Kind) -> Str {
 }
 
 pub fn summary(scene: Scene) -> Text {
-  "This line has {tally(scene, :walk)}, {tally(scene, :pause)} and {tally(scene, :jump)}."
+  "This line has {contents(scene)}."
     + " That takes {scene.length()} frames, or {seconds(scene.length())}."
+}
+
+pub fn title(scene: Scene) -> Text { "{contents(scene)}, in {seconds(scene.length())}" }
+
+fn contents(scene: Scene) -> Text {
+  "{tally(scene, :walk)}, {tally(scene, :pause)} and {tally(scene, :jump)}"
 }
 
 fn tally(scene: Scene, kind: Kind) -> Text {

@@ -8,17 +8,24 @@ import ./examples { Example }
 import ./line { Line }
 import ./player
 import ./scene { Scene }
+import ./shelf { Shelf }
 import ./timing { Feel, Timing }
 import ./work { Work }
 
 live saved =
   storage.slot("work", Work { line: Example.pounce.line(), timing: Feel.lifelike.timing })
 
-// Opening a link begins another piece of work, which has a timing of its own.
+live set_aside = storage.slot("earlier", Shelf {})
+pub live earlier_work = @set_aside.value.pieces
+
+// Opening a link or earlier work begins another piece of work, which has a timing of its own.
 pub data Version { work: Work, piece: Int }
 
 // Each tab has a copy of its own, so that one doesn't change under someone who's using another.
 var current = Version { work: @saved.value, piece: 0 }
+
+// What this tab opened with, or last saved.
+var last_saved = Version { work: @saved.value, piece: 0 }
 
 // Each stroke replaces the line, so earlier ones are kept.
 pub var history = undo.History<Version>.new(max_steps: 100)
@@ -37,17 +44,36 @@ task open_link {
   }
 
   // A link that couldn't be copied is put in the address bar, and that shouldn't move the playhead.
-  if opened == @work { return }
+  if opened != @work { open(opened) }
+}
 
+pub fn bring_back(earlier: Work) {
+  if earlier != @work { open(earlier) }
+  save()
+}
+
+fn open(opened: Work) {
   @history.change(edit @current, it => it = Version { work: opened, piece: it.piece + 1 })
   player.restart()
 }
 
 fn save() {
+  if @saved.found is some(replaced) {
+    is_same_piece = @last_saved == Version { work: replaced, piece: @current.piece }
+    if not is_same_piece and replaced != @work { shelve(replaced) }
+  }
+
   @saved.set(@work)
+  @last_saved = @current
 
   // Otherwise a reload would bring back the link's work.
   if not router.fragment().is_empty() { router.replace("./") }
+}
+
+// Keeps work that another tab saved, or that was here before a link was opened.
+fn shelve(replaced: Work) {
+  @set_aside.change(it => it.put(replaced))
+  toasts.show("What was saved before is now in the menu beside Undo and Redo.")
 }
 
 pub fn set_line(points: Line) {

@@ -152,7 +152,7 @@ test "two tabs keep their own work, and the latest change is the one that's save
 }
 
 // `place` counts from 1, which is the latest.
-fn bring_back(tab: BrowserTab, place: Int) {
+fn choose_earlier(tab: BrowserTab, place: Int) {
   tab.click("Earlier work")
   tab.click(css("[role=menuitem]:nth-child({place})"))
 }
@@ -165,9 +165,16 @@ test "your work isn't lost if you retime a friend's link, or an old tab" {
   other.click("Cartoon")
   other.reload()
   expect strip(other) != near_miss and other.is_visible("Earlier work")
-  bring_back(other, 1)
+  choose_earlier(other, 1)
   other.reload()
   expect strip(other) == near_miss and other.value("Gravity") == "50"
+
+  // The work that made way for it is kept in turn.
+  choose_earlier(other, 1)
+  expect other.value("Gravity") == "190"
+  expect other.is_visible("What was saved before is now in the menu beside Undo and Redo.")
+  other.click("Earlier work")
+  expect other.texts(css("[role=menuitem]"))[0] == "2 walks, 1 pause and 1 jump, in 6.5 s"
 }
 
 type Deed = retime | retime_a_link | choose_a_line | undo | redo
@@ -177,7 +184,7 @@ fn latest_set_aside(tab: BrowserTab, browser: Str) -> (Text, Text) {
   later = open_blank_tab(browser: browser)
   later.store(:local, "earlier", tab.stored(:local, "earlier") else "")
   later.visit("/")
-  bring_back(later, 1)
+  choose_earlier(later, 1)
   found = shown(later)
   later.close()
   found

@@ -9,6 +9,8 @@ import ./copying { Copier }
 import ./examples { Example }
 import ./film
 import ./help { Help }
+import ./lessons
+import ./scene { Scene }
 import ./studio
 
 pub view Toolbar() {
@@ -33,6 +35,7 @@ pub view Toolbar() {
     >
       <Icon name={icons.redo_2}/>
     </button>
+    if not studio.earlier_work.is_empty() { <EarlierWork/> }
     <menus.Menu class="ghost">
       view label() { "Examples" <Icon name={icons.chevron_down}/> }
       for example in Example.all {
@@ -55,6 +58,17 @@ pub view Toolbar() {
     </button>
   </div>
   if @shows_help { <Help on.close={@shows_help = false}/> }
+}
+
+view EarlierWork() {
+  <menus.Menu class="ghost icon" aria-label="Earlier work" data-tip="Earlier work">
+    view label() { <Icon name={icons.history}/> }
+    for i, earlier in studio.earlier_work key i {
+      <menus.MenuItem on.click={studio.bring_back(earlier)}>
+        {lessons.title(Scene(earlier.line, earlier.timing))}
+      </menus.MenuItem>
+    }
+  </menus.Menu>
 }
 
 action copy_link() {
