@@ -37,6 +37,15 @@ test "a link shows a friend's work, and looking at it doesn't replace your own" 
   expect strip(tab) == near_miss and tab.value("Gravity") == "100"
 }
 
+test "Back from a link shows your own work again" {
+  link = friends_link()
+  tab = open_tab("/")
+  choose_example(tab, "Too low, then over")
+  tab.visit(link)
+  tab.back()
+  expect tab.address() == "/" and strip(tab) == near_miss and tab.value("Gravity") == "100"
+}
+
 test "a change to a friend's work outlasts a reload" {
   tab = open_tab(friends_link())
   tab.type("Gravity", "50")
