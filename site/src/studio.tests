@@ -107,6 +107,26 @@ test "Undo and Redo go through each link's work as it was left, retimed or not" 
   }
 }
 
+test "Back and Forward show what each address showed before" {
+  tab = open_tab("/")
+  if each(false, true) { tab.type("Gravity", "60") }
+  var seen: List<(Text, Text)> = [shown(tab)]
+  for meters in [1, 2] {
+    tab.visit(link_to(meters, 50))
+    seen.push(shown(tab))
+  }
+
+  for i in [1, 0] {
+    tab.back()
+    expect shown(tab) == seen[i]
+  }
+
+  for i in [1, 2] {
+    tab.forward()
+    expect shown(tab) == seen[i]
+  }
+}
+
 test "undoing or redoing a line of your own leaves the sliders alone" {
   tab = open_tab("/")
   choose_example(tab, "Bounding")
