@@ -37,23 +37,34 @@ pub live scene = Scene(@work.line, @work.timing)
 task open_link {
   restart on router.fragment()
 
-  if router.fragment().is_empty() { return }
+  // Going back from a link brings back what was here before it.
+  if router.fragment().is_empty() {
+    switch_to(@last_saved)
+    return
+  }
+
   opened = Work.from_code(router.fragment()) else {
     toasts.show("That link couldn't be read. It may have been cut short.", kind: :error)
     return
   }
 
-  // A link that couldn't be copied is put in the address bar, and that shouldn't move the playhead.
-  if opened != @work { open(opened) }
+  open(opened)
 }
 
 pub fn bring_back(earlier: Work) {
-  if earlier != @work { open(earlier) }
+  open(earlier)
   save()
 }
 
 fn open(opened: Work) {
-  @history.change(edit @current, it => it = Version { work: opened, piece: it.piece + 1 })
+  switch_to(Version { work: opened, piece: @current.piece + 1 })
+}
+
+fn switch_to(version: Version) {
+  // A save or a refused copy changes the address too, and that shouldn't move the playhead.
+  if version.work == @work { return }
+
+  @history.change(edit @current, it => it = version)
   player.restart()
 }
 

@@ -44,6 +44,8 @@ test "Back from a link shows your own work again" {
   tab.visit(link)
   tab.back()
   expect tab.address() == "/" and strip(tab) == near_miss and tab.value("Gravity") == "100"
+  tab.type("Gravity", "50")
+  expect not tab.is_visible("Earlier work")
 }
 
 test "a change to a friend's work outlasts a reload" {
