@@ -1,4 +1,4 @@
-import test_tabs { css, open_tab }
+import test_tabs { css, open_tab, wait }
 
 import ./visitor { attribute }
 
@@ -34,4 +34,12 @@ test "the untimed serval finishes with the timed one, at the end of the drawn li
   tab.click("Compare with no timing")
   tab.type("Frame", "167")
   expect attribute(tab, ".untimed", "transform") == "translate(910.0 430.0) scale(1.0 -1)"
+}
+
+test "the keyboard can find out what the onion skin is" {
+  tab = open_tab("/")
+  tab.click("Stop")
+  tab.press_in("Frame marks", "tab")
+  wait(1s)
+  expect tab.is_visible("Shows earlier drawings, as if through thin paper")
 }
