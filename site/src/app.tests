@@ -24,3 +24,9 @@ test "no run of clicks and keys breaks the page" {
   tab.run_random_steps(40)
   expect tab.count(css(".chart-row[aria-current=true]")) == 1
 }
+
+test "every tip is on a control that the keyboard can reach, or on the label of such a control" {
+  tab = open_tab("/")
+  expect tab.count(css("button[data-tip], input[data-tip], label[data-tip]:has(input[data-tip])"))
+    == tab.count(css("[data-tip]"))
+}
