@@ -48,3 +48,10 @@ test "shortening the scene on its last frame shows the new last frame" {
   tab.type("Crouch length", "3")
   expect counter(tab) == "155 / 155"
 }
+
+test "dragging a slider down and back leaves a stopped serval on its frame" {
+  tab = open_tab("/")
+  tab.type("Frame", "51")
+  for frames in [8, 7, 6, 5, 4, 3, 4, 5, 6, 7, 8, 9] { tab.type("Crouch length", "{frames}") }
+  expect counter(tab) == "51 / 167"
+}
