@@ -55,3 +55,26 @@ test "dragging a slider down and back leaves a stopped serval on its frame" {
   for frames in [8, 7, 6, 5, 4, 3, 4, 5, 6, 7, 8, 9] { tab.type("Crouch length", "{frames}") }
   expect counter(tab) == "51 / 167"
 }
+
+test "a drag leaves the serval where one leap would, whichever frame it was put on" {
+  (label, from, to, frames) = each(
+    ("Gravity", 100, 80, [60, 88]),
+    ("Crouch length", 9, 24, [49, 54]),
+    ("Squash length", 7, 20, [95, 99]),
+    ("Walking pace", 150, 125, [8, 20]),
+  )
+
+  dragged = open_tab("/")
+  for frame in frames {
+    leaped = open_tab("/", browser: "{frame}")
+    leaped.type("Frame", "{frame}")
+    leaped.type(label, "{to}")
+    dragged.type(label, "{from}")
+    dragged.type("Frame", "{frame}")
+    for notch in 1..=(to - from).abs() {
+      dragged.type(label, "{if to > from { from + notch } else { from - notch }}")
+    }
+
+    expect counter(dragged) == counter(leaped)
+  }
+}
