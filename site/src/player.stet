@@ -19,6 +19,10 @@ pub var speed = Speed.full
 // This counts frames, with their fractions, since screens run at many rates.
 var playhead = 0.0
 
+// How far through its action the playhead was before the sliders moved it. Measuring that again at
+// each notch of a drag would add up the rounding.
+var kept_progress: F64? = none
+
 pub live frame = @playhead.floor().to_int_clamped(0, studio.scene.length() - 1)
 pub live action_index = studio.scene.index_at(@frame)
 pub live cel = acting.cel(studio.scene, @frame)
@@ -32,9 +36,14 @@ task advance {
 
     // A hidden tab gets no frames, so a long gap counts as a short one.
     frames = min(now - before, 100.0) / 1000.0 * F64(frames_per_second) * @speed.rate
-    @playhead = (@playhead + frames).floor_mod(F64(studio.scene.length() + frames_between_loops))
+    move_to((@playhead + frames).floor_mod(F64(studio.scene.length() + frames_between_loops)))
     before = now
   }
+}
+
+fn move_to(place: F64) {
+  @playhead = place
+  @kept_progress = none
 }
 
 fn plays_by_itself() -> Bool { not Window.matches_media("(prefers-reduced-motion: reduce)") }
@@ -45,11 +54,11 @@ pub fn set_speed(chosen: Speed) { @speed = chosen }
 // Stops on a frame. Going past either end comes round to the other.
 pub fn show(wanted: Int) {
   @is_playing = false
-  @playhead = F64(wanted.floor_mod(studio.scene.length()))
+  move_to(F64(wanted.floor_mod(studio.scene.length())))
 }
 
 pub fn restart() {
-  @playhead = 0.0
+  move_to(0.0)
   @is_playing = plays_by_itself()
 }
 
@@ -57,7 +66,8 @@ pub fn restart() {
 pub fn keep_place(retime: fn()) {
   index = @action_index
   before = studio.scene.actions[index]
-  progress = F64(@frame - before.start) / F64(before.length - 1)
+  progress = @kept_progress else (F64(@frame - before.start) / F64(before.length - 1))
+  @kept_progress = progress
   retime()
   after = studio.scene.actions[index]
   @playhead = F64(after.start) + (progress * F64(after.length - 1)).round()
