@@ -40,3 +40,12 @@ test "the close-up has the same pose as the serval on the field" {
   expect visitor.attribute(tab, "figure g path:first-child", "d")
     == visitor.attribute(tab, ".serval path:first-child", "d")
 }
+
+test "the close-up's ground reaches its caption, however tall a narrow screen makes it" {
+  tab = open_tab("/")
+  for width in [1280, 390, 340, 280] {
+    tab.resize(width, 800)
+    (ground, caption) = (tab.bounding_box(css("figure rect")), tab.bounding_box(css("figcaption")))
+    expect ground.y + ground.height >= caption.y
+  }
+}
