@@ -13,7 +13,7 @@ pub view CloseUp() {
   <figure data-kind={@action.kind.name}>
     // The camera follows the serval, so it's the ground that moves.
     <svg viewBox="-90 -143 180 180" aria-hidden="true">
-      <rect x="-200" y={field.ground - player.cel.place.y} width="400" height="100"/>
+      <rect x="-200" y={field.ground - player.cel.place.y} width="400" height="1000"/>
       <Serval cel={Cel { ..player.cel, place: vec(0.0, 0.0) }}/>
     </svg>
     <figcaption>
