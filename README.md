@@ -26,6 +26,7 @@ These are **proved**, for every line and every setting of the sliders.
 - Every frame belongs to exactly one action. Each action starts on the frame after the one before it, and from the spot where that one ended.
 - The serval starts where the line starts, and ends where it ends.
 - Every jump has a crouch before it and a squash after it.
+- A walk gets within 25 cm of every spot on its stretch of the line.
 - Every hold in the grass has a pause at its spot, which lasts as long, and for at least two frames. There's no pause anywhere else.
 
 ### Where a jump begins and ends
@@ -75,7 +76,7 @@ These are **only tested**, on generated lines as well as fixed ones:
 These are **only tested**, on chosen cases:
 
 - which foot a hump gets if it levels out more than once
-- how many frames a walk, a crouch, a jump or a squash gets, and where a walk turns
+- how many frames a walk, a crouch, a jump or a squash gets, and just where a walk turns
 - the poses, and how far the chart's rings dip
 - drawing with a pointer, and what counts as a hold
 - the notes, and the rest of what the field and the chart show
@@ -91,6 +92,7 @@ These are **only tested**, on chosen cases:
 - A ledge of 1 m or less partway down a side is part of the hump, if the drop after it makes the two together steeper than one in six. A longer ledge is walked, and a later drop is no part of the hump. If it goes to and fro, the way back counts as much as the way out.
 - Every takeoff, even the line's first, finds its foot by those same rules, backward.
 - A run-up of 20 cm or less counts as part of the jump. So does a run-out: if the line goes on from a hump's foot to a pause or to its end, and stays in the grass and within 20 cm across of that foot, the serval lands at the pause or the end.
+- A walk turns where the line has gone 25 cm or more from the walk's start, and then comes 25 cm back.
 - A jump is as high as its hump, up to 3.2 m. Its time in the air comes from that height and from gravity.
 - The crouch and the squash are actions of their own.
 - A hold of 0.4 s or more is a pause, which lasts as long, up to 3 s. A hold above the grass is ignored.

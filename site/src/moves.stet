@@ -1,7 +1,7 @@
 // Divides a line into walks, pauses and jumps. Nothing here is timed yet.
 import ./humps
 import ./line { Line, grass_height }
-import ./rules { climbs_no_hump, has_fair_ends, is_in_grass, turns_back }
+import ./rules { climbs_no_hump, has_fair_ends, is_in_grass, skips_no_turn, turns_back }
 
 // The serval only turns round if the line doubles back at least this far.
 const least_turn = 250
@@ -16,7 +16,7 @@ pub spec fn is_read_fairly(line: Line, move: Move) -> Bool {
   move.first <= move.last < line.size
     and (move.kind == :jump) == (any i in move.first..=move.last { line[i].height > grass_height })
     and (move.kind != :jump or has_fair_ends(line, move))
-    and (move.kind != :walk or climbs_no_hump(line, move))
+    and (move.kind != :walk or (climbs_no_hump(line, move) and skips_no_turn(line, move)))
     and (move.kind != :pause or (move.first == move.last and line[move.first].hold > 0))
 }
 
@@ -63,12 +63,24 @@ fn walk(line: Line, first: Size, limit: Size) -> Move {
   require first < limit < line.size
   claim result.kind == :walk and result.first == first < result.last <= limit
   claim every i in first + 1..result.last { not line[i].is_rest() }
+  claim skips_no_turn(line, result)
   claim if result.last < limit and is_in_grass(line, first, limit) {
     line[result.last].is_rest() or turns_back(line, first, result.last)
   }
 
   var farthest = first
   for i in first + 1..=limit {
+    spec start = line[first].x
+    spec far = line[farthest].x
+
+    invariant first <= farthest < i
+    invariant every passed in first..i {
+      (line[passed].x - start).abs() <= (far - start).abs()
+        and min(start, far) - 250 < line[passed].x < max(start, far) + 250
+    }
+
+    invariant (far - start).abs() < 250 or (line[i - 1].x - far).abs() < 250
+
     reach = line[farthest].x - line[first].x
     offset = line[i].x - line[first].x
     retreat = if reach > 0 { reach - offset } else { offset - reach }

@@ -10,7 +10,7 @@ pub spec fn is_well_formed(line: Line, actions: [Action]) -> Bool {
     and every action in actions {
       match action.kind {
         :jump => has_fair_ends(line, action.move) and is_as_high_as_drawn(line, action)
-        :walk => climbs_no_hump(line, action.move)
+        :walk => climbs_no_hump(line, action.move) and skips_no_turn(line, action.move)
         :pause => is_as_long_as_held(line, action)
         :crouch | :squash => true
       }
@@ -85,6 +85,14 @@ pub spec fn climbs_no_hump(line: Line, walk: Move) -> Bool {
     and (is_stop(line, walk.last)
       or turns_back(line, walk.first, walk.last)
       or not falls_steeply(line[walk.last], line[walk.last - 1]))
+}
+
+// A walk gets within 25 cm of every spot on its stretch of the line, so it leaves out no trip there
+// and back.
+pub spec fn skips_no_turn(line: Line, walk: Move) -> Bool {
+  if not walk.first <= walk.last < line.size { return false }
+  (from, to) = (line[walk.first].x, line[walk.last].x)
+  every i in walk.first..=walk.last { min(from, to) - 250 < line[i].x < max(from, to) + 250 }
 }
 
 // From `turn`, the line goes 25 cm back the way that it came, before it leaves the grass.

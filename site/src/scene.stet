@@ -197,7 +197,8 @@ pub proof fn landings_leave_level_walks(scene: Scene, index: Size, edge: Size, f
   require scene.actions[index].move.first < edge <= from
   require rules.stays_level(scene.line, from, scene.actions[index].move.last)
   require rules.starts_wide_dip(scene.line, edge)
-    or (rules.starts_deep_dip(scene.line, scene.actions[index].move.first, edge) and not rules.starts_shake(scene.line, edge))
+    or (rules.starts_deep_dip(scene.line, scene.actions[index].move.first, edge)
+      and not rules.starts_shake(scene.line, edge))
 
   spec last = scene.actions[index].move.last
   claim any foot in edge..=from { rules.stays_near(scene.line, foot, last) }
