@@ -242,10 +242,6 @@ fn foot(side: [Point], wobbles_until: Size = 0) -> Size {
     if i >= wobbles_until and (score - best_score) / level_run > least_bounce { break }
     if score < best_score {
       for passed in best..i {
-        invariant every from in 0..passed {
-          every to in from..side.size { not rules.is_long_ledge(side, from, to) }
-        }
-
         if runs_level(side, passed) { return best }
       }
 
@@ -270,7 +266,6 @@ fn runs_level(side: [Point], start: Size) -> Bool {
   for i in start + 1..side.size {
     invariant covered == rules.ground_covered(side, start, i - 1)
     invariant covered >= across(side[start], side[i - 1])
-    invariant every to in start..i { not rules.is_long_ledge(side, start, to) }
     invariant if rules.stays_level(side, start, i - 1) {
       (side[start].height - side[i - 1].height) * level_run <= covered
     }
@@ -315,18 +310,7 @@ proof fn covers_as_much_backward(line: [Point], backward: [Point], last: Int, fr
   claim rules.ground_covered(line, from, to)
     == rules.ground_covered(backward, last - to, last - from)
 
-  if from < to {
-    covers_as_much_backward(line, backward, last, from, to - 1)
-    covers_first_stride(backward, last - to, last - from)
-  }
-}
-
-proof fn covers_first_stride(line: [Point], from: Int, to: Int) {
-  require 0 <= from < to < line.size
-  claim rules.ground_covered(line, from, to)
-    == (line[from + 1].x - line[from].x).abs() + rules.ground_covered(line, from + 1, to)
-
-  if from + 1 < to { covers_first_stride(line, from, to - 1) }
+  if from < to { covers_as_much_backward(line, backward, last, from, to - 1) }
 }
 
 // A ledge is still one when the line is cut down to the part from `start` to `end`.

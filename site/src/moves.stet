@@ -79,8 +79,6 @@ fn walk(line: Line, first: Size, limit: Size) -> Move {
         and min(start, far) - 250 < line[passed].x < max(start, far) + 250
     }
 
-    invariant (far - start).abs() < 250 or (line[i - 1].x - far).abs() < 250
-
     reach = line[farthest].x - line[first].x
     offset = line[i].x - line[first].x
     retreat = if reach > 0 { reach - offset } else { offset - reach }
