@@ -16,6 +16,13 @@ The page is written in Stet, whose pages are experimental. It has only been trie
     stet prove
     stet release        # writes the site to site/dist
 
+## Open questions
+
+1. **Should a keyboard be able to draw?** It can reach every control, but its only lines are the examples and links. The alternative is a pen that the arrow keys move.
+2. **Should a few centimeters after a last pause be ignored?** With a hold at 3 m and an end at 3.06 m, the serval pops 6 cm in a walk of 2 frames. A line that starts just before a pause does the same. Ignoring that piece would mean that the serval no longer starts and ends just where the line does.
+3. **Should pacing on the spot be walked?** A line that swings 24 cm to each side of where its walk began never turns, however often it swings. The alternative is to measure a turn from the last one, which adds some walks of under 25 cm.
+4. **Should Undo outlast a reload?** A line that you draw over is gone once the page is closed. It could go in Earlier work, though ten strokes would then push out all else.
+
 ## The rules
 
 These are **proved**, for every line and every setting of the sliders.
@@ -58,11 +65,12 @@ These go by the line's points, and not by the ink between them.
 - In a walk's or a jump's row, each mark is where the serval is on that frame, and is inside the row. All those rows have the same scales. In the other rows, the marks run from left to right and don't leave the sides.
 - The place that's worked out for each drawing of the serval, in the field or a download, is its position on that frame.
 - The code in a link reads back as the same line and timing.
+- Once the pen has run out of ink, no movement or wait changes its line.
 - Work that's put in the list of earlier work comes first there, and nothing drops off unless the list has ten.
 
 ### Where the proofs stop
 
-They begin with the line's points and end with values. They don't say what the views draw or what's written in the SVG, or that playing a scene and laying it out never panic. Indexes and ranges that aren't proved are checked at run time.
+Apart from the dry pen, they begin with the line's points, and they all end with values. They don't say what the views draw or what's written in the SVG, or that playing a scene and laying it out never panic. Indexes and ranges that aren't proved are checked at run time.
 
 These are **only tested**, on generated lines as well as fixed ones:
 
@@ -71,14 +79,14 @@ These are **only tested**, on generated lines as well as fixed ones:
 - that a short run-up joins its jump
 - that a ledge of 1 m or less stays part of its hump
 - that a shake on a hump's side doesn't split its jump
-- that a hold makes no more than one pause
+- that a hand that stops makes one hold of that length, however it trembles, and that a hold makes no more than one pause
 
 These are **only tested**, on chosen cases:
 
 - which foot a hump gets if it levels out more than once
 - how many frames a walk, a crouch, a jump or a squash gets, and just where a walk turns
 - the poses, and how far the chart's rings dip
-- drawing with a pointer, and what counts as a hold
+- drawing with a pointer
 - the notes, and the rest of what the field and the chart show
 - Undo, saving, when work is set aside, and opening or copying a link. A refused clipboard is tested with a fake one.
 
@@ -95,7 +103,7 @@ These are **only tested**, on chosen cases:
 - A walk turns where the line has gone 25 cm or more from the walk's start, and then comes 25 cm back.
 - A jump is as high as its hump, up to 3.2 m. Its time in the air comes from that height and from gravity.
 - The crouch and the squash are actions of their own.
-- A hold of 0.4 s or more is a pause, which lasts as long, up to 3 s. A hold above the grass is ignored.
+- A hold of 0.4 s or more is a pause, which lasts as long, up to 3 s. A hand that moves by less than 5 pixels is holding still. A hold above the grass is ignored.
 - A line has at most 800 points, and a download lasts at most a minute.
 - One piece of work is saved, which is the last that was changed in any tab. Opening a link doesn't replace it until you change something. If a change replaces what another tab saved, or what was there before a link, that goes in the Earlier work menu, which keeps the latest ten.
 - Undo and Redo leave the sliders alone, except that a link or earlier work comes and goes with its own timing. They last until the page is closed or reloaded.
