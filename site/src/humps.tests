@@ -1,16 +1,5 @@
 import ./moves
-import ./scene { Scene }
-import ./sketches { at, in_centimeters, traced }
-import ./timing { Feel }
-
-// Where each move ends, in centimeters, and its frames. The total counts crouches and squashes too.
-fn sheet(line: Line) -> Text {
-  timed = Scene(line, Feel.lifelike.timing)
-  rows = timed.actions
-    .filter(action => action.kind is :walk | :pause | :jump)
-    .map(action => "{action.kind.name} {action.to / 10} ({action.length})")
-  "{rows.join(", ")}: {timed.length()}"
-}
+import ./sketches { at, in_centimeters, sheet, traced }
 
 test "a low hop lands at its foot, and the walk after it is kept" {
   corners = in_centimeters([(50, 70), (300, 70), (350, 90), (400, 70), (950, 70)])

@@ -1,5 +1,7 @@
-// Short ways for tests to write a line.
+// Short ways for tests to write a line, and to read back how it's timed.
 import ./line { Height, Hold, Line, Point, Spot }
+import ./scene { Scene }
+import ./timing { Feel }
 
 // For tests that look at every frame, which a long line would make slow.
 pub type ShortLine = List<Point> where 2 <= it.size <= 6
@@ -34,4 +36,13 @@ pub fn traced(corners: Line) -> Line {
   }
 
   points
+}
+
+// Where each move ends, in centimeters, and its frames. The total counts crouches and squashes too.
+pub fn sheet(line: Line, feel: Feel = :lifelike) -> Text {
+  timed = Scene(line, feel.timing)
+  rows = timed.actions
+    .filter(action => action.kind is :walk | :pause | :jump)
+    .map(action => "{action.kind.name} {action.to / 10} ({action.length})")
+  "{rows.join(", ")}: {timed.length()}"
 }
