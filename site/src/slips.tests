@@ -1,0 +1,95 @@
+import test_tabs { css, open_tab, wait }
+
+import ./line { Line, Point }
+import ./sketches { at, in_centimeters, sheet, traced }
+import ./timing { Feel }
+import ./visitor { attribute, counter, move_through, start_stroke, strip }
+import ./work { Work }
+
+// A hold of a second, at this many centimeters across.
+fn held(x: Int) -> List<Point> { [at(x * 10, 100, hold: 24)] }
+
+fn through(points: [(Int, Int)]) -> List<Point> {
+  points.map(((x, height)) => at(x * 10, height * 10))
+}
+
+// The line's sheet, which has to be the same when it has a point about every 5 cm.
+fn timed(corners: Line) -> Text {
+  expect sheet(traced(corners)) == sheet(corners)
+  sheet(corners)
+}
+
+test "a slip after the last pause isn't walked, but 21 cm is" {
+  leap = through([(100, 10), (200, 200)]) + held(300)
+  for end in [(294, 12), (280, 10), (320, 10), (300, 60)] {
+    expect timed(leap + through([end])) == "jump 300 (31), pause 300 (24): 71"
+  }
+
+  expect timed(leap + through([(321, 10)])) == "jump 300 (31), pause 300 (24), walk 321 (6): 77"
+}
+
+test "a slip before the first pause isn't walked, but 21 cm is" {
+  leap = held(100) + through([(200, 200), (300, 10)])
+  for start in [94, 80, 120] {
+    expect timed(through([(start, 10)]) + leap) == "pause 100 (24), jump 300 (31): 71"
+  }
+
+  expect timed(through([(79, 10)]) + leap) == "walk 100 (6), pause 100 (24), jump 300 (31): 77"
+}
+
+test "it's how far the line strays that makes a slip, and not where it ends" {
+  stroll = through([(100, 10)]) + held(300)
+  expect timed(stroll + through([(320, 10), (305, 10)])) == "walk 300 (37), pause 300 (24): 61"
+  expect timed(stroll + through([(330, 10), (305, 10)]))
+    == "walk 300 (37), pause 300 (24), walk 330 (8), walk 305 (8): 77"
+}
+
+test "a line that leaves the grass is no slip" {
+  expect timed(through([(100, 10)]) + held(300) + through([(305, 95)]))
+    == "walk 300 (37), pause 300 (24), jump 305 (23): 100"
+}
+
+test "a hand that slides as it lets go ends on its pause, and its line is kept whole"
+    with test_tabs {
+  tab = open_tab("/")
+  start_stroke(tab, [(100, 10), (200, 200), (300, 10)])
+  wait(1s)
+  move_through(tab, [(294, 12)])
+  tab.pointer_up()
+  expect strip(tab) == "crouch jump squash pause" and counter(tab) == "1 / 71"
+  expect tab.texts(css(".chart-row .title"))
+    == ["Crouch 1–9", "Jump 10–40", "Squash 41–47", "Pause 48–71"]
+  expect tab.has_text(css(".lesson"), "This line has 0 walks, 1 pause and 1 jump.")
+
+  tab.click("Copy link")
+  link = tab.copied() else panic("nothing was copied")
+  friend = open_tab("/#{link.cut('#').1 else panic("that's no link")}", browser: "friend")
+  tab.reload()
+  for opened in [tab, friend] {
+    expect attribute(opened, ".ink", "d") == "M100.0 430.0L200.0 240.0L300.0 430.0L294.0 428.0"
+    opened.type("Frame", "71")
+    expect counter(opened) == "71 / 71"
+    expect visitor.serval(opened) == "translate(300.0 440.0) scale(1.0 -1)"
+  }
+}
+
+test "a pause with a slip at each end plays, has one row, and can be downloaded" with test_tabs {
+  line: Line = through([(290, 10)]) + held(300) + through([(300, 60)])
+  expect timed(line) == "pause 300 (24): 24"
+
+  tab = open_tab("/#{Work { line, timing: Feel.lifelike.timing }.code()}")
+  tab.click("Compare with no timing")
+  wait(550ms)
+  expect counter(tab) == "14 / 24" and tab.texts(css(".chart-row .title")) == ["Pause 1–24"]
+
+  // The untimed serval shows the line as it was drawn, slips and all.
+  for (frame, untimed) in [(1, "290.0 430.0"), (24, "300.0 380.0")] {
+    tab.type("Frame", "{frame}")
+    expect visitor.serval(tab) == "translate(300.0 440.0) scale(1.0 -1)"
+    expect attribute(tab, ".untimed", "transform") == "translate({untimed}) scale(1.0 -1)"
+  }
+
+  tab.click("Download")
+  frames = tab.downloads()[0].text().split_text("<animate ").list()[1..]
+  expect frames.size == 24 and frames.all(frame => frame.contains("translate(300.0 440.0)"))
+}
