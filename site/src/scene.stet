@@ -11,7 +11,7 @@ pub const highest_jump = 3200
 
 pub type Scene { pub readonly line: Line, pub readonly actions: List<Action> }
   claim is_well_formed(@line, @actions)
-  claim follows(@line, @line.size - 1, @actions)
+  claim rules.leaves_out_just_slips(@line, @actions)
   claim every i in 0..@line.size { rules.keeps_hold(@line, i, @actions) }
 
 pub fn Scene.new(take line: Line, timing: Timing) -> Scene {
@@ -26,7 +26,7 @@ pub fn Scene.new(take line: Line, timing: Timing) -> Scene {
   for i, move in divided {
     // The actions so far keep the rules, and reach the end of the previous move.
     invariant is_well_formed(line, actions) and (i == 0) == actions.is_empty()
-    invariant i == 0 or follows(line, divided[i - 1].last, actions)
+    invariant i == 0 or follows(line, 0, divided[i - 1].last, actions)
     invariant every done in divided[..i] {
       if done.kind == :pause { rules.keeps_hold(line, done.first, actions) }
     }
@@ -45,10 +45,10 @@ fn add_move(edit actions: List<Action>, line: Line, move: Move, timing: Timing) 
   proved require if actions.is_empty() {
     move.first == 0
   } else {
-    follows(line, move.first, actions)
+    follows(line, 0, move.first, actions)
   }
 
-  claim is_well_formed(line, actions) and follows(line, move.last, actions)
+  claim is_well_formed(line, actions) and follows(line, 0, move.last, actions)
   claim every i in 0..line.size {
     if rules.keeps_hold(line, i, old actions) or (move.kind == :pause and move.first == i) {
       rules.keeps_hold(line, i, actions)
@@ -129,6 +129,18 @@ pub fn Scene.position(self, frame: Int) -> Position {
 
   action = @actions[@index_at(frame)]
   action.position(frame - action.start)
+}
+
+// Leaving out a slip loses nothing that was meant. The first and last frames are within 20 cm of
+// the line's ends, and right under them if it has no pause. Every point above the grass is jumped.
+pub proof fn only_slips_are_lost(scene: Scene) {
+  spec leeway = if scene.line.any(point => rules.is_held(point)) { 200 } else { 0 }
+  spec end = scene.line[scene.line.size - 1]
+  claim (scene.position(0).x - scene.line[0].x).abs() <= leeway
+  claim (scene.position(scene.length() - 1).x - end.x).abs() <= leeway
+  claim every i, point in scene.line {
+    point.height <= grass_height or rules.is_jumped(i, scene.actions)
+  }
 }
 
 // This follows the rules through to the frames that are shown. The serval leaves the ground and
