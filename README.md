@@ -19,9 +19,8 @@ The page is written in Stet, whose pages are experimental. It has only been trie
 ## Open questions
 
 1. **Should a keyboard be able to draw?** It can reach every control, but its only lines are the examples and links. The alternative is a pen that the arrow keys move.
-2. **Should a few centimeters after a last pause be ignored?** With a hold at 3 m and an end at 3.06 m, the serval pops 6 cm in a walk of 2 frames. A line that starts just before a pause does the same. Ignoring that piece would mean that the serval no longer starts and ends just where the line does.
-3. **Should pacing on the spot be walked?** A line that swings 24 cm to each side of where its walk began never turns, however often it swings. The alternative is to measure a turn from the last one, which adds some walks of under 25 cm.
-4. **Should Undo outlast a reload?** A line that you draw over is gone once the page is closed. It could go in Earlier work, though ten strokes would then push out all else.
+2. **Should pacing on the spot be walked?** A line that swings 24 cm to each side of where its walk began never turns, however often it swings. The alternative is to measure a turn from the last one, which adds some walks of under 25 cm.
+3. **Should Undo outlast a reload?** A line that you draw over is gone once the page is closed. It could go in Earlier work, though ten strokes would then push out all else.
 
 ## The rules
 
@@ -31,7 +30,8 @@ These are **proved**, for every line and every setting of the sliders.
 
 - Every line makes a scene. Making it never panics or hangs.
 - Every frame belongs to exactly one action. Each action starts on the frame after the one before it, and from the spot where that one ended.
-- The serval starts where the line starts, and ends where it ends.
+- The serval starts where the line starts, and ends where it ends, unless there's a slip at that end. Then it starts or ends with the pause, at the pause's spot.
+- A slip is never an action, and nothing else is left out at either end. So the serval starts and ends within 20 cm across of where the line does, and a line with no pause loses nothing.
 - Every jump has a crouch before it and a squash after it.
 - A walk gets within 25 cm of every spot on its stretch of the line.
 - Every hold in the grass has a pause at its spot, which lasts as long, and for at least two frames. There's no pause anywhere else.
@@ -100,6 +100,7 @@ These are **only tested**, on chosen cases:
 - A ledge of 1 m or less partway down a side is part of the hump, if the drop after it makes the two together steeper than one in six. A longer ledge is walked, and a later drop is no part of the hump. If it goes to and fro, the way back counts as much as the way out.
 - Every takeoff, even the line's first, finds its foot by those same rules, backward.
 - A run-up of 20 cm or less counts as part of the jump. So does a run-out: if the line goes on from a hump's foot to a pause or to its end, and stays in the grass and within 20 cm across of that foot, the serval lands at the pause or the end.
+- The line after the last pause is a slip of the hand if all of it stays in the grass, and within 20 cm across of that pause. So is the line before the first pause. A slip makes no action and no frames. It's still shown, saved and linked, and the serval with no timing still follows it.
 - A walk turns where the line has gone 25 cm or more from the walk's start, and then comes 25 cm back.
 - A jump is as high as its hump, up to 3.2 m. Its time in the air comes from that height and from gravity.
 - The crouch and the squash are actions of their own.
@@ -116,7 +117,7 @@ It's all in site/src.
 | Files | Their job |
 |-|-|
 | rules | States what every scene has to keep |
-| line, pen, humps, moves | Take a stroke, and divide it into walks, pauses and jumps |
+| line, pen, slips, humps, moves | Take a stroke, and divide it into walks, pauses and jumps |
 | timing, actions, scene | Turn those into frames |
 | poses, acting, serval, effects, field, shapes | Turn a frame into shapes |
 | spacing, lessons, film, work, shelf, examples | Make the chart's layout, the notes, the download, the link, the list of earlier work and the examples |

@@ -50,8 +50,8 @@ pub fn untimed(scene: Scene, frame: Int) -> Cel {
     at += 1
   }
 
-  index =
-    scene.actions.find_where(action => action.move.last > at) else panic("the moves cover the line")
+  // A slip at the line's end has no action, so there it faces as it does in the last pause.
+  index = scene.actions.find_where(action => action.move.last > at) else (scene.actions.size - 1)
   Cel {
     place: places[at] + steps[at].normalize_or_zero() * left,
     facing: acting.facing(scene.actions, index),

@@ -118,7 +118,7 @@ test "a run-out ends at its first pause, even if that's at the foot" {
   (held, x) = each((2, 300), (3, 305))
   var line = hump_then([at(3050, 100), at(3100, 100)])
   line[held].hold = 24
-  expect sheet(line) == "jump {x} (31), pause {x} (24), walk 310 (2): 73"
+  expect sheet(line) == "jump {x} (31), pause {x} (24): 71"
 }
 
 type NearFoot = Int where 2780 <= it <= 3220

@@ -2,6 +2,7 @@
 import ./humps
 import ./line { Line, grass_height }
 import ./rules { climbs_no_hump, has_fair_ends, is_in_grass, skips_no_turn, turns_back }
+import ./slips
 
 // The serval only turns round if the line doubles back at least this far.
 const least_turn = 250
@@ -24,8 +25,15 @@ pub fn divide(line: Line) -> List<Move> {
   claim every move in result { is_read_fairly(line, move) }
   claim result.size <= 2 * line.size
 
-  // No part of the line is left out or used twice.
-  claim result.size > 0 and result[0].first == 0 and result[result.size - 1].last == line.size - 1
+  // Only a slip is left out, and then the moves start or end with its pause.
+  spec opening = result[0]
+  spec closing = result[result.size - 1]
+  claim result.size > 0
+  claim rules.starts_fairly(line, opening.first) and (opening.first == 0 or opening.kind == :pause)
+  claim rules.ends_fairly(line, closing.last)
+    and (closing.last == line.size - 1 or closing.kind == :pause)
+
+  // No other part of the line is left out, and none is used twice.
   claim every i in 1..result.size { result[i].first == result[i - 1].last }
 
   // No hold is walked past, or jumped over.
@@ -35,12 +43,19 @@ pub fn divide(line: Line) -> List<Move> {
     }
   }
 
-  var moves = List<Move>(), at: Size = 0
+  // The slips stay on the line, since where a jump lands can depend on what's past its pause.
+  end = slips.last_meant(line)
+  var moves = List<Move>(), at = slips.first_meant(line)
   loop {
-    invariant moves.size <= 2 * at
+    invariant moves.size <= 2 * at and at <= end
+    invariant every i in 0..at {
+      if line[i].is_rest() {
+        any done in moves { done.kind == :pause and done.first == i }
+      }
+    }
 
     if line[at].is_rest() { moves.push(Move { kind: :pause, first: at, last: at }) }
-    if at == line.size - 1 { return moves }
+    if at == end { return moves }
     move = next_move(line, at)
     moves.push(move)
     at = move.last

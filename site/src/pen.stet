@@ -4,7 +4,7 @@ import ./line { Line, Point, frames_per_second, longest_hold, max_points }
 // A shorter stop than this is a hesitation, and not a pause.
 const least_hold_time = 400.0
 
-// A stroke that stays this close to where it began is a slip, and shouldn't replace anyone's work.
+// A stroke that stays this close to where it began is an accident, and shouldn't replace any work.
 const least_stroke = 300
 
 data Movement { to: Point, time: F64 }

@@ -26,9 +26,15 @@ pub fn Scene.new(take line: Line, timing: Timing) -> Scene {
   for i, move in divided {
     // The actions so far keep the rules, and reach the end of the previous move.
     invariant is_well_formed(line, actions) and (i == 0) == actions.is_empty()
-    invariant i == 0 or follows(line, 0, divided[i - 1].last, actions)
+    invariant i == 0 or follows(line, divided[0].first, divided[i - 1].last, actions)
     invariant every done in divided[..i] {
       if done.kind == :pause { rules.keeps_hold(line, done.first, actions) }
+    }
+
+    // A pause at either end of the moves is at that end of the actions.
+    invariant if i > 0 and divided[0].kind == :pause { actions[0].kind == :pause }
+    invariant if i > 0 and divided[i - 1].kind == :pause {
+      actions[actions.size - 1].kind == :pause
     }
 
     // So the count of frames can't overflow.
@@ -43,12 +49,20 @@ pub fn Scene.new(take line: Line, timing: Timing) -> Scene {
 fn add_move(edit actions: List<Action>, line: Line, move: Move, timing: Timing) {
   proved require is_well_formed(line, actions) and moves.is_read_fairly(line, move)
   proved require if actions.is_empty() {
-    move.first == 0
+    rules.starts_fairly(line, move.first)
   } else {
-    follows(line, 0, move.first, actions)
+    follows(line, actions[0].move.first, move.first, actions)
   }
 
-  claim is_well_formed(line, actions) and follows(line, 0, move.last, actions)
+  spec first = (old actions).first()?.move.first else move.first
+  claim is_well_formed(line, actions) and follows(line, first, move.last, actions)
+  claim if move.kind == :pause { actions[actions.size - 1].kind == :pause }
+  claim if (old actions).first() is some(opening) {
+    actions[0] == opening
+  } else {
+    move.kind != :pause or actions[0].kind == :pause
+  }
+
   claim every i in 0..line.size {
     if rules.keeps_hold(line, i, old actions) or (move.kind == :pause and move.first == i) {
       rules.keeps_hold(line, i, actions)
@@ -136,8 +150,12 @@ pub fn Scene.position(self, frame: Int) -> Position {
 pub proof fn only_slips_are_lost(scene: Scene) {
   spec leeway = if scene.line.any(point => rules.is_held(point)) { 200 } else { 0 }
   spec end = scene.line[scene.line.size - 1]
-  claim (scene.position(0).x - scene.line[0].x).abs() <= leeway
-  claim (scene.position(scene.length() - 1).x - end.x).abs() <= leeway
+  claim every frame in 0..scene.length() {
+    shown = scene.position(frame)
+    (frame != 0 or (shown.x - scene.line[0].x).abs() <= leeway)
+      and (frame != scene.length() - 1 or (shown.x - end.x).abs() <= leeway)
+  }
+
   claim every i, point in scene.line {
     point.height <= grass_height or rules.is_jumped(i, scene.actions)
   }
