@@ -108,6 +108,11 @@ test "a run-out of up to 20 cm is part of the jump, as a run-up is" {
   expect sheet(hump_then([at(3210, 100)])) == "jump 300 (31), walk 321 (6): 53"
 }
 
+test "a walk of 21 cm after a jump takes 6 frames, even at a cartoon's pace" {
+  corners = hump_then([at(3210, 100)])
+  expect sheet(each(corners, traced(corners)), feel: :cartoon) == "jump 300 (23), walk 321 (6): 54"
+}
+
 test "a jump lands at a pause that's just past its foot" {
   expect sheet(hump_then([at(3150, 100, hold: 24), at(4650, 100)]))
     == "jump 315 (31), pause 315 (24), walk 465 (29): 100"

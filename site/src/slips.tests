@@ -44,6 +44,18 @@ test "it's how far the line strays that makes a slip, and not where it ends" {
     == "walk 300 (37), pause 300 (24), walk 330 (8), walk 305 (8): 77"
 }
 
+test "a short step that strays too far for a slip takes 6 frames" {
+  expect timed(through([(100, 10)]) + held(300) + through([(322, 10), (305, 10)]))
+    == "walk 300 (37), pause 300 (24), walk 305 (6): 67"
+}
+
+test "a short step between two pauses is no slip, and takes 6 frames" {
+  start = through([(100, 10)]) + held(300) + [at(3060, 100, hold: 12)]
+  pauses = "walk 300 (37), pause 300 (24), walk 306 (6), pause 306 (12)"
+  expect timed(start + through([(500, 10)])) == "{pauses}, walk 500 (36): 115"
+  expect timed(start + through([(310, 10)])) == "{pauses}: 79"
+}
+
 test "a line that leaves the grass is no slip" {
   expect timed(through([(100, 10)]) + held(300) + through([(305, 95)]))
     == "walk 300 (37), pause 300 (24), jump 305 (23): 100"
