@@ -10,7 +10,9 @@ pub spec fn is_well_formed(line: Line, actions: [Action]) -> Bool {
     and every action in actions {
       match action.kind {
         :jump => has_fair_ends(line, action.move) and is_as_high_as_drawn(line, action)
-        :walk => climbs_no_hump(line, action.move) and skips_no_turn(line, action.move)
+        :walk => action.length >= 6
+          and climbs_no_hump(line, action.move)
+          and skips_no_turn(line, action.move)
         :pause => is_as_long_as_held(line, action)
         :crouch | :squash => true
       }

@@ -60,3 +60,22 @@ test "any line can be timed, and each action runs between its own ends" (
     expect scene.position(action.end() - 1).x == action.to
   }
 }
+
+type Step = Int where -1500 <= it <= 1500
+
+// A third, and a millimeter for rounding.
+test "no walk pops: at any pace, no one frame takes it more than a third of the way" (
+  step: Step,
+  timing: Timing,
+) {
+  walk = Scene([at(5000, 0), at(5000 + step, 0)], timing).actions[0].positions()
+  for i in 1..walk.size {
+    expect (walk[i].x - walk[i - 1].x).abs() <= step.abs() / 3 + 1
+  }
+}
+
+test "a walk takes the time that its pace gives it, if that's 6 frames or more" {
+  for (distance, frames) in [(0, 6), (187, 6), (249, 6), (250, 8), (313, 10), (375, 11)] {
+    expect sheet(Scene([at(0, 0), at(distance, 0)], Feel.lifelike.timing)) == "walk 0+{frames}"
+  }
+}
