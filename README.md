@@ -33,6 +33,7 @@ These are **proved**, for every line and every setting of the sliders.
 - The serval starts where the line starts, and ends where it ends, unless there's a slip at that end. Then it starts or ends with the pause, at the pause's spot.
 - A slip is never an action, and nothing else is left out at either end. So the serval starts and ends within 20 cm across of where the line does, and a line with no pause loses nothing.
 - Every jump has a crouch before it and a squash after it.
+- No walk takes fewer than 6 frames.
 - A walk gets within 25 cm of every spot on its stretch of the line.
 - Every hold in the grass has a pause at its spot, which lasts as long, and for at least two frames. There's no pause anywhere else.
 
@@ -76,6 +77,7 @@ These are **only tested**, on generated lines as well as fixed ones:
 
 - that the chart and the field draw every frame's mark in its place, and that the serval stands on them
 - that a download has every frame at its time and in its place
+- that no one frame takes a walk more than a third of its way
 - that a short run-up joins its jump
 - that a ledge of 1 m or less stays part of its hump
 - that a shake on a hump's side doesn't split its jump
@@ -84,7 +86,7 @@ These are **only tested**, on generated lines as well as fixed ones:
 These are **only tested**, on chosen cases:
 
 - which foot a hump gets if it levels out more than once
-- how many frames a walk, a crouch, a jump or a squash gets, and just where a walk turns
+- just how many frames a walk, a crouch, a jump or a squash gets, and where a walk turns
 - the poses, and how far the chart's rings dip
 - drawing with a pointer
 - the notes, and the rest of what the field and the chart show
@@ -102,6 +104,7 @@ These are **only tested**, on chosen cases:
 - A run-up of 20 cm or less counts as part of the jump. So does a run-out: if the line goes on from a hump's foot to a pause or to its end, and stays in the grass and within 20 cm across of that foot, the serval lands at the pause or the end.
 - The line after the last pause is a slip of the hand if all of it stays in the grass, and within 20 cm across of that pause. So is the line before the first pause. A slip makes no action and no frames. It's still shown, saved and linked, and the serval with no timing still follows it.
 - A walk turns where the line has gone 25 cm or more from the walk's start, and then comes 25 cm back.
+- A walk's frames come from its distance and the pace, but it always gets at least 6. A step between two pauses is walked, however short it is.
 - A jump is as high as its hump, up to 3.2 m. Its time in the air comes from that height and from gravity.
 - The crouch and the squash are actions of their own.
 - A hold of 0.4 s or more is a pause, which lasts as long, up to 3 s. A hand that moves by less than 5 pixels is holding still. A hold above the grass is ignored.

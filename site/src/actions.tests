@@ -14,8 +14,8 @@ test "a walk starts slowly, keeps an even pace, and slows to a stop" {
     == [0, 10, 30, 60, 100, 150, 200, 250, 290, 320, 340, 350]
 }
 
-test "the shortest walk has only its two ends" {
-  expect sample(:walk, 2, 40, 10).positions().map(it => it.x) == [40, 10]
+test "the shortest walk still starts and stops gently" {
+  expect sample(:walk, 6, 100, 10).positions().map(it => it.x) == [100, 90, 70, 40, 20, 10]
 }
 
 test "rounding doesn't cost a jump the first and last frames of its hang time" {

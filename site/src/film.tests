@@ -48,8 +48,8 @@ test "a film of any three points has each frame at its time and in its place" (
 }
 
 test "a film may last a minute, and not a frame more" {
-  (last_hold, length) = each((34, 1440), (35, 1441))
-  holds = List.filled(19, at(500, 0, hold: 72)) + [at(500, 0, hold: last_hold)]
+  (last_hold, length) = each((36, 1440), (37, 1441))
+  holds = List.filled(18, at(500, 0, hold: 72)) + [at(500, 0, hold: last_hold)]
   scene = Scene(holds, Feel.lifelike.timing)
   expect scene.length() == length and (svg(scene) is none) == (length > 1440)
 }

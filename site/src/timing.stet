@@ -8,6 +8,9 @@ import ./line { Height, frames_per_second }
 // In millimeters a second, each second.
 const earth_gravity = 9810.0
 
+// In fewer frames than this, a walk is a pop, with no room to start or stop gently.
+const shortest_walk = 6
+
 // As a percentage of the Earth's.
 pub type Gravity = Int where 15 <= it <= 200
 
@@ -39,5 +42,5 @@ pub fn Timing.walk_length(self, distance: Int) -> Length {
   require 0 <= distance <= line.field_width
 
   steady = distance * frames_per_second / (@pace * 10)
-  max(2, steady + min(steady, easing_frames))
+  max(shortest_walk, steady + min(steady, easing_frames))
 }
