@@ -49,3 +49,10 @@ test "the close-up's ground reaches its caption, however tall a narrow screen ma
     expect ground.y + ground.height >= caption.y
   }
 }
+
+test "a walk's note can't break 0.80 m over two lines" {
+  tab = open_tab("/")
+  tab.resize(1400, 900)
+  tab.type("Frame", "10")
+  expect tab.has_text(css(".lesson"), "the grass is 0.80\u{a0}m tall")
+}
