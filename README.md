@@ -76,6 +76,7 @@ Apart from the dry pen, they begin with the line's points, and they all end with
 These are **only tested**, on generated lines as well as fixed ones:
 
 - that the chart and the field draw every frame's mark in its place, and that the serval stands on them
+- that a number in a note stays with its "m" or "s"
 - that a download has every frame at its time and in its place
 - that no one frame takes a walk more than a third of its way
 - that a short run-up joins its jump

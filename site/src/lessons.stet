@@ -49,6 +49,9 @@ fn explain_jump(jump: Action, drawn: Int) -> Text {
     + " Gravity slows the climb, so {jump.hang_frames()} of its {jump.length} frames hang in the top quarter."
 }
 
-pub fn seconds(frames: Int) -> Text { "{(F64(frames) / F64(frames_per_second)).to_fixed(1)} s" }
+pub fn seconds(frames: Int) -> Text { measure(F64(frames) / F64(frames_per_second), 1, "s") }
 
-fn meters(millimeters: Int) -> Text { "{(F64(millimeters) / 1000.0).to_fixed(2)} m" }
+fn meters(millimeters: Int) -> Text { measure(F64(millimeters) / 1000.0, 2, "m") }
+
+// The space is one that doesn't break, so a number is never on a different line from its unit.
+fn measure(amount: F64, places: Int, unit: Str) -> Text { "{amount.to_fixed(places)}\u{a0}{unit}" }
