@@ -17,6 +17,8 @@ NOISE = 64
 # The window's width, the slider's label, its thumb's size, and a value partway and at each end.
 SLIDERS = [
     (1400, "Frame", (4, 38), [10, 1, 167]),
+    (390, "Frame", (4, 38), [84, 1, 167]),
+    (1400, "Gravity", (16, 16), [100, 15, 200]),
 ]
 
 
