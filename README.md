@@ -12,7 +12,7 @@ Space plays and stops, and the arrow keys step through the frames.
 The page is written in Stet, whose pages are experimental. It has only been tried in Chromium.
 
     stet run --watch    # serves it, with Node 22.15 or later
-    stet test           # some of the tests need Chromium
+    stet test           # some of the tests need Chromium, and --scripts needs Python 3
     stet prove
     stet release        # writes the site to site/dist
 
@@ -91,6 +91,7 @@ These are **only tested**, on chosen cases:
 - the poses, and how far the chart's rings dip
 - drawing with a pointer
 - the notes, and the rest of what the field and the chart show
+- that the focus ring is whole on the timeline and on a timing slider, at each end and partway
 - Undo, saving, when work is set aside, and opening or copying a link. A refused clipboard is tested with a fake one.
 
 ## Where the brief was silent

@@ -9,7 +9,9 @@ label {
 }
 
 label > * { grid-column: auto; }
-input { width: 100%; height: 24px; }
+
+/* The look clips a slider to its box, so that needs room for the thumb's ring at each end. */
+input { width: 100%; height: 24px; padding-inline: 4px; border-radius: 0; }
 
 .reading {
   color: var(--muted-foreground);

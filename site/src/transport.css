@@ -41,6 +41,9 @@ input {
   appearance: none;
   background: none;
   cursor: ew-resize;
+
+  /* The look clips a slider to its box, but the playhead's ring reaches past that. */
+  overflow: visible;
 }
 
 input::-webkit-slider-runnable-track { height: 38px; background: none; }
