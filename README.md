@@ -16,12 +16,6 @@ The page is written in Stet, whose pages are experimental. It has only been trie
     stet prove
     stet release        # writes the site to site/dist
 
-## Open questions
-
-1. **Should a keyboard be able to draw?** It can reach every control, but its only lines are the examples and links. The alternative is a pen that the arrow keys move.
-2. **Should pacing on the spot be walked?** A line that swings 24 cm to each side of where its walk began never turns, however often it swings. The alternative is to measure a turn from the last one, which adds some walks of under 25 cm.
-3. **Should Undo outlast a reload?** A line that you draw over is gone once the page is closed. It could go in Earlier work, though ten strokes would then push out all else.
-
 ## The rules
 
 These are **proved**, for every line and every setting of the sliders.
@@ -94,9 +88,10 @@ These are **only tested**, on chosen cases:
 - that the focus ring is whole on the timeline and on a timing slider, at each end and partway
 - Undo, saving, when work is set aside, and opening or copying a link. A refused clipboard is tested with a fake one.
 
-## Where the brief was silent
+## Other rules and limits
 
 - The field is 10 m wide, its grass is 80 cm tall, and there are 24 frames a second. A hump that only touches the tips of the grass is a walk.
+- A keyboard reaches every control, but doesn't draw. Its lines are the examples, links and earlier work.
 - A spot is a place along the ground. If the line starts, ends or bounces in the air, the serval uses the ground directly below.
 - Take the line's points from where it comes back into the grass until it next rises above it, or ends. If they spread over more than 1 m of ground, or get 25 cm or more below the hump's top, the jump lands at the foot of its hump, however low that was. Otherwise, or above the grass, a dip of less than 25 cm is a wobble, and doesn't split a jump.
 - A shake at the tips of the grass doesn't split a jump either, however far below the top it is. That's a narrow dip after which the line comes out of the grass, and then falls below it all by over one in six. On the way, it mustn't pause, climb 25 cm or cover more than 1 m of ground.
@@ -105,14 +100,14 @@ These are **only tested**, on chosen cases:
 - Every takeoff, even the line's first, finds its foot by those same rules, backward.
 - A run-up of 20 cm or less counts as part of the jump. So does a run-out: if the line goes on from a hump's foot to a pause or to its end, and stays in the grass and within 20 cm across of that foot, the serval lands at the pause or the end.
 - The line after the last pause is a slip of the hand if all of it stays in the grass, and within 20 cm across of that pause. So is the line before the first pause. A slip makes no action and no frames. It's still shown, saved and linked, and the serval with no timing still follows it.
-- A walk turns where the line has gone 25 cm or more from the walk's start, and then comes 25 cm back.
+- A walk turns where the line has gone 25 cm or more from the walk's start, and then comes 25 cm back. So pacing within 25 cm of where a walk began doesn't turn, however long it goes on.
 - A walk's frames come from its distance and the pace, but it always gets at least 6. A step between two pauses is walked, however short it is.
 - A jump is as high as its hump, up to 3.2 m. Its time in the air comes from that height and from gravity.
 - The crouch and the squash are actions of their own.
 - A hold of 0.4 s or more is a pause, which lasts as long, up to 3 s. A hand that moves by less than 5 pixels is holding still. A hold above the grass is ignored.
 - A line has at most 800 points, and a download lasts at most a minute.
 - One piece of work is saved, which is the last that was changed in any tab. Opening a link doesn't replace it until you change something. If a change replaces what another tab saved, or what was there before a link, that goes in the Earlier work menu, which keeps the latest ten.
-- Undo and Redo leave the sliders alone, except that a link or earlier work comes and goes with its own timing. They last until the page is closed or reloaded.
+- Undo and Redo leave the sliders alone, except that a link or earlier work comes and goes with its own timing. They don't outlast a reload, so a line that you drew over is gone once the page is closed or reloaded.
 - If the browser won't copy a link, it's put in the address bar, and the animation stays where it was.
 
 ## The code
