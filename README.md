@@ -99,7 +99,7 @@ These are **only tested**, on chosen cases:
 - A ledge of 1 m or less partway down a side is part of the hump, if the drop after it makes the two together steeper than one in six. A longer ledge is walked, and a later drop is no part of the hump. If it goes to and fro, the way back counts as much as the way out.
 - Every takeoff, even the line's first, finds its foot by those same rules, backward.
 - A run-up of 20 cm or less counts as part of the jump. So does a run-out: if the line goes on from a hump's foot to a pause or to its end, and stays in the grass and within 20 cm across of that foot, the serval lands at the pause or the end.
-- The line after the last pause is a slip of the hand if all of it stays in the grass, and within 20 cm across of that pause. So is the line before the first pause. A slip makes no action and no frames. It's still shown, saved and linked, and the serval with no timing still follows it.
+- The line after the last pause is a slip of the hand if all of it stays in the grass, and within 20 cm across of that pause. So is the line before the first pause. A slip makes no action and no frames. It's still part of the line, so it's shown, saved and linked, it counts in a dip's width and depth, and the serval with no timing follows it.
 - A walk turns where the line has gone 25 cm or more from the walk's start, and then comes 25 cm back. So pacing within 25 cm of where a walk began doesn't turn, however long it goes on.
 - A walk's frames come from its distance and the pace, but it always gets at least 6. A step between two pauses is walked, however short it is.
 - A jump is as high as its hump, up to 3.2 m. Its time in the air comes from that height and from gravity.

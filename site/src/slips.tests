@@ -61,6 +61,12 @@ test "a line that leaves the grass is no slip" {
     == "walk 300 (37), pause 300 (24), jump 305 (23): 100"
 }
 
+// The dip is only over 1 m wide if the slip counts.
+test "leaving out a slip doesn't move a landing" {
+  hop = through([(100, 10), (150, 90), (200, 70)]) + [at(2900, 700, hold: 24), at(3050, 700)]
+  expect timed(hop) == "jump 200 (21), walk 290 (19), pause 290 (24): 80"
+}
+
 test "a hand that slides as it lets go ends on its pause, and its line is kept whole"
     with test_tabs {
   tab = open_tab("/")
