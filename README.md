@@ -5,6 +5,7 @@ Scribble a rough path over tall grass, and it becomes a serval's animated leaps.
 - **Draw** across the field with a mouse, a pen or a finger. Rise above the grass to jump, stay in it to walk, and hold still there to pause. Each stroke replaces the line, and Undo brings the last one back. Without a pointer, start from the Examples.
 - **Read the spacing chart.** It has a row for each action, and a mark for each frame. Choose a row, or stop on any frame, for a close-up and a note on why it's timed that way.
 - **Retime it** with the sliders, turn on the onion skin, or compare it with a serval that has no timing at all.
+- **Time one action by hand.** Stop on it, and type its Length in the close-up, or press Shorter or Longer. The sliders then leave it alone, until you press Automatic or All automatic.
 - **Keep it.** Your work is saved in the browser. You can also copy a link to it, or download an SVG that plays by itself.
 
 Space plays and stops, and the arrow keys step through the frames.
@@ -101,14 +102,32 @@ These are **only tested**, on chosen cases:
 - A run-up of 20 cm or less counts as part of the jump. So does a run-out: if the line goes on from a hump's foot to a pause or to its end, and stays in the grass and within 20 cm across of that foot, the serval lands at the pause or the end.
 - The line after the last pause is a slip of the hand if all of it stays in the grass, and within 20 cm across of that pause. So is the line before the first pause. A slip makes no action and no frames. It's still part of the line, so it's shown, saved and linked, it counts in a dip's width and depth, and the serval with no timing follows it.
 - A walk turns where the line has gone 25 cm or more from the walk's start, and then comes 25 cm back. So pacing within 25 cm of where a walk began doesn't turn, however long it goes on.
-- A walk's frames come from its distance and the pace, but it always gets at least 6. A step between two pauses is walked, however short it is.
-- A jump is as high as its hump, up to 3.2 m. Its time in the air comes from that height and from gravity.
+- A walk's automatic frames come from its distance and the pace, but it always gets at least 6. A step between two pauses is walked, however short it is.
+- A jump is as high as its hump, up to 3.2 m. Its automatic time in the air comes from that height and from gravity.
 - The crouch and the squash are actions of their own.
-- A hold of 0.4 s or more is a pause, which lasts as long, up to 3 s. A hand that moves by less than 5 pixels is holding still. A hold above the grass is ignored.
+- A hold of 0.4 s or more is a pause, which lasts as long, up to 3 s, unless it's timed by hand. A hand that moves by less than 5 pixels is holding still. A hold above the grass is ignored.
 - A line has at most 800 points, and a download lasts at most a minute.
 - One piece of work is saved, which is the last that was changed in any tab. Opening a link doesn't replace it until you change something. If a change replaces what another tab saved, or what was there before a link, that goes in the Earlier work menu, which keeps the latest ten.
 - Undo and Redo leave the sliders alone, except that a link or earlier work comes and goes with its own timing. They don't outlast a reload, so a line that you drew over is gone once the page is closed or reloaded.
 - If the browser won't copy a link, it's put in the address bar, and the animation stays where it was.
+
+### Timing by hand
+
+| Action | Frames |
+|-|-|
+| Walk | 6 to 480 |
+| Pause | 2 to 240 |
+| Crouch or squash | 3 to 48 |
+| Jump | 7 to 121, odd |
+
+- A typed number counts on Enter, or on leaving the box, and goes to the action that it was typed for. A press or a touch anywhere else is leaving the box.
+- A number outside the range becomes its nearest end, even if it's negative, and an even number for a jump becomes the next one up. Anything but digits, with or without a sign, changes nothing. Nor does a number that comes to the present length.
+- An action stays timed by hand even if it's set back to its old number. The playhead stays at the same part of the same action.
+- The chart marks such an action with a hand, and the timeline with stripes. Its note gives the frames that it would get automatically, and a jump's gives the gravity that its time in the air stands for.
+- Setting a length is a step for Undo, and so are Automatic and All automatic. Setting the same action several times running is one step. Any other step ends the run, and so does Undo or Redo, but moving the playhead or a slider doesn't. Undoing or redoing these keeps the playhead's place.
+- A new stroke or an example starts all automatic, even if it's the same line, and Undo brings back the old line with its lengths.
+- The lengths are saved, linked, kept in Earlier work and downloaded, and count toward a download's minute. Setting one is a change to an opened link. Work from before there were lengths opens all automatic.
+- A link is refused if it's cut short, or has a length that its action can't have, or one for no action. Saved or earlier work that has such a length opens without it, so that its line isn't lost.
 
 ## The code
 
