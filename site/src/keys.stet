@@ -11,8 +11,8 @@ pub const commands: List<Command<Shortcut>> = [
   Command { id: :play, label: "Play or stop", keys: "space" },
   Command { id: :previous, label: "Step back a frame", keys: "left" },
   Command { id: :next, label: "Step forward a frame", keys: "right" },
-  Command { id: :undo, label: "Undo a line", keys: "mod+z" },
-  Command { id: :redo, label: "Redo a line", keys: "mod+shift+z" },
+  Command { id: :undo, label: "Undo", keys: "mod+z" },
+  Command { id: :redo, label: "Redo", keys: "mod+shift+z" },
   Command { id: :cancel, label: "Give up a stroke", keys: "escape" },
 ]
 
@@ -25,8 +25,8 @@ pub fn press(event: KeyEvent) {
     :play => player.toggle()
     :previous => player.show(player.frame - 1)
     :next => player.show(player.frame + 1)
-    :undo => studio.undo_line()
-    :redo => studio.redo_line()
+    :undo => studio.undo_step()
+    :redo => studio.redo_step()
     :cancel => drawing.cancel()
   }
 }

@@ -92,12 +92,12 @@ pub fn set_line(points: Line) {
   save_and_play()
 }
 
-pub fn undo_line() {
+pub fn undo_step() {
   left = @current
   if @history.undo(edit @current) { arrive_from(left) }
 }
 
-pub fn redo_line() {
+pub fn redo_step() {
   left = @current
   if @history.redo(edit @current) { arrive_from(left) }
 }

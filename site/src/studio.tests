@@ -62,7 +62,7 @@ test "a link plays from its start, and Undo brings back your own line" {
   tab.type("Frame", "40")
   tab.visit(link)
   expect strip(tab) == bounding and tab.value("Frame") == "1" and tab.is_visible("Stop")
-  tab.click("Undo line")
+  tab.click("Undo")
   expect strip(tab) == near_miss
 }
 
@@ -73,7 +73,7 @@ test "Undo after a link brings back your own timing too" {
   tab.type("Gravity", "50")
   own = strip(tab)
   tab.visit(link)
-  tab.click("Undo line")
+  tab.click("Undo")
   tab.reload()
   expect strip(tab) == own and tab.value("Gravity") == "50"
 }
@@ -99,12 +99,12 @@ test "Undo and Redo go through each link's work as it was left, retimed or not" 
   }
 
   for i in reverse 0..visits.size {
-    tab.click("Undo line")
+    tab.click("Undo")
     expect shown(tab) == left[i]
   }
 
   for i in 1..=visits.size {
-    tab.click("Redo line")
+    tab.click("Redo")
     expect shown(tab) == left[i]
   }
 }
@@ -132,7 +132,7 @@ test "Back and Forward show what each address showed before" {
 test "undoing or redoing a line of your own leaves the sliders alone" {
   tab = open_tab("/")
   choose_example(tab, "Bounding")
-  for (button, gravity) in [("Undo line", "50"), ("Redo line", "60")] {
+  for (button, gravity) in [("Undo", "50"), ("Redo", "60")] {
     tab.type("Gravity", gravity)
     tab.click(button)
     expect tab.value("Gravity") == gravity
@@ -151,9 +151,9 @@ test "undoing and redoing are saved too" {
   tab = open_tab("/")
   choose_example(tab, "Too low, then over")
   choose_example(tab, "Bounding")
-  tab.click("Undo line")
+  tab.click("Undo")
   expect strip(open_tab("/")) == near_miss
-  tab.click("Redo line")
+  tab.click("Redo")
   expect strip(open_tab("/")) == bounding
 }
 
@@ -228,15 +228,15 @@ test "whatever two tabs do, saved work is changed by someone who can see it, or 
   var chance = random.new(each(1, 2, 3)), latest = shown(tabs[0])
   for i in 0..30 {
     (tab, deed) = (tabs[chance.below(2)], Deed.all[chance.below(Deed.all.size)])
-    if deed is :undo and tab.is_disabled("Undo line") { continue }
-    if deed is :redo and tab.is_disabled("Redo line") { continue }
+    if deed is :undo and tab.is_disabled("Undo") { continue }
+    if deed is :redo and tab.is_disabled("Redo") { continue }
     if deed is :retime_a_link { tab.visit(link_to(1 + chance.below(3), 20 + i)) }
     before = shown(tab)
     match deed {
       :retime | :retime_a_link => tab.type("Gravity", "{120 + i}")
       :choose_a_line => choose_example(tab, "Bounding")
-      :undo => tab.click("Undo line")
-      :redo => tab.click("Redo line")
+      :undo => tab.click("Undo")
+      :redo => tab.click("Redo")
     }
 
     if latest != before and latest != shown(tab) {
@@ -256,7 +256,7 @@ test "changing your own work sets nothing aside, even if it can't be saved" {
   tab.set_storage_full(each(false, true))
   for gravity in ["60", "70"] { tab.type("Gravity", gravity) }
   tab.visit(link_to(2, 50))
-  tab.click("Undo line")
+  tab.click("Undo")
   expect not tab.is_visible("Earlier work")
 }
 

@@ -19,19 +19,19 @@ pub view Toolbar() {
   <div class="row" style.gap="2px">
     <button
       class="ghost icon"
-      aria-label="Undo line"
-      data-tip="Undo line"
+      aria-label="Undo"
+      data-tip="Undo"
       disabled={not studio.history.can_undo()}
-      on.click={studio.undo_line()}
+      on.click={studio.undo_step()}
     >
       <Icon name={icons.undo_2}/>
     </button>
     <button
       class="ghost icon"
-      aria-label="Redo line"
-      data-tip="Redo line"
+      aria-label="Redo"
+      data-tip="Redo"
       disabled={not studio.history.can_redo()}
-      on.click={studio.redo_line()}
+      on.click={studio.redo_step()}
     >
       <Icon name={icons.redo_2}/>
     </button>

@@ -8,12 +8,12 @@ with test_tabs
 test "a line that was replaced can be brought back" {
   tab = open_tab("/")
   first = strip(tab)
-  expect tab.is_disabled("Undo line") and tab.is_disabled("Redo line")
+  expect tab.is_disabled("Undo") and tab.is_disabled("Redo")
   choose_example(tab, "Too low, then over")
   choose_example(tab, "Too low, then over")
-  tab.click("Undo line")
-  expect strip(tab) == first and tab.is_disabled("Undo line")
-  tab.click("Redo line")
+  tab.click("Undo")
+  expect strip(tab) == first and tab.is_disabled("Undo")
+  tab.click("Redo")
   expect strip(tab) == "walk pause crouch jump squash walk"
 }
 
@@ -75,10 +75,10 @@ test "a refused copy keeps the frame that was being looked at, and what can be r
     with Copier = RefusingCopier {} {
   tab = open_tab("/")
   choose_example(tab, "Bounding")
-  tab.click("Undo line")
+  tab.click("Undo")
   tab.type("Frame", "75")
   tab.click("Copy link")
   expect tab.is_visible(not_copied)
-  expect tab.is_disabled("Undo line") and tab.is_enabled("Redo line")
+  expect tab.is_disabled("Undo") and tab.is_enabled("Redo")
   expect visitor.counter(tab) == "75 / 167" and tab.is_visible("Play")
 }
