@@ -1,20 +1,32 @@
 // An action is a run of frames in which the serval does one thing. This file spaces those frames.
 import ./line { Height, Spot }
 import ./moves { Move }
+import ./rules
 
 // A walk takes this many frames to reach its pace, and as many to stop.
 pub const easing_frames = 5
 
-pub table Kind | label: Str {
-  walk         | "Walk"
-  pause        | "Pause"
-  crouch       | "Crouch"
-  jump         | "Jump"
-  squash       | "Squash"
+// The numbers are the lengths that can be set by hand. A jump's are odd, so that one frame is at
+// the very top.
+pub table Kind | label: Str | shortest: Length | longest: Length | notch: Int {
+  walk         | "Walk"     | 6                | 480             | 1
+  pause        | "Pause"    | 2                | 240             | 1
+  crouch       | "Crouch"   | 3                | 48              | 1
+  jump         | "Jump"     | 7                | 121             | 2
+  squash       | "Squash"   | 3                | 48              | 1
 }
 
-// An action has a frame for each of its ends. The slowest walk across the field is the longest.
+// An action has a frame for each of its ends. Walks are the longest.
 pub type Length = Int where 2 <= it <= 500
+
+// The lengths that were set by hand, each under its action's index.
+pub type Lengths = Map<Int, Length>
+
+pub fn Kind.allows(self, frames: Int) -> Bool {
+  claim result == rules.is_settable(self, frames)
+
+  @shortest <= frames <= @longest and (frames - @shortest) % @notch == 0
+}
 
 // Frames count from 0 in the code, and from 1 on the page.
 pub data Action {
@@ -25,6 +37,7 @@ pub data Action {
   to: Spot,
   peak: Height = 0,
   move: Move,  // The part of the line that it came from.
+  automatic: Length? = none,  // If it's timed by hand, the length that it would otherwise have.
 }
 
 // Where the serval is on one frame.
@@ -33,6 +46,7 @@ pub data Position { x: Int, height: Int }
 pub fn Action.end(self) -> Int { @start + @length }
 pub fn Action.has(self, frame: Int) -> Bool { @start <= frame < @end() }
 pub fn Action.distance(self) -> Int { (@to - @from).abs() }
+pub fn Action.is_hand_timed(self) -> Bool { @automatic is not none }
 
 // `step` counts the frames since the action began.
 pub fn Action.position(self, step: Int) -> Position {

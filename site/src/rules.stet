@@ -1,5 +1,5 @@
 // What has to be true of every scene. These never run, and are only there to be proved.
-import ./actions { Action }
+import ./actions { Action, Kind }
 import ./line { Line, Point, grass_height }
 import ./moves { Move }
 
@@ -60,10 +60,35 @@ spec fn is_as_high_as_drawn(line: Line, jump: Action) -> Bool {
   }
 }
 
-// A pause is at a hold in the grass, and lasts as long. No action is shorter than two frames.
+// A pause is at a hold in the grass, and lasts as long unless it's timed by hand. No action is
+// shorter than two frames.
 spec fn is_as_long_as_held(line: Line, pause: Action) -> Bool {
   held = line.get(pause.move.first) else return false
-  is_held(held) and pause.from == held.x and pause.length == max(2, held.hold)
+  is_held(held) and pause.from == held.x and (pause.automatic else pause.length) == max(2, held.hold)
+}
+
+// The lengths that an action can be given by hand.
+pub spec fn is_settable(kind: Kind, frames: Int) -> Bool {
+  match kind {
+    :walk => 6 <= frames <= 480
+    :pause => 2 <= frames <= 240
+    :crouch | :squash => 3 <= frames <= 48
+    :jump => 7 <= frames <= 121 and frames % 2 == 1
+  }
+}
+
+// They differ in nothing but their frames.
+pub spec fn has_same_path(a: Action, b: Action) -> Bool {
+  a.kind == b.kind and a.from == b.from and a.to == b.to and a.peak == b.peak and a.move == b.move
+}
+
+// An action lasts just the frames that were set for it, if it can have them, or else as it did.
+pub spec fn is_retimed(before: Action, frames: Int?, after: Action) -> Bool {
+  has_same_path(before, after) and if frames is some(set) and is_settable(before.kind, set) {
+    after.length == set and after.automatic == some(before.automatic else before.length)
+  } else {
+    after.length == before.length and after.automatic == before.automatic
+  }
 }
 
 pub spec fn is_held(point: Point) -> Bool { point.hold > 0 and point.height <= grass_height }

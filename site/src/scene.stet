@@ -1,5 +1,5 @@
 // A scene is a line that has been timed. No code can make one that breaks the page's rules.
-import ./actions { Action, Kind, Length, Position }
+import ./actions { Action, Kind, Length, Lengths, Position }
 import ./humps
 import ./line { Height, Line, grass_height }
 import ./moves { Move }
@@ -101,6 +101,27 @@ fn add_move(edit actions: List<Action>, line: Line, move: Move, timing: Timing) 
       actions.extend([crouch, jump, squash])
     }
   }
+}
+
+// Gives some of the actions lengths of their own, and moves the later ones along to fit.
+pub fn Scene.timed_by_hand(self, lengths: Lengths) -> Scene {
+  claim result.line == @line and result.actions.size == @actions.size
+  claim every i, action in result.actions { rules.is_retimed(@actions[i], lengths.get(i), action) }
+  claim never panics
+  claim terminates
+
+  var actions = List<Action>()
+  for i, before in @actions {
+    var action = Action { ..before, start: actions.last()?.end() else 0 }
+    if lengths.get(i) is some(length) and before.kind.allows(length) {
+      action.length = length
+      action.automatic = before.automatic else before.length
+    }
+
+    actions.push(action)
+  }
+
+  Scene { line: @line, actions }
 }
 
 pub fn drawn_peak(line: Line, move: Move) -> Height {

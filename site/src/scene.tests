@@ -79,3 +79,31 @@ test "a walk takes the time that its pace gives it, if that's 6 frames or more" 
     expect sheet(Scene([at(0, 0), at(distance, 0)], Feel.lifelike.timing)) == "walk 0+{frames}"
   }
 }
+
+fn walk_pause_and_jump() -> Scene {
+  Scene([at(0, 0), at(1500, 0, hold: 20), at(2000, 1226), at(4000, 0)], Feel.lifelike.timing)
+}
+
+test "a length that's set by hand moves the later actions along, and changes no other length" {
+  scene = walk_pause_and_jump().timed_by_hand(Map.of_pairs([(3, 49), (1, 240), (4, 7)]))
+  expect sheet(scene) == "walk 0+29, pause 29+240, crouch 269+9, jump 278+49, squash 327+7"
+  expect scene.actions.map(action => action.automatic) == [none, 20, none, 25, 7]
+  expect scene.position(302) == Position { x: 2750, height: 1226 }
+}
+
+test "a length that its action can't have, or one for no action, isn't used" {
+  (index, frames) =
+    each((0, 5), (0, 481), (1, 241), (2, 2), (3, 48), (3, 123), (4, 49), (5, 9), (-1, 9))
+  expect walk_pause_and_jump().timed_by_hand(Map.of_pairs([(index, frames)]))
+    == walk_pause_and_jump()
+}
+
+test "a walk of any length starts and stops gently" {
+  for frames in 6..=480 {
+    scene = Scene([at(0, 0), at(9000, 0)], Feel.lifelike.timing)
+    walk = scene.timed_by_hand(Map.of_pairs([(0, frames)])).actions[0].positions()
+    gaps = List.filled_by(frames - 1, i => walk[i + 1].x - walk[i].x)
+    expect walk.size == frames and gaps.all(gap => gap <= 3000)
+    expect gaps[0] < gaps[1] < gaps[2] and gaps[frames - 2] < gaps[frames - 3] < gaps[frames - 4]
+  }
+}
