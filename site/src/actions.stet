@@ -36,7 +36,7 @@ pub data Action {
   from: Spot,
   to: Spot,
   peak: Height = 0,
-  move: Move,  // The part of the line that it came from.
+  move: Move,                 // The part of the line that it came from.
   automatic: Length? = none,  // If it's timed by hand, the length that it would otherwise have.
 }
 

@@ -64,7 +64,9 @@ spec fn is_as_high_as_drawn(line: Line, jump: Action) -> Bool {
 // shorter than two frames.
 spec fn is_as_long_as_held(line: Line, pause: Action) -> Bool {
   held = line.get(pause.move.first) else return false
-  is_held(held) and pause.from == held.x and (pause.automatic else pause.length) == max(2, held.hold)
+  is_held(held)
+    and pause.from == held.x
+    and (pause.automatic else pause.length) == max(2, held.hold)
 }
 
 // The lengths that an action can be given by hand.
@@ -84,11 +86,12 @@ pub spec fn has_same_path(a: Action, b: Action) -> Bool {
 
 // An action lasts just the frames that were set for it, if it can have them, or else as it did.
 pub spec fn is_retimed(before: Action, frames: Int?, after: Action) -> Bool {
-  has_same_path(before, after) and if frames is some(set) and is_settable(before.kind, set) {
-    after.length == set and after.automatic == some(before.automatic else before.length)
-  } else {
-    after.length == before.length and after.automatic == before.automatic
-  }
+  has_same_path(before, after)
+    and if frames is some(set) and is_settable(before.kind, set) {
+      after.length == set and after.automatic == some(before.automatic else before.length)
+    } else {
+      after.length == before.length and after.automatic == before.automatic
+    }
 }
 
 pub spec fn is_held(point: Point) -> Bool { point.hold > 0 and point.height <= grass_height }

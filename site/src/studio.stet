@@ -7,7 +7,6 @@ import widgets/toasts
 import ./examples { Example }
 import ./line { Line }
 import ./player
-import ./scene { Scene }
 import ./shelf { Shelf }
 import ./timing { Feel, Timing }
 import ./work { Work }
@@ -22,16 +21,16 @@ pub live earlier_work = @set_aside.value.pieces
 pub data Version { work: Work, piece: Int }
 
 // Each tab has a copy of its own, so that one doesn't change under someone who's using another.
-var current = Version { work: @saved.value, piece: 0 }
+var current = Version { work: @saved.value.fitted(), piece: 0 }
 
 // What this tab opened with, or last saved.
-var last_saved = Version { work: @saved.value, piece: 0 }
+var last_saved = Version { work: @saved.value.fitted(), piece: 0 }
 
 // Each stroke replaces the line, so earlier ones are kept.
 pub var history = undo.History<Version>.new(max_steps: 100)
 
 pub live work = @current.work
-pub live scene = Scene(@work.line, @work.timing)
+pub live scene = @work.scene()
 
 // Looking at a friend's link doesn't replace what's saved. Only a change does.
 task open_link {
@@ -52,7 +51,7 @@ task open_link {
 }
 
 pub fn bring_back(earlier: Work) {
-  open(earlier)
+  open(earlier.fitted())
   save()
 }
 
@@ -88,7 +87,7 @@ fn shelve(replaced: Work) {
 }
 
 pub fn set_line(points: Line) {
-  @history.change(edit @current, it => it.work.line = points)
+  @history.change(edit @current, it => it.work = Work { ..it.work, line: points, lengths: Map() })
   save_and_play()
 }
 

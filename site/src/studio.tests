@@ -1,6 +1,8 @@
+import json
 import random
 import test_tabs { BrowserTab, css, open_blank_tab, open_tab }
 
+import ./actions { Lengths }
 import ./sketches { at }
 import ./timing { Gravity }
 import ./visitor { choose_example, strip }
@@ -14,9 +16,7 @@ fn friends_link() -> Text {
   tab = open_tab("/", browser: "friend")
   choose_example(tab, "Bounding")
   tab.click("Moon")
-  tab.click("Copy link")
-  link = tab.copied() else panic("nothing was copied")
-  "/#{link.cut('#').1 else ""}"
+  visitor.copy_link(tab)
 }
 
 test "the line and its timing outlast a reload" {
@@ -283,5 +283,44 @@ test "old work and links whose first jump flew over a ledge open, and walk it" {
   if is_saved { tab.store(:local, "work", ledge_save) }
   tab.visit(if is_saved { "/" } else { ledge_link })
   expect visitor.attribute(tab, ".pins", "d") == "M310.0 448.0l6 10h-12ZM450.0 448.0l6 10h-12Z"
+  expect visitor.counter(tab) == "1 / 122"
+}
+
+fn pounce_with(lengths: Lengths) -> Work {
+  Work { line: Example.pounce.line(), timing: Feel.lifelike.timing, lengths }
+}
+
+test "a link's lengths are played, and an example starts all automatic until it's undone" {
+  tab = open_tab("/#{pounce_with(Map.of_pairs([(2, 18), (5, 4)])).code()}")
+  expect visitor.counter(tab) == "1 / 171"
+  (example, frames) = each(("Bounding", 141), ("The pounce", 167))
+  choose_example(tab, example)
+  expect visitor.counter(tab) == "1 / {frames}"
+  tab.click("Undo")
+  tab.reload()
+  expect visitor.rows(tab) == "1–27 28–47 48–65 66–102 103–109 110–113 114–140 141–147 148–171"
+}
+
+test "saved or earlier work with a length that doesn't fit opens without it, and can be linked" {
+  damaged = pounce_with(Map.of_pairs([(2, 18), (3, 48), (9, 9)]))
+  tab = open_blank_tab()
+  is_earlier = each(false, true)
+  if is_earlier {
+    tab.store(:local, "earlier", json.encode(Shelf { pieces: [damaged] }))
+  } else {
+    tab.store(:local, "work", json.encode(damaged))
+  }
+
+  tab.visit("/")
+  if is_earlier { choose_earlier(tab, 1) }
+  expect visitor.counter(tab) == "1 / 176"
+  expect visitor.counter(open_tab(visitor.copy_link(tab), browser: "friend")) == "1 / 176"
+}
+
+test "earlier work from before there were lengths opens all automatic" {
+  tab = open_blank_tab()
+  tab.store(:local, "earlier", `{"pieces":[` + ledge_save + "]}")
+  tab.visit("/")
+  choose_earlier(tab, 1)
   expect visitor.counter(tab) == "1 / 122"
 }

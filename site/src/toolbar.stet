@@ -10,7 +10,6 @@ import ./examples { Example }
 import ./film
 import ./help { Help }
 import ./lessons
-import ./scene { Scene }
 import ./studio
 
 pub view Toolbar() {
@@ -65,7 +64,7 @@ view EarlierWork() {
     view label() { <Icon name={icons.history}/> }
     for i, earlier in studio.earlier_work key i {
       <menus.MenuItem on.click={studio.bring_back(earlier)}>
-        {lessons.title(Scene(earlier.line, earlier.timing))}
+        {lessons.title(earlier.scene())}
       </menus.MenuItem>
     }
   </menus.Menu>

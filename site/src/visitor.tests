@@ -54,6 +54,16 @@ pub fn choose_example(tab: BrowserTab, label: Str) {
   tab.click(label)
 }
 
+// Returns the address that another tab would open.
+pub fn copy_link(tab: BrowserTab) -> Text {
+  tab.click("Copy link")
+  link = tab.copied() else panic("nothing was copied")
+  "/#{link.cut('#').1 else ""}"
+}
+
+// The frames of each of the chart's rows, as in "1–27 28–47".
+pub fn rows(tab: BrowserTab) -> Text { tab.texts(css(".chart-row small")).join(" ") }
+
 // The kinds of the actions on the timeline.
 pub fn strip(tab: BrowserTab) -> Text {
   List
