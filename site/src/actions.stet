@@ -28,6 +28,17 @@ pub fn Kind.allows(self, frames: Int) -> Bool {
   @shortest <= frames <= @longest and (frames - @shortest) % @notch == 0
 }
 
+pub fn Kind.nearest_length(self, wanted: Int) -> Length {
+  claim rules.is_settable(self, result)
+
+  // It's the shortest that's long enough, or else the longest of all.
+  claim every other in 0..=500 {
+    if rules.is_settable(self, other) { if other >= wanted { result <= other } else { other <= result } }
+  }
+
+  @shortest + (wanted.clamp(@shortest, @longest) - @shortest).ceil_div(@notch) * @notch
+}
+
 // Frames count from 0 in the code, and from 1 on the page.
 pub data Action {
   kind: Kind,

@@ -2,6 +2,7 @@
 import ./acting { Cel }
 import ./field
 import ./figures { Serval }
+import ./length_box { LengthBox }
 import ./lessons
 import ./player
 import ./shapes { vec }
@@ -30,6 +31,7 @@ pub view CloseUp() {
       </p>
     } else {
       <h2>{lessons.principle(@action.kind)}</h2>
+      <LengthBox/>
       <p>{lessons.explain(studio.scene, @action)}</p>
     }
   </div>

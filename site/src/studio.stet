@@ -18,7 +18,8 @@ live set_aside = storage.slot("earlier", Shelf {})
 pub live earlier_work = @set_aside.value.pieces
 
 // Opening a link or earlier work begins another piece of work, which has a timing of its own.
-pub data Version { work: Work, piece: Int }
+// `stroke` counts the lines that have been drawn or chosen in that piece.
+pub data Version { work: Work, piece: Int, stroke: Int = 0 }
 
 // Each tab has a copy of its own, so that one doesn't change under someone who's using another.
 var current = Version { work: @saved.value.fitted(), piece: 0 }
@@ -26,8 +27,11 @@ var current = Version { work: @saved.value.fitted(), piece: 0 }
 // What this tab opened with, or last saved.
 var last_saved = Version { work: @saved.value.fitted(), piece: 0 }
 
-// Each stroke replaces the line, so earlier ones are kept.
+// Each stroke replaces the line, so earlier ones are kept, and so are earlier lengths.
 pub var history = undo.History<Version>.new(max_steps: 100)
+
+// The action whose length the latest step set. Setting it again is part of that step.
+var being_set: Int? = none
 
 pub live work = @current.work
 pub live scene = @work.scene()
@@ -63,13 +67,13 @@ fn switch_to(version: Version) {
   // A save or a refused copy changes the address too, and that shouldn't move the playhead.
   if version.work == @work { return }
 
-  @history.change(edit @current, it => it = version)
+  step_to(version)
   player.restart()
 }
 
 fn save() {
   if @saved.found is some(replaced) {
-    is_same_piece = @last_saved == Version { work: replaced, piece: @current.piece }
+    is_same_piece = @last_saved.work == replaced and @last_saved.piece == @current.piece
     if not is_same_piece and replaced != @work { shelve(replaced) }
   }
 
@@ -87,24 +91,52 @@ fn shelve(replaced: Work) {
 }
 
 pub fn set_line(points: Line) {
-  @history.change(edit @current, it => it.work = Work { ..it.work, line: points, lengths: Map() })
+  drawn = Work { ..@work, line: points, lengths: Map() }
+  if drawn != @work {
+    step_to(Version { ..@current, work: drawn, stroke: @current.stroke + 1 })
+  }
+
   save_and_play()
+}
+
+pub fn set_length(index: Int, wanted: Int) {
+  action = @scene.actions[index]
+  length = action.kind.nearest_length(wanted)
+  if length == action.length { return }
+
+  if @being_set != index { @history.record(@current) }
+  @being_set = index
+  player.keep_place(() => @current.work.lengths[index] = length)
+  save()
+}
+
+fn step_to(version: Version) {
+  @history.change(edit @current, it => it = version)
+  @being_set = none
 }
 
 pub fn undo_step() {
-  left = @current
-  if @history.undo(edit @current) { arrive_from(left) }
+  var reached = @current
+  if @history.undo(edit reached) { arrive_at(reached) }
 }
 
 pub fn redo_step() {
-  left = @current
-  if @history.redo(edit @current) { arrive_from(left) }
+  var reached = @current
+  if @history.redo(edit reached) { arrive_at(reached) }
 }
 
-// Within one piece of work, Undo and Redo change just the line.
-fn arrive_from(left: Version) {
-  if @current.piece == left.piece { @current.work.timing = left.work.timing }
-  save_and_play()
+// Within one piece of work, Undo and Redo change just the line and its lengths.
+fn arrive_at(take reached: Version) {
+  @being_set = none
+  is_same_piece = reached.piece == @current.piece
+  if is_same_piece { reached.work.timing = @work.timing }
+  if is_same_piece and reached.stroke == @current.stroke {
+    player.keep_place(() => @current = reached)
+    save()
+  } else {
+    @current = reached
+    save_and_play()
+  }
 }
 
 fn save_and_play() {

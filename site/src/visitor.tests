@@ -54,6 +54,19 @@ pub fn choose_example(tab: BrowserTab, label: Str) {
   tab.click(label)
 }
 
+// Stops on the first frame of a row of the chart. Rows count from 1.
+pub fn choose_row(tab: BrowserTab, row: Int) { tab.click(css("#chart-rows li:nth-child({row}) button")) }
+
+pub fn enter_length(tab: BrowserTab, text: Str) {
+  tab.type("Length", text)
+  tab.press("enter")
+}
+
+pub fn set_length(tab: BrowserTab, row: Int, frames: Int) {
+  choose_row(tab, row)
+  enter_length(tab, "{frames}")
+}
+
 // Returns the address that another tab would open.
 pub fn copy_link(tab: BrowserTab) -> Text {
   tab.click("Copy link")

@@ -1,0 +1,69 @@
+// The controls that give the current action a length of its own.
+import ./player
+import ./studio
+
+// What's in the box before it counts, and the index of the action that it was typed for.
+data Draft { text: Text, index: Int }
+
+pub view LengthBox() {
+  var draft: Draft? = none
+  live action = studio.scene.actions[player.action_index]
+
+  fn finish_typing() {
+    typed = @draft.take() else return
+    if whole_number(typed.text) is some(frames) { studio.set_length(typed.index, frames) }
+  }
+
+  fn nudge(notches: Int) {
+    studio.set_length(player.action_index, @action.length + notches * @action.kind.notch)
+  }
+
+  // A finger can draw, scrub or press a button without taking the focus from the box.
+  task leave_at_a_press {
+    run while @draft is not none
+
+    await Window.wait_for_press_outside("#length")
+    finish_typing()
+  }
+
+  // Back and Forward can bring another line, which the number wasn't typed for.
+  task forget_draft {
+    restart on studio.work.line
+
+    @draft = none
+  }
+
+  <div class="length-box">
+    <label>
+      "Length"
+      <input
+        id="length"
+        inputmode="numeric"
+        enterkeyhint="done"
+        autocomplete="off"
+        aria-description="In frames, from {@action.kind.shortest} to {@action.kind.longest}"
+        value={@draft?.text else "{@action.length}"}
+        on.input={@draft = Draft { text: value, index: player.action_index }}
+        on.keydown.enter={finish_typing()}
+        on.blur={finish_typing()}
+      />
+    </label>
+    <div class="notches">
+      <button class="small" disabled={@action.length == @action.kind.shortest} on.click={nudge(-1)}>
+        "Shorter"
+      </button>
+      <button class="small" disabled={@action.length == @action.kind.longest} on.click={nudge(1)}>
+        "Longer"
+      </button>
+    </div>
+  </div>
+}
+
+// A number that's too large for an Int is still past an end of the range.
+fn whole_number(typed: Str) -> Int? {
+  text = typed.trim()
+  text.parse_int() catch e {
+    if e is :malformed { return none }
+    if text.starts_with("-") { Int.min_value() } else { Int.max_value() }
+  }
+}

@@ -1,0 +1,149 @@
+import test_tabs { css, open_blank_tab, open_tab }
+
+import ./visitor { choose_row, counter, enter_length, rows, set_length }
+
+with test_tabs
+
+test "each crouch can have its own length, and the playhead keeps its place" {
+  tab = open_tab("/")
+  expect not tab.is_visible("Length")
+  tab.type("Frame", "56")
+  expect tab.value("Length") == "9"
+  enter_length(tab, "18")
+  expect counter(tab) == "65 / 176" and tab.is_visible("Play")
+  set_length(tab, 6, 4)
+  expect rows(tab) == "1–27 28–47 48–65 66–102 103–109 110–113 114–140 141–147 148–171"
+  expect tab.value("Crouch length") == "9"
+  expect tab.texts(css(".dials [aria-pressed=true]")) == ["Lifelike"]
+}
+
+test "a jump's length is odd and in range, and a run of changes is one step" {
+  tab = open_tab("/")
+  set_length(tab, 4, 48)
+  expect tab.value("Length") == "49" and counter(tab) == "57 / 179"
+  expect tab.texts(css("[aria-current=true] .title")) == ["Jump 57–105"]
+  for (frame, place) in [(57, "230.0 440.0"), (81, "395.0 176.2"), (105, "560.0 440.0")] {
+    tab.type("Frame", "{frame}")
+    expect visitor.serval(tab).starts_with("translate({place})")
+  }
+
+  tab.click("Longer")
+  expect tab.value("Length") == "51" and tab.is_focused("Longer")
+  enter_length(tab, "1000")
+  expect tab.value("Length") == "121" and tab.is_disabled("Longer") and tab.is_enabled("Shorter")
+  tab.click("Shorter")
+  expect tab.value("Length") == "119"
+  for typed in ["0", "", "12.5"] {
+    enter_length(tab, typed)
+    expect tab.value("Length") == "7" and tab.is_disabled("Shorter") and tab.is_enabled("Longer")
+  }
+
+  tab.click("Undo")
+  expect counter(tab) == "93 / 167" and tab.is_visible("Play") and tab.is_disabled("Undo")
+}
+
+test "a number past either end becomes that end, however large it is" {
+  tab = open_tab("/")
+  for (row, shortest, longest) in [(1, 6, 480), (2, 2, 240), (3, 3, 48), (4, 7, 121), (5, 3, 48)] {
+    choose_row(tab, row)
+    for (typed, frames) in [
+      ("{shortest - 1}", shortest), (" {longest + 1} ", longest), ("-20", shortest),
+      ("9".repeat(20), longest), ("-" + "9".repeat(20), shortest),
+    ] {
+      enter_length(tab, typed)
+      expect tab.value("Length") == "{frames}"
+      expect tab.is_disabled(if frames == longest { "Longer" } else { "Shorter" })
+    }
+  }
+}
+
+test "what isn't a whole number, or comes to the present length, changes nothing" {
+  tab = open_tab("/")
+  choose_row(tab, 4)
+  for typed in [
+    "37",
+    "36",
+    "037",
+    "",
+    " ",
+    "12.5",
+    "1e2",
+    "4 5",
+    "45x",
+    "-",
+    "9".repeat(20) + "x",
+  ] {
+    enter_length(tab, typed)
+    expect tab.value("Length") == "37" and tab.is_disabled("Undo")
+  }
+
+  expect tab.stored(:local, "work") is none
+}
+
+test "a number counts on leaving the box, for the action that it was typed for" {
+  tab = open_tab("/")
+  choose_row(tab, 2)
+  tab.type("Length", "60")
+  expect counter(tab) == "28 / 167"
+  match each("row", "tab", "play", "longer") {
+    "row" => {
+      choose_row(tab, 9)
+      expect counter(tab) == "184 / 207" and tab.value("Length") == "24"
+    }
+    "tab" => tab.press("tab")
+    "play" => tab.click("Play")
+    else => {
+      tab.click("Longer")
+      expect tab.value("Length") == "61"
+      tab.click("Shorter")
+    }
+  }
+
+  expect rows(tab) == "1–27 28–87 88–96 97–133 134–140 141–149 150–176 177–183 184–207"
+}
+
+test "on a phone, a number counts when a finger goes to the chart, the timeline or the field" {
+  tab = open_blank_tab()
+  tab.add_touch_screen()
+  tab.visit("/")
+  tab.resize(390, 800)
+  tab.tap("Pause, frames 28 to 47")
+  tab.tap("Longer")
+  expect counter(tab) == "28 / 168"
+  tab.type("Length", "60")
+  match each("chart", "timeline", "field") {
+    "chart" => {
+      tab.tap("Crouch, frames 49 to 57")
+      expect counter(tab) == "88 / 207" and tab.value("Length") == "9"
+    }
+    "timeline" => {
+      tab.finger_down("Frame", 300.0, 19.0)
+      tab.finger_move("Frame", 340.0, 19.0)
+      tab.finger_up()
+      expect tab.value("Length") == "24"
+    }
+    else => {
+      tab.finger_down(css(".stage"), 100.0, 430.0)
+      tab.finger_move(css(".stage"), 500.0, 430.0)
+      tab.finger_up()
+      expect visitor.strip(tab) == "walk"
+      tab.tap("Undo")
+    }
+  }
+
+  expect rows(tab) == "1–27 28–87 88–96 97–133 134–140 141–149 150–176 177–183 184–207"
+}
+
+test "a half-typed number doesn't go to the line that Back brings" {
+  friend = open_tab("/", browser: "friend")
+  visitor.choose_example(friend, "Bounding")
+  tab = open_blank_tab()
+  tab.set_reduced_motion(true)
+  tab.visit("/")
+  tab.visit(visitor.copy_link(friend))
+  tab.type("Length", "40")
+  tab.back()
+  expect tab.value("Length") == "27"
+  tab.press_in("Length", "enter")
+  expect counter(tab) == "1 / 167"
+}
