@@ -1,5 +1,7 @@
 header { display: flex; flex-wrap: wrap; align-items: center; justify-content: space-between; gap: 8px; }
 
+.all-automatic { justify-self: end; }
+
 label {
   display: grid;
   grid-template-columns: 7rem minmax(0, 1fr) 6.4rem;

@@ -56,6 +56,13 @@ pub view LengthBox() {
         "Longer"
       </button>
     </div>
+    <button
+      class="small"
+      disabled={not @action.is_hand_timed()}
+      on.click={studio.make_automatic(player.action_index)}
+    >
+      "Automatic"
+    </button>
   </div>
 }
 

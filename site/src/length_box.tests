@@ -1,6 +1,6 @@
 import test_tabs { css, open_blank_tab, open_tab }
 
-import ./visitor { choose_row, counter, enter_length, rows, set_length }
+import ./visitor { choose_row, counter, enter_length, rows, set_both_crouches, set_length }
 
 with test_tabs
 
@@ -146,4 +146,93 @@ test "a half-typed number doesn't go to the line that Back brings" {
   expect tab.value("Length") == "27"
   tab.press_in("Length", "enter")
   expect counter(tab) == "1 / 167"
+}
+
+test "presets leave hand-timed actions alone, until they're made automatic" {
+  tab = open_tab("/")
+  choose_row(tab, 3)
+  expect tab.is_disabled("Automatic") and tab.is_disabled("All automatic")
+  set_both_crouches(tab)
+  tab.click("Cartoon")
+  expect rows(tab) == "1–17 18–37 38–55 56–82 83–87 88–91 92–110 111–115 116–131"
+  tab.type("Frame", "55")
+  tab.click("Automatic")
+  expect counter(tab) == "57 / 133" and tab.value("Length") == "20" and tab.is_disabled("Automatic")
+  tab.type("Frame", "133")
+  tab.click("All automatic")
+  expect counter(tab) == "149 / 149" and tab.is_disabled("All automatic")
+
+  for (button, frames) in [("Undo", 133), ("Undo", 131), ("Redo", 133), ("Redo", 149)] {
+    tab.click(button)
+    expect counter(tab) == "{frames} / {frames}" and tab.is_visible("Play")
+    expect tab.texts(css(".dials [aria-pressed=true]")) == ["Cartoon"]
+    expect counter(open_tab("/")) == "1 / {frames}"
+  }
+}
+
+test "Automatic gives a pause back to its hold, and is a step between two settings" {
+  tab = open_tab("/")
+  set_length(tab, 2, 60)
+  tab.click(each("Automatic", "All automatic"))
+  expect counter(open_tab("/")) == "1 / 167"
+  tab.click("Longer")
+  for frames in ["20", "60", "20"] {
+    tab.click("Undo")
+    expect tab.value("Length") == frames
+  }
+
+  expect tab.is_disabled("Undo")
+}
+
+test "a run of settings ends at another action, an Undo or a Redo, but not at a slider" {
+  tab = open_tab("/")
+  set_length(tab, 1, 30)
+  tab.type("Squash length", "8")
+  set_length(tab, 1, 31)
+  set_length(tab, 2, 30)
+  set_length(tab, 1, 40)
+  tab.click("Undo")
+  set_length(tab, 1, 50)
+  expect tab.is_disabled("Redo")
+  for button in ["Undo", "Redo"] { tab.click(button) }
+  set_length(tab, 1, 60)
+  for frames in [202, 183, 173, 169] {
+    tab.click("Undo")
+    expect counter(tab) == "1 / {frames}"
+  }
+
+  expect tab.is_disabled("Undo")
+}
+
+test "undoing a length doesn't stop or restart a playing animation, but undoing an example does" {
+  tab = open_tab("/")
+  set_length(tab, 3, 18)
+  visitor.choose_example(tab, "The pounce")
+  tab.type("Frame", "75")
+  tab.click("Undo")
+  expect counter(tab) == "1 / 176" and tab.is_visible("Stop")
+  tab.type("Frame", "84")
+  tab.click("Play")
+  tab.click("Undo")
+  expect counter(tab) == "75 / 167" and tab.is_visible("Stop")
+}
+
+test "Undo and Redo go through strokes, examples and lengths in order" {
+  tab = open_tab("/")
+  visitor.draw(tab, [(100, 10), (200, 200), (300, 10)])
+  choose_row(tab, 1)
+  expect counter(tab) == "1 / 47"
+  for _ in 0..3 { tab.click("Longer") }
+  expect counter(tab) == "1 / 50"
+  set_length(tab, 3, 10)
+  expect counter(tab) == "44 / 53"
+  visitor.choose_example(tab, "Bounding")
+  expect counter(tab) == "1 / 141" and tab.is_disabled("All automatic")
+  for (button, frames) in [
+    ("Undo", 53), ("Undo", 50), ("Undo", 47), ("Undo", 167), ("Redo", 47), ("Redo", 50),
+    ("Redo", 53),
+  ] {
+    tab.click(button)
+    expect counter(tab).ends_with(" / {frames}")
+  }
 }

@@ -4,6 +4,7 @@ import storage
 import extra/undo
 import widgets/toasts
 
+import ./actions { Lengths }
 import ./examples { Example }
 import ./line { Line }
 import ./player
@@ -107,6 +108,14 @@ pub fn set_length(index: Int, wanted: Int) {
   if @being_set != index { @history.record(@current) }
   @being_set = index
   player.keep_place(() => @current.work.lengths[index] = length)
+  save()
+}
+
+pub fn make_automatic(index: Int) { step_to_lengths(@work.lengths.filter((i, _) => i != index)) }
+pub fn make_all_automatic() { step_to_lengths(Map()) }
+
+fn step_to_lengths(lengths: Lengths) {
+  player.keep_place(() => step_to(Version { ..@current, work: Work { ..@work, lengths } }))
   save()
 }
 

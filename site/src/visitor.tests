@@ -67,6 +67,12 @@ pub fn set_length(tab: BrowserTab, row: Int, frames: Int) {
   enter_length(tab, "{frames}")
 }
 
+// This makes "The pounce" 171 frames long.
+pub fn set_both_crouches(tab: BrowserTab) {
+  set_length(tab, 3, 18)
+  set_length(tab, 6, 4)
+}
+
 // Returns the address that another tab would open.
 pub fn copy_link(tab: BrowserTab) -> Text {
   tab.click("Copy link")
