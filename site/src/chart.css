@@ -22,8 +22,10 @@ li { margin: 0; }
 .chart-row:hover { background: color-mix(in srgb, var(--kind) 7%, var(--card)); }
 .chart-row[aria-current="true"] { background: color-mix(in srgb, var(--kind) 13%, var(--card)); }
 
-.title { display: grid; flex: none; width: 64px; font-size: 14px; line-height: 1.2; text-align: start; }
+.title { position: relative; display: grid; flex: none; width: 64px; font-size: 14px; line-height: 1.2; text-align: start; }
 .title small { color: var(--muted-foreground); font-size: 12px; font-variant-numeric: tabular-nums; }
+
+.title > :global(.by-hand) { position: absolute; top: 2px; right: -1px; width: 13px; height: 13px; }
 
 svg { flex: 1; width: auto; min-width: 0; height: 100%; }
 path { fill: none; stroke: var(--kind); stroke-linecap: round; }

@@ -1,4 +1,6 @@
 // The spacing chart. Choosing a row shows that action.
+import icons { Icon }
+
 import ./player
 import ./shapes { dots, pair, vec }
 import ./spacing { Row }
@@ -37,17 +39,19 @@ pub view Chart() {
 
 view ChartRow(row: Row, is_current: Bool) {
   live action = row.action
+  live remark = if @action.is_hand_timed() { ", timed by hand" } else { "" }
 
   <button
     class="plain chart-row"
     data-kind={@action.kind.name}
     style.height="{row.height()}px"
-    aria-label="{@action.kind.label}, frames {@action.start + 1} to {@action.end()}"
+    aria-label="{@action.kind.label}, frames {@action.start + 1} to {@action.end()}{@remark}"
     aria-current={is_current}
     on.click={player.show(@action.start)}
   >
     <span class="title">
       <b>{@action.kind.label}</b>" "<small>"{@action.start + 1}–{@action.end()}"</small>
+      if @action.is_hand_timed() { <Icon class="by-hand" name={icons.hand}/> }
     </span>
     <svg
       viewBox="0 0 {spacing.width} {row.height()}"

@@ -1,6 +1,6 @@
 import test_tabs { css, open_blank_tab, open_tab }
 
-import ./visitor { choose_row, counter, enter_length, rows, set_both_crouches, set_length }
+import ./visitor { choose_row, counter, enter_length, marked, rows, set_both_crouches, set_length }
 
 with test_tabs
 
@@ -13,7 +13,7 @@ test "each crouch can have its own length, and the playhead keeps its place" {
   expect counter(tab) == "65 / 176" and tab.is_visible("Play")
   set_length(tab, 6, 4)
   expect rows(tab) == "1–27 28–47 48–65 66–102 103–109 110–113 114–140 141–147 148–171"
-  expect tab.value("Crouch length") == "9"
+  expect marked(tab) == [3, 6] and tab.value("Crouch length") == "9"
   expect tab.texts(css(".dials [aria-pressed=true]")) == ["Lifelike"]
 }
 
@@ -40,6 +40,7 @@ test "a jump's length is odd and in range, and a run of changes is one step" {
 
   tab.click("Undo")
   expect counter(tab) == "93 / 167" and tab.is_visible("Play") and tab.is_disabled("Undo")
+  expect marked(tab) == []
 }
 
 test "a number past either end becomes that end, however large it is" {
@@ -227,7 +228,7 @@ test "Undo and Redo go through strokes, examples and lengths in order" {
   set_length(tab, 3, 10)
   expect counter(tab) == "44 / 53"
   visitor.choose_example(tab, "Bounding")
-  expect counter(tab) == "1 / 141" and tab.is_disabled("All automatic")
+  expect counter(tab) == "1 / 141" and marked(tab) == []
   for (button, frames) in [
     ("Undo", 53), ("Undo", 50), ("Undo", 47), ("Undo", 167), ("Redo", 47), ("Redo", 50),
     ("Redo", 53),
@@ -235,4 +236,26 @@ test "Undo and Redo go through strokes, examples and lengths in order" {
     tab.click(button)
     expect counter(tab).ends_with(" / {frames}")
   }
+}
+
+test "an action that's set back to its old number is still timed by hand" {
+  tab = open_tab("/")
+  choose_row(tab, 1)
+  tab.press_in("Length", "enter")
+  expect marked(tab) == [] and tab.is_disabled("Undo")
+  for button in ["Longer", "Shorter"] { tab.click(button) }
+  expect tab.is_visible("Walk, frames 1 to 27, timed by hand") and marked(tab) == [1]
+  tab.click("Moon")
+  expect tab.value("Length") == "27" and counter(tab) == "1 / 294"
+
+  tab.click("Lifelike")
+  enter_length(tab, "3")
+  expect tab.value("Length") == "6" and visitor.serval(tab).starts_with("translate(90.0 440.0)")
+  tab.type("Frame", "6")
+  expect visitor.serval(tab).starts_with("translate(230.0 440.0)")
+
+  choose_row(tab, 2)
+  tab.type("Length", "60")
+  choose_row(tab, 9)
+  expect counter(tab) == "163 / 186" and tab.value("Length") == "24" and marked(tab) == [1, 2]
 }

@@ -28,6 +28,12 @@ select { width: auto; }
   font-weight: 600;
 }
 
+.strip .by-hand {
+  --stripe: color-mix(in srgb, var(--card) 65%, transparent);
+  background-image: repeating-linear-gradient(135deg, transparent 0 4px, var(--stripe) 4px 7px);
+  box-shadow: inset -1px 0 var(--card), inset 0 -4px var(--kind), inset 0 3px var(--foreground);
+}
+
 @container (width < 44px) {
   .strip span { display: none; }
 }

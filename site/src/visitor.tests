@@ -83,6 +83,20 @@ pub fn copy_link(tab: BrowserTab) -> Text {
 // The frames of each of the chart's rows, as in "1–27 28–47".
 pub fn rows(tab: BrowserTab) -> Text { tab.texts(css(".chart-row small")).join(" ") }
 
+// The rows that are marked as timed by hand. The chart, its labels and the timeline have to agree.
+pub fn marked(tab: BrowserTab) -> List<Int> {
+  var found = List<Int>()
+  for row in 1..=tab.count(css(".chart-row")) {
+    button = "#chart-rows li:nth-child({row}) button"
+    is_marked = tab.is_visible(css("{button} .by-hand"))
+    expect tab.name_of(css(button)).ends_with(", timed by hand") == is_marked
+    expect tab.is_visible(css(".strip .by-hand:nth-child({row})")) == is_marked
+    if is_marked { found.push(row) }
+  }
+
+  found
+}
+
 // The kinds of the actions on the timeline.
 pub fn strip(tab: BrowserTab) -> Text {
   List
