@@ -59,3 +59,37 @@ test "a walk's note can't break 0.80 m over two lines" {
   tab.type("Frame", "10")
   expect tab.has_text(css(".lesson"), "the grass is 0.80\u{a0}m tall")
 }
+
+test "a hand-timed action's note says so, and gives the frames that it would get automatically" {
+  tab = open_tab("/")
+  for (row, frames, opening, automatic) in [
+    (1, 6, "So the serval walks 1.40\u{a0}m. It takes 6 frames,", 27),
+    (2, 60, "The serval listens for 2.5\u{a0}s.", 20),
+    (3, 18, "These 18 frames", 9),
+    (4, 49, "so 25 of its 49 frames", 37),
+    (5, 10, "in 10 frames", 7),
+    (6, 4, "These 4 frames", 9),
+  ] {
+    visitor.choose_row(tab, row)
+    before = tab.texts(css(".lesson p")).join("")
+    expect not before.contains("by hand") and before.contains("The pen rested") == (row == 2)
+    visitor.enter_length(tab, "{frames}")
+    note = tab.texts(css(".lesson p")).join("")
+    expect tab.has_text(css(".lesson"), opening) and not note.contains("The pen rested")
+    expect note.contains("It's timed by hand, and would get {automatic} frames automatically.")
+    expect note.contains("of Earth's gravity") == (row == 4)
+  }
+
+  tab.click("Cartoon")
+  expect tab.has_text(css(".lesson"), "would get 20 frames automatically")
+}
+
+// The jump is 2.638 m high. At 49 frames it falls for a second, so gravity is 5.276 m/s².
+test "a hand-timed jump's note gives its gravity, whatever the slider says" {
+  tab = open_tab("/")
+  tab.click(each("Lifelike", "Moon"))
+  for (frames, percent) in [(49, 54), (37, 96), (121, 9), (7, 3442)] {
+    visitor.set_length(tab, 4, frames)
+    expect tab.has_text(css(".lesson"), "stands for {percent}% of Earth's gravity.")
+  }
+}

@@ -2,6 +2,7 @@
 import ./actions { Action, Kind }
 import ./line { frames_per_second, grass_height }
 import ./scene { Scene, drawn_peak }
+import ./timing
 
 // The names that animators know these ideas by.
 pub table principle(kind: Kind) -> Str {
@@ -29,18 +30,36 @@ fn tally(scene: Scene, kind: Kind) -> Text {
 
 pub fn explain(scene: Scene, action: Action) -> Text {
   drawn = drawn_peak(scene.line, action.move)
-  match action.kind {
+  lesson = match action.kind {
     :walk => explain_walk(action, drawn)
     :jump => explain_jump(action, drawn)
-    :pause => "The pen rested, so the serval listens for {seconds(action.length)}. Its ears and tail keep moving, because a frozen drawing looks dead."
+    :pause => explain_pause(action)
     :crouch => "To go up, first go down. These {action.length} frames tell the audience that a jump is coming. A longer crouch promises a bigger one."
     :squash => "The paws stop at once, and the body keeps falling. It flattens and recovers in {action.length} frames. A longer squash feels heavier."
   }
+
+  lesson + hand_timing(action)
+}
+
+fn hand_timing(action: Action) -> Text {
+  automatic = action.automatic else return ""
+  note = " It's timed by hand, and would get {automatic} frames automatically."
+  if action.kind != :jump { return note }
+  gravity = timing.gravity_for(action.peak, action.length)
+  note + " Its time in the air stands for {gravity.to_fixed(0)}% of Earth's gravity."
+}
+
+fn explain_pause(pause: Action) -> Text {
+  opening = if pause.is_hand_timed() { "The" } else { "The pen rested, so the" }
+  "{opening} serval listens for {seconds(pause.length)}."
+    + " Its ears and tail keep moving, because a frozen drawing looks dead."
 }
 
 fn explain_walk(walk: Action, drawn: Int) -> Text {
+  // The line is why it walks, but not why it takes a number of frames that was set by hand.
+  link = if walk.is_hand_timed() { ". It takes" } else { " in" }
   "The line only rises to {meters(drawn)}, and the grass is {meters(grass_height)} tall."
-    + " So the serval walks {meters(walk.distance())} in {walk.length} frames, starting and stopping gently."
+    + " So the serval walks {meters(walk.distance())}{link} {walk.length} frames, starting and stopping gently."
 }
 
 fn explain_jump(jump: Action, drawn: Int) -> Text {

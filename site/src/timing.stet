@@ -37,6 +37,12 @@ pub fn Timing.jump_length(self, peak: Height) -> Length {
   2 * (seconds_to_fall * F64(frames_per_second)).round().to_int_clamped(1, 200) + 1
 }
 
+// The gravity that would keep a jump up for this long, as a percentage of the Earth's.
+pub fn gravity_for(peak: Height, length: Length) -> F64 {
+  seconds_to_fall = F64(length - 1) / 2.0 / F64(frames_per_second)
+  100.0 * 2.0 * F64(peak) / (seconds_to_fall * seconds_to_fall) / earth_gravity
+}
+
 // Starting and stopping add a few frames to the time that the distance takes at a steady pace.
 pub fn Timing.walk_length(self, distance: Int) -> Length {
   require 0 <= distance <= line.field_width
