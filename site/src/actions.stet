@@ -33,7 +33,9 @@ pub fn Kind.nearest_length(self, wanted: Int) -> Length {
 
   // It's the shortest that's long enough, or else the longest of all.
   claim every other in 0..=500 {
-    if rules.is_settable(self, other) { if other >= wanted { result <= other } else { other <= result } }
+    if rules.is_settable(self, other) {
+      if other >= wanted { result <= other } else { other <= result }
+    }
   }
 
   @shortest + (wanted.clamp(@shortest, @longest) - @shortest).ceil_div(@notch) * @notch

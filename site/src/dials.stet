@@ -56,7 +56,13 @@ pub view Dials() {
     unit=" cm/s"
     on.turn={studio.set_timing(Timing { ..@now, pace: value })}
   />
-  <button class="small all-automatic" disabled={studio.work.lengths.is_empty()} on.click={studio.make_all_automatic()}>"All automatic"</button>
+  <button
+    class="small all-automatic"
+    disabled={studio.work.lengths.is_empty()}
+    on.click={studio.make_all_automatic()}
+  >
+    "All automatic"
+  </button>
 }
 
 // A slider, marked with the color of the action that it changes.

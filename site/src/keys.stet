@@ -31,6 +31,11 @@ pub fn press(event: KeyEvent) {
   }
 }
 
+// A text field keeps Undo and Redo for itself, but with nothing typed it has no use for them.
+pub fn press_in_idle_field(event: KeyEvent) {
+  if event.ctrl or event.meta { press(KeyEvent { ..event, in_text_field: false }) }
+}
+
 // Space still presses the button that has the focus, and the arrows still move a slider.
 fn belongs_to_a_control(key: Str) -> Bool {
   owner = match key {

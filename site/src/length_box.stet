@@ -1,4 +1,5 @@
 // The controls that give the current action a length of its own.
+import ./keys
 import ./player
 import ./studio
 
@@ -14,8 +15,16 @@ pub view LengthBox() {
     if whole_number(typed.text) is some(frames) { studio.set_length(typed.index, frames) }
   }
 
-  fn nudge(notches: Int) {
+  fn nudge(notches: Int, click: PointerEvent) {
     studio.set_length(player.action_index, @action.length + notches * @action.kind.notch)
+    if @action.length == @action.kind.shortest or @action.length == @action.kind.longest {
+      catch_focus(click)
+    }
+  }
+
+  fn make_automatic(click: PointerEvent) {
+    studio.make_automatic(player.action_index)
+    catch_focus(click)
   }
 
   // A finger can draw, scrub or press a button without taking the focus from the box.
@@ -45,25 +54,36 @@ pub view LengthBox() {
         value={@draft?.text else "{@action.length}"}
         on.input={@draft = Draft { text: value, index: player.action_index }}
         on.keydown.enter={finish_typing()}
+        on.keydown={if @draft is none { keys.press_in_idle_field(event) }}
         on.blur={finish_typing()}
       />
     </label>
     <div class="notches">
-      <button class="small" disabled={@action.length == @action.kind.shortest} on.click={nudge(-1)}>
+      <button
+        class="small"
+        disabled={@action.length == @action.kind.shortest}
+        on.click={nudge(-1, event)}
+      >
         "Shorter"
       </button>
-      <button class="small" disabled={@action.length == @action.kind.longest} on.click={nudge(1)}>
+      <button
+        class="small"
+        disabled={@action.length == @action.kind.longest}
+        on.click={nudge(1, event)}
+      >
         "Longer"
       </button>
     </div>
-    <button
-      class="small"
-      disabled={not @action.is_hand_timed()}
-      on.click={studio.make_automatic(player.action_index)}
-    >
+    <button class="small" disabled={not @action.is_hand_timed()} on.click={make_automatic(event)}>
       "Automatic"
     </button>
   </div>
+}
+
+// A button that disables itself drops the focus, so someone who pressed it by key goes to the box.
+// A finger doesn't, since that would bring up a phone's keyboard.
+fn catch_focus(click: PointerEvent) {
+  if click.click_count == 0 { Window.focus("length") }
 }
 
 // A number that's too large for an Int is still past an end of the range.

@@ -38,7 +38,11 @@ view Timeline() {
   <div class="timeline">
     <div class="strip" aria-hidden="true">
       for i, action in studio.scene.actions key i {
-        <div data-kind={action.kind.name} class.by-hand={action.is_hand_timed()} style.flex-grow={action.length}>
+        <div
+          data-kind={action.kind.name}
+          class.by-hand={action.is_hand_timed()}
+          style.flex-grow={action.length}
+        >
           <span>{action.kind.label}</span>
         </div>
       }

@@ -55,7 +55,9 @@ pub fn choose_example(tab: BrowserTab, label: Str) {
 }
 
 // Stops on the first frame of a row of the chart. Rows count from 1.
-pub fn choose_row(tab: BrowserTab, row: Int) { tab.click(css("#chart-rows li:nth-child({row}) button")) }
+pub fn choose_row(tab: BrowserTab, row: Int) {
+  tab.click(css("#chart-rows li:nth-child({row}) button"))
+}
 
 pub fn enter_length(tab: BrowserTab, text: Str) {
   tab.type("Length", text)
