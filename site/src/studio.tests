@@ -286,6 +286,8 @@ test "old work and links whose first jump flew over a ledge open, and walk it" {
   expect visitor.counter(tab) == "1 / 122"
 }
 
+const both_crouches = "1–27 28–47 48–65 66–102 103–109 110–113 114–140 141–147 148–171"
+
 fn pounce_with(lengths: Lengths) -> Work {
   Work { line: Example.pounce.line(), timing: Feel.lifelike.timing, lengths }
 }
@@ -298,7 +300,7 @@ test "a link's lengths are played, and an example starts all automatic until it'
   expect visitor.counter(tab) == "1 / {frames}"
   tab.click("Undo")
   tab.reload()
-  expect visitor.rows(tab) == "1–27 28–47 48–65 66–102 103–109 110–113 114–140 141–147 148–171"
+  expect visitor.rows(tab) == both_crouches
 }
 
 test "saved or earlier work with a length that doesn't fit opens without it, and can be linked" {
@@ -323,4 +325,66 @@ test "earlier work from before there were lengths opens all automatic" {
   tab.visit("/")
   choose_earlier(tab, 1)
   expect visitor.counter(tab) == "1 / 122"
+}
+
+test "lengths that were set outlast a reload, and go with a link unless it's cut short" {
+  tab = open_tab("/")
+  visitor.set_both_crouches(tab)
+  link = visitor.copy_link(tab)
+  tab.reload()
+  for later in [tab, open_tab(link, browser: "friend")] {
+    expect visitor.rows(later) == both_crouches and visitor.marked(later) == [3, 6]
+  }
+
+  stranger = open_tab(link.first_bytes(link.size - each(1, 4, 8)), browser: "stranger")
+  expect stranger.is_visible("That link couldn't be read. It may have been cut short.")
+  expect visitor.counter(stranger) == "1 / 167"
+}
+
+test "a link with a length that doesn't fit gets the same message" {
+  tab = open_tab("/#{pounce_with(Map.of_pairs([each((3, 48), (9, 9))])).code()}")
+  expect tab.is_visible("That link couldn't be read. It may have been cut short.")
+}
+
+const link_without_lengths =
+  "/#gvwBGLSkA_9ui61-5BhkGegDABhkGbgLGBgZ0AcZoA8AGGQZiBMAhLkiTC2mpcTrGQQBGL4FFA"
+
+test "setting a length in an old link is a change, which sets hand-timed work aside whole" {
+  tab = open_tab("/")
+  visitor.set_both_crouches(tab)
+  tab.visit(link_without_lengths)
+  expect visitor.rows(tab) == "1–23 24–47 48–67 68–90 91–95" and visitor.marked(tab) == []
+  expect tab.texts(css(".dials [aria-pressed=true]")) == ["Cartoon"]
+  visitor.set_length(tab, 2, 24)
+  expect not tab.is_visible("Earlier work")
+  visitor.set_length(tab, 2, 12)
+  expect visitor.counter(tab) == "24 / 83" and tab.address() == "/"
+
+  tab.reload()
+  expect visitor.counter(tab) == "1 / 83"
+  tab.click("Earlier work")
+  expect tab.texts(css("[role=menuitem]")) == ["2 walks, 1 pause and 2 jumps, in 7.1 s"]
+  tab.click(css("[role=menuitem]"))
+  expect visitor.rows(tab) == both_crouches and visitor.marked(tab) == [3, 6]
+}
+
+test "a length that's set in a link is a step of its own, after the step that opened it" {
+  tab = open_tab("/")
+  visitor.set_length(tab, 2, 30)
+  tab.visit(link_without_lengths)
+  for frames in [12, 13] { visitor.set_length(tab, 2, frames) }
+  for shown in ["24 / 95", "1 / 177", "1 / 167"] {
+    tab.click("Undo")
+    expect visitor.counter(tab) == shown
+  }
+}
+
+test "if two tabs set lengths in the same line, neither's are lost" {
+  (first, second) = (open_tab("/"), open_tab("/"))
+  visitor.set_length(first, 3, 18)
+  visitor.set_length(second, 6, 4)
+  later = open_tab("/")
+  expect visitor.marked(first) == [3] and visitor.marked(later) == [6]
+  choose_earlier(later, 1)
+  expect visitor.marked(later) == [3]
 }

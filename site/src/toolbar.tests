@@ -39,6 +39,25 @@ test "an animation of over a minute isn't downloaded, and the page says why" {
   expect tab.is_visible("Only an animation of up to a minute can be downloaded.")
 }
 
+test "hand-timed lengths are downloaded, and count toward the minute" {
+  set_time_limit(120s)
+  tab = open_tab("/")
+  for (row, frames) in [(1, 480), (2, 240), (4, 121), (7, 121), (9, 447)] {
+    visitor.set_length(tab, row, frames)
+  }
+
+  tab.click("Download")
+  expect tab.downloads().is_empty()
+  expect tab.is_visible("Only an animation of up to a minute can be downloaded.")
+
+  tab.click("Shorter")
+  tab.click("Download")
+  svg = tab.downloads()[0].text()
+  frames = svg.split_text("<animate ").list()[1..]
+  expect frames.size == 1440 and frames.all(frame => frame.contains(`dur="60s"`))
+  expect frames[480 + 240 + 9 + 60].contains("translate(395.0 176.2)")
+}
+
 const copied = "Copied a link to this animation."
 const not_copied = "This browser wouldn't copy the link, so it's in the address bar."
 
