@@ -1,4 +1,6 @@
-import test_tabs { css, open_tab }
+import test_tabs { BrowserTab, css, open_blank_tab, open_tab }
+
+import ./visitor
 
 with test_tabs
 
@@ -29,4 +31,45 @@ test "every tip is on a control that the keyboard can reach, or on the label of 
   tab = open_tab("/")
   expect tab.count(css("button[data-tip], input[data-tip], label[data-tip]:has(input[data-tip])"))
     == tab.count(css("[data-tip]"))
+}
+
+// A jump that's been lowered and slowed has the longest note.
+fn show_longest_note(tab: BrowserTab) {
+  visitor.draw(tab, [(100, 0), (500, 400), (900, 0)])
+  visitor.set_length(tab, 2, 119)
+}
+
+test "at 1400 by 900, the field, the close-up and the Timing panel show without scrolling" {
+  tab = open_tab("/")
+  tab.resize(1400, 900)
+  show_longest_note(tab)
+  for box in tab.bounding_boxes(css("h1, .panel, .lesson p, .desk button")) {
+    expect box.y >= 0.0 and box.y + box.height <= 900.0
+  }
+}
+
+test "on a phone, no control is cut off, and Longer doesn't move from under a finger" {
+  tab = open_blank_tab()
+  tab.add_touch_screen()
+  tab.visit("/")
+  tab.resize(each(390, 340), 800)
+  visitor.choose_row(tab, 4)
+  before = tab.bounding_box("Longer").y - tab.bounding_box(css(".desk")).y
+  tab.tap("Longer")
+  expect tab.bounding_box("Longer").y - tab.bounding_box(css(".desk")).y == before
+  expect not tab.overflows_horizontally(css("html, .panel"))
+  for panel in [".close-up", ".dials"] {
+    outer = tab.bounding_box(css(panel))
+    for box in tab.bounding_boxes(css("{panel} :is(button, input)")) {
+      expect outer.x <= box.x and box.x + box.width <= outer.x + outer.width
+      expect outer.y <= box.y and box.y + box.height <= outer.y + outer.height
+    }
+  }
+}
+
+test "Help opens at its top on a small screen" {
+  tab = open_tab("/")
+  tab.resize(390, 700)
+  tab.click("Help")
+  expect tab.bounding_box(css("dialog h2")).y >= 0.0
 }

@@ -7,7 +7,8 @@ import ./keys
 
 pub view Help(on.close) {
   <dialog.Dialog aria-label="How a line is read" on.close={on.close()}>
-    <h2>"How a line is read"</h2>
+    // Otherwise the button at the end would get the focus, and a small screen would open there.
+    <h2 tabindex="-1" autofocus>"How a line is read"</h2>
     <ul>
       <Reading kind={:jump} sketch="M14 46C40 0 70-10 82 46">
         "A hump that clears the grass. It becomes a falling arc between the two spots that you drew, with a crouch before it and a squash after."
@@ -19,6 +20,15 @@ pub view Help(on.close) {
         "Hold still in the grass without letting go. The serval waits as long as you did, for up to three seconds."
       </Reading>
     </ul>
+    <h3>"Time one action by hand"</h3>
+    <p>
+      "Stop on an action, and type its Length in the close-up, or press Shorter or Longer. It gets a hand in the chart and stripes on the timeline, and the sliders leave it alone. Automatic gives it back to them, or a pause to its hold, and All automatic does that for every action."
+    </p>
+    <p class="ranges">
+      "In frames: "
+      {Kind.all.map(kind => "{kind.name} {kind.shortest} to {kind.longest}").join(", ")}
+      ". A jump's length is always odd, so that one frame is at the very top."
+    </p>
     <shortcuts.Sheet commands={keys.commands}/>
     <footer><button class="primary" on.click={on.close()}>"Back to the field"</button></footer>
   </dialog.Dialog>

@@ -41,7 +41,7 @@ test "Escape gives up a stroke, and a finished one can be undone and redone" {
 test "the help lists the keys, and Escape closes it" {
   tab = open_tab("/")
   tab.click("Help")
-  expect tab.is_visible("Give up a stroke")
+  expect tab.is_visible("Give up a stroke") and tab.is_visible("Time one action by hand")
   tab.press("escape")
   expect not tab.is_visible("Give up a stroke")
 }
