@@ -1,4 +1,6 @@
 // A closer look at the serval's pose, with a note on the action that it's in.
+import page
+
 import ./acting { Cel }
 import ./field
 import ./figures { Serval }
@@ -10,6 +12,19 @@ import ./studio
 
 pub view CloseUp() {
   live action = studio.scene.actions[player.action_index]
+  var held_height: F64? = none
+
+  // A new length makes the note longer, which would move what's below it from under the press.
+  action hold_height() {
+    restart if running
+
+    @held_height = page.rect(".lesson")?.height
+    await Window.wait_for(["pointerup", "pointercancel"])
+
+    // A finger's click comes a moment after it lifts.
+    await sleep(100ms)
+    @held_height = none
+  }
 
   <figure data-kind={@action.kind.name}>
     // The camera follows the serval, so it's the ground that moves.
@@ -21,7 +36,7 @@ pub view CloseUp() {
       <b>{@action.kind.label}</b>" {player.frame - @action.start + 1} of {@action.length}"
     </figcaption>
   </figure>
-  <div class="lesson">
+  <div class="lesson" style.height={if @held_height is some(height) { "{height}px" } else { none }}>
     // Actions go by too fast to read about, so their notes wait until the animation stops.
     if player.is_playing {
       <h2>"From line to timing"</h2>
@@ -31,7 +46,7 @@ pub view CloseUp() {
       </p>
     } else {
       <h2>{lessons.principle(@action.kind)}</h2>
-      <LengthBox/>
+      <LengthBox on.press_away={hold_height()}/>
       <p>{lessons.explain(studio.scene, @action)}</p>
     }
   </div>

@@ -6,7 +6,8 @@ import ./studio
 // What's in the box before it counts, and the index of the action that it was typed for.
 data Draft { text: Text, index: Int }
 
-pub view LengthBox() {
+// `on.press_away` hears of a press elsewhere, just before it makes a typed number count.
+pub view LengthBox(on.press_away) {
   var draft: Draft? = none
   live action = studio.scene.actions[player.action_index]
 
@@ -32,6 +33,7 @@ pub view LengthBox() {
     run while @draft is not none
 
     await Window.wait_for_press_outside("#length")
+    on.press_away()
     finish_typing()
   }
 

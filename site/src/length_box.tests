@@ -1,4 +1,4 @@
-import test_tabs { css, open_blank_tab, open_tab }
+import test_tabs { css, open_blank_tab, open_tab, wait }
 
 import ./visitor { choose_row, counter, enter_length, marked, rows, set_both_crouches, set_length }
 
@@ -258,4 +258,20 @@ test "an action that's set back to its old number is still timed by hand" {
   tab.type("Length", "60")
   choose_row(tab, 9)
   expect counter(tab) == "163 / 186" and tab.value("Length") == "24" and marked(tab) == [1, 2]
+}
+
+test "on a narrow screen, the press that leaves the box still lands, though the note grows" {
+  tab = open_blank_tab()
+  is_finger = each(true, false)
+  if is_finger { tab.add_touch_screen() }
+  tab.visit("/")
+  tab.resize(390, 800)
+  choose_row(tab, 4)
+  tab.type("Length", "49")
+  if is_finger { tab.tap("Cartoon") } else { tab.click("Cartoon") }
+  expect counter(tab) == "58 / 171" and marked(tab) == [4]
+
+  wait(1s)
+  (note, panel) = (tab.bounding_box(css(".lesson p")), tab.bounding_box(css(".close-up")))
+  expect note.y + note.height <= panel.y + panel.height
 }
