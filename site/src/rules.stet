@@ -20,7 +20,7 @@ pub spec fn is_well_formed(line: Line, actions: [Action]) -> Bool {
 }
 
 // Each action starts on the frame after the one before it, and from the spot where that one ended.
-spec fn has_no_gaps(actions: [Action]) -> Bool {
+pub spec fn has_no_gaps(actions: [Action]) -> Bool {
   (actions.size == 0 or actions[0].start == 0) and every i in 1..actions.size {
     actions[i].start == actions[i - 1].start + actions[i - 1].length
       and actions[i].from == actions[i - 1].to
@@ -77,6 +77,19 @@ pub spec fn is_settable(kind: Kind, frames: Int) -> Bool {
     :crouch | :squash => 3 <= frames <= 48
     :jump => 7 <= frames <= 121 and frames % 2 == 1
   }
+}
+
+pub spec fn kinds_of(move: Move) -> [Kind] {
+  match move.kind {
+    :walk => [:walk]
+    :pause => [:pause]
+    :jump => [:crouch, :jump, :squash]
+  }
+}
+
+// There's such an action, and it can have that length.
+pub spec fn fits(actions: [Action], index: Int, frames: Int) -> Bool {
+  0 <= index < actions.size and is_settable(actions[index].kind, frames)
 }
 
 // They differ in nothing but their frames.

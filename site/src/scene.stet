@@ -16,6 +16,10 @@ pub type Scene { pub readonly line: Line, pub readonly actions: List<Action> }
 
 pub fn Scene.new(take line: Line, timing: Timing) -> Scene {
   claim result.line == line
+  claim every action in result.actions { action.automatic is none }
+
+  // So an index means the same action, whatever the sliders say.
+  claim result.actions.map(action => action.kind) == moves.divide(line).flat_map(rules.kinds_of)
 
   // The rules say nothing of a scene that's never made, and a link can hold any line.
   claim never panics
@@ -37,6 +41,9 @@ pub fn Scene.new(take line: Line, timing: Timing) -> Scene {
       actions[actions.size - 1].kind == :pause
     }
 
+    invariant actions.map(action => action.kind) == divided[..i].flat_map(rules.kinds_of)
+    invariant every action in actions { action.automatic is none }
+
     // So the count of frames can't overflow.
     invariant if actions.last() is some(latest) { 0 <= latest.start <= 1500 * i }
 
@@ -56,6 +63,12 @@ fn add_move(edit actions: List<Action>, line: Line, move: Move, timing: Timing) 
 
   spec first = (old actions).first()?.move.first else move.first
   claim is_well_formed(line, actions) and follows(line, first, move.last, actions)
+  claim actions.map(action => action.kind)
+    == (old actions).map(action => action.kind) + rules.kinds_of(move)
+  claim every i, action in actions {
+    if i < old actions.size { action == (old actions)[i] } else { action.automatic is none }
+  }
+
   claim if move.kind == :pause { actions[actions.size - 1].kind == :pause }
   claim if (old actions).first() is some(opening) {
     actions[0] == opening
@@ -112,6 +125,13 @@ pub fn Scene.timed_by_hand(self, lengths: Lengths) -> Scene {
 
   var actions = List<Action>()
   for i, before in @actions {
+    invariant actions.size == i and rules.has_no_gaps(actions)
+    invariant every done in 0..i {
+      rules.is_retimed(@actions[done], lengths.get(done), actions[done])
+    }
+
+    invariant if actions.last() is some(latest) { 0 <= latest.start <= 500 * i }
+
     var action = Action { ..before, start: actions.last()?.end() else 0 }
     if lengths.get(i) is some(length) and before.kind.allows(length) {
       action.length = length
