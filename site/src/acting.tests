@@ -54,3 +54,26 @@ test "no paw goes into the ground" {
     }
   }
 }
+
+test "at the shortest and longest lengths, it still gets low, and no paw goes into the ground" {
+  automatic = lifelike(Example.all[each(0..4)].line())
+  wanted = each(0, 1000)
+  lengths = List.filled_by(
+    automatic.actions.size,
+    i => (i, automatic.actions[i].kind.nearest_length(wanted)),
+  )
+  scene = automatic.timed_by_hand(Map.of_pairs(lengths))
+  for index, action in scene.actions {
+    drawings = cels(scene, index)
+    expect action.is_hand_timed()
+    if action.kind is :crouch | :squash {
+      expect drawings.any(it => it.pose.middle().y < poses.standing.middle().y / 2.0)
+    }
+
+    for drawn in drawings {
+      for paws in [drawn.pose.front, drawn.pose.hind] {
+        expect drawn.place.y - min(paws.near.y, paws.far.y) <= field.ground + 0.001
+      }
+    }
+  }
+}
