@@ -19,7 +19,7 @@ The page is written in Stet, whose pages are experimental. It has only been trie
 
 ## The rules
 
-These are **proved**, for every line and every setting of the sliders.
+These are **proved**, for every line, every setting of the sliders and any lengths that are set by hand.
 
 ### Frames
 
@@ -30,7 +30,7 @@ These are **proved**, for every line and every setting of the sliders.
 - Every jump has a crouch before it and a squash after it.
 - No walk takes fewer than 6 frames.
 - A walk gets within 25 cm of every spot on its stretch of the line.
-- Every hold in the grass has a pause at its spot, which lasts as long, and for at least two frames. There's no pause anywhere else.
+- Every hold in the grass has a pause at its spot, which lasts as long unless it's timed by hand, and for at least two frames. There's no pause anywhere else.
 
 ### Where a jump begins and ends
 
@@ -55,12 +55,20 @@ These go by the line's points, and not by the ink between them.
 - It crosses at an even pace, to within a millimeter, and falls with steady gravity, to within rounding.
 - No action overshoots its ends or takes the serval's position below the ground.
 
+### Lengths
+
+- An action that's given a length in its range lasts exactly those frames, whatever the sliders say then or later.
+- Every other action has the length that it would have if nothing were timed by hand.
+- The lengths change no action's kind or order, no spot and no jump's height.
+- Any wanted number becomes the shortest length in range that's at least as long, or else the longest. Reading that number from the box, and giving it to the right action, are only tested.
+
 ### What's shown and shared
 
 - The chart's layout has a row for each action, with as many marks as it has frames.
 - In a walk's or a jump's row, each mark is where the serval is on that frame, and is inside the row. All those rows have the same scales. In the other rows, the marks run from left to right and don't leave the sides.
 - The place that's worked out for each drawing of the serval, in the field or a download, is its position on that frame.
-- The code in a link reads back as the same line and timing.
+- The code in a link reads back as the same line, timing and lengths, if each length is one that its action can have. No link opens with any other length.
+- The text that's saved reads back as the same line, timing and lengths.
 - Once the pen has run out of ink, no movement or wait changes its line.
 - Work that's put in the list of earlier work comes first there, and nothing drops off unless the list has ten.
 
@@ -82,10 +90,13 @@ These are **only tested**, on generated lines as well as fixed ones:
 These are **only tested**, on chosen cases:
 
 - which foot a hump gets if it levels out more than once
-- just how many frames a walk, a crouch, a jump or a squash gets, and where a walk turns
+- just how many frames a walk, a crouch, a jump or a squash gets automatically, and where a walk turns
 - the poses, and how far the chart's rings dip
 - drawing with a pointer
-- the notes, and the rest of what the field and the chart show
+- the Length box and its buttons, by mouse, keyboard and touch, and that they fit the window
+- that a hand-timed walk starts and stops gently
+- that a link is refused wherever it's cut short
+- the notes, the marks on hand-timed actions, and the rest of what the field and the chart show
 - that the focus ring is whole on the timeline and on a timing slider, at each end and partway
 - Undo, saving, when work is set aside, and opening or copying a link. A refused clipboard is tested with a fake one.
 
@@ -123,6 +134,7 @@ These are **only tested**, on chosen cases:
 - A typed number counts on Enter, or on leaving the box, and goes to the action that it was typed for. A press or a touch anywhere else is leaving the box.
 - A number outside the range becomes its nearest end, even if it's negative, and an even number for a jump becomes the next one up. Anything but digits, with or without a sign, changes nothing. Nor does a number that comes to the present length.
 - An action stays timed by hand even if it's set back to its old number. The playhead stays at the same part of the same action.
+- If a key press disables Shorter, Longer or Automatic, the focus goes to the box. The keys for Undo and Redo work there too, unless a number is being typed.
 - The chart marks such an action with a hand, and the timeline with stripes. Its note gives the frames that it would get automatically, and a jump's gives the gravity that its time in the air stands for.
 - Setting a length is a step for Undo, and so are Automatic and All automatic. Setting the same action several times running is one step. Any other step ends the run, and so does Undo or Redo, but moving the playhead or a slider doesn't. Undoing or redoing these keeps the playhead's place.
 - A new stroke or an example starts all automatic, even if it's the same line, and Undo brings back the old line with its lengths.
@@ -137,7 +149,7 @@ It's all in site/src.
 |-|-|
 | rules | States what every scene has to keep |
 | line, pen, slips, humps, moves | Take a stroke, and divide it into walks, pauses and jumps |
-| timing, actions, scene | Turn those into frames |
+| timing, actions, scene | Turn those into frames, automatically or by hand |
 | poses, acting, serval, effects, field, shapes | Turn a frame into shapes |
 | spacing, lessons, film, work, shelf, examples | Make the chart's layout, the notes, the download, the link, the list of earlier work and the examples |
 | studio, player, drawing, keys | Hold the page's state |
