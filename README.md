@@ -6,6 +6,7 @@ Scribble a rough path over tall grass, and it becomes a serval's animated leaps.
 - **Read the spacing chart.** It has a row for each action, and a mark for each frame. Choose a row, or stop on any frame, for a close-up and a note on why it's timed that way.
 - **Retime it** with the sliders, turn on the onion skin, or compare it with a serval that has no timing at all.
 - **Time one action by hand.** Stop on it, and type its Length in the close-up, or press Shorter or Longer. The sliders then leave it alone, until you press Automatic or All automatic.
+- **Take out a pause** that you didn't mean. Stop on it, and press Remove pause in the close-up.
 - **Keep it.** Your work is saved in the browser. You can also copy a link to it, or download an SVG that plays by itself.
 
 Space plays and stops, and the arrow keys step through the frames.
@@ -16,6 +17,10 @@ The page is written in Stet, whose pages are experimental. It has only been trie
     stet test           # some of the tests need Chromium, and --scripts needs Python 3
     stet prove
     stet release        # writes the site to site/dist
+
+## An open question
+
+If removing a pause joins two walks or two jumps, and either was timed by hand, how long should the joined one be? The ticket doesn't say. For now it's automatic, since neither length was chosen for the whole of it, and Undo brings them back.
 
 ## The rules
 
@@ -140,6 +145,16 @@ These are **only tested**, on chosen cases:
 - A new stroke or an example starts all automatic, even if it's the same line, and Undo brings back the old line with its lengths.
 - The lengths are saved, linked, kept in Earlier work and downloaded, and count toward a download's minute. Setting one is a change to an opened link. Work from before there were lengths opens all automatic.
 - A link is refused if it's cut short, or has a length that its action can't have, or one for no action. Saved or earlier work that has such a length opens without it, so that its line isn't lost.
+
+### Taking out a pause
+
+- Remove pause is in the close-up while the animation is stopped on a pause, and at no other time. After a press by key, the focus goes to the Length box.
+- It takes that one hold out of the line, and changes nothing else there. The line is then read as if the pen had never rested at that point.
+- The animation stays stopped, on the frame number where the pause began, or on the last frame if there are now fewer.
+- Each removal is a step of its own. Undo brings back the line and its lengths, and stops on the pause's first frame. Redo does as the button did. Both stop an animation that's playing, and go by the sliders as they are now, without moving them.
+- The corrected line is what's saved, linked and downloaded. A removal is a change to an opened link.
+- It's still the same work, so an action that's timed by hand keeps its length, even if its ends move. It carries on as the action of its kind that has the most of its stretch of the line.
+- A length goes if its action does, as the pause's own does. Two walks or two jumps that become one are a new action, which is automatic, and so are such a jump's crouch and squash.
 
 ## The code
 
