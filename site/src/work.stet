@@ -4,6 +4,7 @@ import codec
 import json { Json }
 
 import ./actions { Lengths }
+import ./heirs
 import ./line { Line }
 import ./rules
 import ./scene { Scene }
@@ -38,6 +39,16 @@ pub fn Work.fitted(self) -> Work {
       (i, length) => actions.get(i) is some(action) and action.kind.allows(length)
     ),
   }
+}
+
+// Takes the hold out of one of the line's points. The lengths stay with their actions.
+pub fn Work.without_hold(self, point: Size) -> Work {
+  require point < @line.size
+
+  var line = @line
+  line[point].hold = 0
+  lengths = heirs.pass_on(@lengths, Scene(@line, @timing), Scene(line, @timing))
+  Work { ..self, line, lengths }
 }
 
 pub fn Work.code(self) -> Text { codec.base64_url(bytes.encode(self)) }

@@ -1,0 +1,47 @@
+// A length is kept under its action's index, and taking out a pause renumbers the actions. This
+// file finds each one's heir, which is the action that it carries on as.
+import ./actions { Action, Lengths }
+import ./line { Line }
+import ./scene { Scene }
+
+// The two scenes' lines differ only in their holds. An heir of several actions is a new one, which
+// none of their lengths was chosen for.
+pub fn pass_on(lengths: Lengths, before: Scene, after: Scene) -> Lengths {
+  heirs = before.actions.map(action => heir_of(action, after))
+  var passed: Lengths = Map()
+  for i, found in heirs {
+    if found is some(heir) and lengths.get(i) is some(length) {
+      if heirs.count(other => other == found) == 1 { passed[heir] = length }
+    }
+  }
+
+  passed
+}
+
+// Returns the index of the action of the same kind that has the most of this one's line.
+fn heir_of(action: Action, after: Scene) -> Size? {
+  var heir: Size? = none, most = 0
+  for i, other in after.actions {
+    if other.kind != action.kind { continue }
+    if other.move == action.move { return i }
+    shared = ink(
+      after.line,
+      max(action.move.first, other.move.first),
+      min(action.move.last, other.move.last),
+    )
+
+    if shared > most { (heir, most) = (i, shared) }
+  }
+
+  heir
+}
+
+// How far the pen went, across and up or down. Counting points would favor where it went slowly.
+fn ink(line: Line, first: Size, last: Size) -> Int {
+  var total = 0
+  for i in first..last {
+    total += (line[i + 1].x - line[i].x).abs() + (line[i + 1].height - line[i].height).abs()
+  }
+
+  total
+}
