@@ -1,4 +1,4 @@
-// The controls that give the current action a length of its own.
+// The controls that give the current action a length of its own, or take it out if it's a pause.
 import ./keys
 import ./player
 import ./studio
@@ -25,6 +25,11 @@ pub view LengthBox(on.press_away) {
 
   fn make_automatic(click: PointerEvent) {
     studio.make_automatic(player.action_index)
+    catch_focus(click)
+  }
+
+  fn remove_pause(click: PointerEvent) {
+    studio.remove_pause(player.action_index)
     catch_focus(click)
   }
 
@@ -79,11 +84,14 @@ pub view LengthBox(on.press_away) {
     <button class="small" disabled={not @action.is_hand_timed()} on.click={make_automatic(event)}>
       "Automatic"
     </button>
+    if @action.kind == :pause {
+      <button class="small" on.click={remove_pause(event)}>"Remove pause"</button>
+    }
   </div>
 }
 
-// A button that disables itself drops the focus, so someone who pressed it by key goes to the box.
-// A finger doesn't, since that would bring up a phone's keyboard.
+// A button that disables or removes itself drops the focus, so someone who pressed it by key goes to
+// the box. A finger doesn't, since that would bring up a phone's keyboard.
 fn catch_focus(click: PointerEvent) {
   if click.click_count == 0 { Window.focus("length") }
 }

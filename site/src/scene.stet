@@ -176,6 +176,11 @@ pub fn Scene.index_at(self, frame: Int) -> Size {
   index
 }
 
+// `other` has the same points as this scene's line, but may lack one of its holds.
+pub fn Scene.start_of_pause_not_in(self, other: Line) -> Int? {
+  @actions.first_where(it => it.kind == :pause and not other[it.move.first].is_rest())?.start
+}
+
 pub fn Scene.position(self, frame: Int) -> Position {
   // So what's proved of an action's positions is true of the frames that are played.
   claim every owner in @actions {

@@ -119,6 +119,12 @@ fn step_to_lengths(lengths: Lengths) {
   save()
 }
 
+pub fn remove_pause(index: Int) {
+  corrected = @work.without_hold(@scene.actions[index].move.first)
+  player.stop_at_changed_pause(() => step_to(Version { ..@current, work: corrected }))
+  save()
+}
+
 fn step_to(version: Version) {
   @history.change(edit @current, it => it = version)
   @being_set = none
@@ -140,7 +146,13 @@ fn arrive_at(take reached: Version) {
   is_same_piece = reached.piece == @current.piece
   if is_same_piece { reached.work.timing = @work.timing }
   if is_same_piece and reached.stroke == @current.stroke {
-    player.keep_place(() => @current = reached)
+    // Only a pause's removal changes the line without a new stroke.
+    if reached.work.line == @work.line {
+      player.keep_place(() => @current = reached)
+    } else {
+      player.stop_at_changed_pause(() => @current = reached)
+    }
+
     save()
   } else {
     @current = reached

@@ -69,6 +69,11 @@ pub fn set_length(tab: BrowserTab, row: Int, frames: Int) {
   enter_length(tab, "{frames}")
 }
 
+pub fn remove_pause(tab: BrowserTab, row: Int) {
+  choose_row(tab, row)
+  tab.click("Remove pause")
+}
+
 // This makes "The pounce" 171 frames long.
 pub fn set_both_crouches(tab: BrowserTab) {
   set_length(tab, 3, 18)
