@@ -42,7 +42,7 @@ fn show_longest_note(tab: BrowserTab) {
 test "at 1400 by 900, the field, the close-up and the Timing panel show without scrolling" {
   tab = open_tab("/")
   tab.resize(1400, 900)
-  show_longest_note(tab)
+  if each(false, true) { visitor.set_length(tab, 2, 240) } else { show_longest_note(tab) }
   for box in tab.bounding_boxes(css("h1, .panel, .lesson p, .desk button")) {
     expect box.y >= 0.0 and box.y + box.height <= 900.0
   }
@@ -53,7 +53,7 @@ test "on a phone, no control is cut off, and Longer doesn't move from under a fi
   tab.add_touch_screen()
   tab.visit("/")
   tab.resize(each(390, 340), 800)
-  visitor.choose_row(tab, 4)
+  visitor.choose_row(tab, each(4, 2))  // A jump has the longest note, and a pause the most buttons.
   before = tab.bounding_box("Longer").y - tab.bounding_box(css(".desk")).y
   tab.tap("Longer")
   expect tab.bounding_box("Longer").y - tab.bounding_box(css(".desk")).y == before
@@ -65,6 +65,19 @@ test "on a phone, no control is cut off, and Longer doesn't move from under a fi
       expect outer.y <= box.y and box.y + box.height <= outer.y + outer.height
     }
   }
+}
+
+test "a finger removes a pause, even straight from the box, and doesn't bring up the keyboard" {
+  tab = open_blank_tab()
+  tab.add_touch_screen()
+  tab.visit("/")
+  tab.resize(390, 800)
+  tab.tap("Pause, frames 28 to 47")
+  is_typing = each(false, true)
+  if is_typing { tab.type("Length", "60") }
+  tab.tap("Remove pause")
+  expect visitor.counter(tab) == "28 / 143" and visitor.marked(tab) == []
+  expect not tab.is_focused("Length")
 }
 
 test "Help opens at its top on a small screen" {

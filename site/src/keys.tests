@@ -103,3 +103,26 @@ test "once a number has counted, Undo and Redo work from the box" {
   tab.press("ctrl+z")
   expect counter(tab) == "48 / 176"
 }
+
+test "a pause can be removed with the keyboard alone, which leaves the focus in the Length box" {
+  tab = open_tab("/")
+  tab.resize(1400, 900)
+  tab.press("space")
+  for _ in 1..40 { tab.press("right") }
+  tab_to(tab, "Remove pause", "tab")
+  tab.press(each("space", "enter"))
+  expect counter(tab) == "28 / 143" and tab.is_visible("Play")
+  expect tab.is_focused("Length") and tab.value("Length") == "9"
+  tab.press("ctrl+z")
+  expect counter(tab) == "28 / 167" and tab.value("Length") == "20"
+}
+
+test "the shortcuts still work after a click on Remove pause has taken that button away" {
+  tab = open_tab("/")
+  tab.resize(1400, 900)
+  visitor.remove_pause(tab, 2)
+  tab.press("right")
+  expect counter(tab) == "29 / 143"
+  tab.press("ctrl+z")
+  expect counter(tab) == "28 / 167"
+}

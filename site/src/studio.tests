@@ -388,3 +388,46 @@ test "if two tabs set lengths in the same line, neither's are lost" {
   choose_earlier(later, 1)
   expect visitor.marked(later) == [3]
 }
+
+test "a line without its pause is saved, linked and downloaded, and a link's removal is a change" {
+  set_time_limit(120s)
+  tab = open_tab("/")
+  visitor.remove_pause(tab, 2)
+  tab.reload()
+  for later in [tab, open_tab(visitor.copy_link(tab), browser: "friend")] {
+    expect visitor.counter(later) == "1 / 143" and later.count(css(".stage .hold")) == 0
+  }
+
+  tab.click("Download")
+  expect tab.downloads()[0].text().split_text("<animate ").list()[1..].size == 143
+
+  tab.visit(link_without_lengths)
+  expect visitor.counter(tab) == "1 / 95" and not tab.is_visible("Earlier work")
+  visitor.remove_pause(tab, 2)
+  expect visitor.counter(tab) == "24 / 71" and tab.is_visible("Play") and tab.address() == "/"
+  tab.reload()
+  expect visitor.counter(tab) == "1 / 71"
+  expect tab.texts(css(".dials [aria-pressed=true]")) == ["Cartoon"]
+  tab.click("Earlier work")
+  expect tab.texts(css("[role=menuitem]")) == ["2 walks, 0 pauses and 2 jumps, in 6.0 s"]
+}
+
+test "the lengths that outlast a removal outlast a reload too, and go with a link" {
+  tab = open_tab("/#{pounce_with(Map.of_pairs([(1, 60), (2, 18), (8, 30)])).code()}")
+  visitor.remove_pause(tab, 2)
+  tab.reload()
+  for later in [tab, open_tab(visitor.copy_link(tab), browser: "friend")] {
+    expect visitor.rows(later) == "1–23 24–41 42–78 79–85 86–94 95–121 122–128 129–158"
+    expect visitor.marked(later) == [2, 8]
+  }
+}
+
+test "if one tab removes a pause while another times it, neither's work is lost" {
+  (first, second) = (open_tab("/"), open_tab("/"))
+  visitor.set_length(first, 2, 60)
+  visitor.remove_pause(second, 2)
+  later = open_tab("/")
+  expect visitor.counter(first) == "28 / 207" and visitor.counter(later) == "1 / 143"
+  choose_earlier(later, 1)
+  expect visitor.counter(later) == "1 / 207"
+}
