@@ -20,6 +20,10 @@ pub view Help(on.close) {
         "Hold still in the grass without letting go. The serval waits as long as you did, for up to three seconds."
       </Reading>
     </ul>
+    <h3>"Take out a pause"</h3>
+    <p class="removal">
+      "Stop on a pause that you didn't mean, and press Remove pause in the close-up. The line is then read as if the pen had never rested there, and Undo brings the pause back. Other actions keep any lengths that you gave them, unless two of them become one."
+    </p>
     <h3>"Time one action by hand"</h3>
     <p>
       "Stop on an action, and type its Length in the close-up, or press Shorter or Longer. It gets a hand in the chart and stripes on the timeline, and the sliders leave it alone. Automatic gives it back to them, or a pause to its hold, and All automatic does that for every action."

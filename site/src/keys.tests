@@ -1,4 +1,4 @@
-import test_tabs { BrowserTab, open_tab, wait }
+import test_tabs { BrowserTab, css, open_tab, wait }
 
 import ./visitor { counter, strip }
 
@@ -42,6 +42,7 @@ test "the help lists the keys, and Escape closes it" {
   tab = open_tab("/")
   tab.click("Help")
   expect tab.is_visible("Give up a stroke") and tab.is_visible("Time one action by hand")
+  expect tab.has_text(css("dialog"), "press Remove pause in the close-up")
   tab.press("escape")
   expect not tab.is_visible("Give up a stroke")
 }
