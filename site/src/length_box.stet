@@ -90,7 +90,7 @@ pub view LengthBox(on.press_away) {
   </div>
 }
 
-// A button that disables or removes itself drops the focus, so someone who pressed it by key goes to
+// A button that's disabled or removed drops the focus, so someone who pressed it by key goes to
 // the box. A finger doesn't, since that would bring up a phone's keyboard.
 fn catch_focus(click: PointerEvent) {
   if click.click_count == 0 { Window.focus("length") }

@@ -35,6 +35,9 @@ pub fn divide(line: Line) -> List<Move> {
 
   // No other part of the line is left out, and none is used twice.
   claim every i in 1..result.size { result[i].first == result[i - 1].last }
+  claim every later in 0..result.size {
+    every earlier in 0..later { rules.comes_before(result[earlier], result[later]) }
+  }
 
   // No hold is walked past, or jumped over.
   claim every i, point in line {

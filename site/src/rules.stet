@@ -27,6 +27,29 @@ pub spec fn has_no_gaps(actions: [Action]) -> Bool {
   }
 }
 
+// Actions of one kind come in the line's order, and none has any of another's stretch.
+pub spec fn shares_no_line(actions: [Action]) -> Bool {
+  every later in 0..actions.size {
+    every earlier in 0..later {
+      actions[earlier].kind != actions[later].kind
+        or comes_before(actions[earlier].move, actions[later].move)
+    }
+  }
+}
+
+pub spec fn comes_before(earlier: Move, later: Move) -> Bool {
+  earlier.last <= later.first and earlier.first < later.last
+}
+
+// They're of one kind, and come from the same stretch of the line.
+pub spec fn is_read_alike(a: Action, b: Action) -> Bool { a.kind == b.kind and a.move == b.move }
+
+// They're of one kind, and have the same stretch of the line or a part of one in common.
+pub spec fn overlaps(a: Action, b: Action) -> Bool {
+  a.kind == b.kind
+    and (a.move == b.move or max(a.move.first, b.move.first) < min(a.move.last, b.move.last))
+}
+
 // Every jump has a crouch before it and a squash after it.
 spec fn crouches_and_squashes(actions: [Action]) -> Bool {
   every i in 0..actions.size {
@@ -65,6 +88,7 @@ spec fn is_as_high_as_drawn(line: Line, jump: Action) -> Bool {
 spec fn is_as_long_as_held(line: Line, pause: Action) -> Bool {
   held = line.get(pause.move.first) else return false
   is_held(held)
+    and pause.move == Move { kind: :pause, first: pause.move.first, last: pause.move.first }
     and pause.from == held.x
     and (pause.automatic else pause.length) == max(2, held.hold)
 }

@@ -12,6 +12,7 @@ pub const highest_jump = 3200
 pub type Scene { pub readonly line: Line, pub readonly actions: List<Action> }
   claim is_well_formed(@line, @actions)
   claim rules.leaves_out_just_slips(@line, @actions)
+  claim rules.shares_no_line(@actions)
   claim every i in 0..@line.size { rules.keeps_hold(@line, i, @actions) }
 
 pub fn Scene.new(take line: Line, timing: Timing) -> Scene {
@@ -44,6 +45,11 @@ pub fn Scene.new(take line: Line, timing: Timing) -> Scene {
     invariant actions.map(action => action.kind) == divided[..i].flat_map(rules.kinds_of)
     invariant every action in actions { action.automatic is none }
 
+    invariant rules.shares_no_line(actions)
+    invariant every action in actions {
+      every later in i..divided.size { rules.comes_before(action.move, divided[later]) }
+    }
+
     // So the count of frames can't overflow.
     invariant if actions.last() is some(latest) { 0 <= latest.start <= 1500 * i }
 
@@ -66,7 +72,15 @@ fn add_move(edit actions: List<Action>, line: Line, move: Move, timing: Timing) 
   claim actions.map(action => action.kind)
     == (old actions).map(action => action.kind) + rules.kinds_of(move)
   claim every i, action in actions {
-    if i < old actions.size { action == (old actions)[i] } else { action.automatic is none }
+    if i < old actions.size {
+      action == (old actions)[i]
+    } else {
+      action.automatic is none and action.move == move
+    }
+  }
+
+  claim every later in old actions.size..actions.size {
+    every earlier in old actions.size..later { actions[earlier].kind != actions[later].kind }
   }
 
   claim if move.kind == :pause { actions[actions.size - 1].kind == :pause }
@@ -178,6 +192,17 @@ pub fn Scene.index_at(self, frame: Int) -> Size {
 
 // `other` has the same points as this scene's line, but may lack one of its holds.
 pub fn Scene.start_of_pause_not_in(self, other: Line) -> Int? {
+  require other.size == @line.size
+  claim if result is some(start) {
+    any action in @actions {
+      action.kind == :pause
+        and action.start == start
+        and not rules.is_held(other[action.move.first])
+    }
+  } else {
+    every i, point in @line { not rules.is_held(point) or rules.is_held(other[i]) }
+  }
+
   @actions.first_where(it => it.kind == :pause and not other[it.move.first].is_rest())?.start
 }
 

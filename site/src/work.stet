@@ -5,7 +5,7 @@ import json { Json }
 
 import ./actions { Lengths }
 import ./heirs
-import ./line { Line }
+import ./line { Line, Point }
 import ./rules
 import ./scene { Scene }
 import ./timing { Timing }
@@ -44,6 +44,30 @@ pub fn Work.fitted(self) -> Work {
 // Takes the hold out of one of the line's points. The lengths stay with their actions.
 pub fn Work.without_hold(self, point: Size) -> Work {
   require point < @line.size
+  claim result.timing == @timing and result.line.size == @line.size
+  claim every i, was in @line {
+    result.line[i] == if i == point { Point { ..was, hold: 0 } } else { was }
+  }
+
+  spec before = Scene(@line, @timing).actions
+  spec after = Scene(result.line, result.timing).actions
+
+  // No length strays to another kind of action, or to another part of the line.
+  claim every heir, length in result.lengths {
+    0 <= heir < after.size and any i, action in before {
+      @lengths.get(i) == length and rules.overlaps(action, after[heir])
+    }
+  }
+
+  // An action that's read just as it was is timed just as it was.
+  claim every i, action in before {
+    every heir, other in after {
+      if rules.is_read_alike(action, other) { result.lengths.get(heir) == @lengths.get(i) }
+    }
+  }
+
+  claim never panics
+  claim terminates
 
   var line = @line
   line[point].hold = 0
@@ -69,6 +93,41 @@ pub proof fn a_link_keeps_its_work(work: Work) {
   claim if every i, length in work.lengths { rules.fits(actions, i, length) } {
     Work.from_code(work.code()) == work
   }
+}
+
+// Just the one pause goes from what's played, and each of the others lasts as long as it did.
+pub proof fn a_removal_loses_no_other_pause(work: Work, point: Size, index: Size) {
+  require point < work.line.size
+  require index < work.scene().actions.size and work.scene().actions[index].kind == :pause
+
+  spec pause = work.scene().actions[index]
+  spec after = work.without_hold(point).scene().actions
+  claim every action in after { action.kind != :pause or action.move.first != point }
+  claim if pause.move.first != point {
+    any kept in after {
+      rules.is_read_alike(pause, kept) and kept.from == pause.from and kept.length == pause.length
+    }
+  }
+
+  if work.without_hold(point) returns corrected
+      and Scene(corrected.line, corrected.timing) returns automatic
+      and Scene(work.line, work.timing) returns original
+      and work.scene() returns _
+      and pause.move.first != point {
+    spec was = original.actions[index]
+    prove rules.is_held(corrected.line[was.move.first])
+    prove rules.keeps_hold(corrected.line, was.move.first, automatic.actions)
+    prove any kept in automatic.actions {
+      rules.is_read_alike(was, kept) and kept.length == was.length and kept.from == was.from
+    }
+  }
+}
+
+pub proof fn a_removal_spoils_no_link(work: Work, point: Size) {
+  require point < work.line.size and work.fitted() == work
+
+  spec corrected = work.without_hold(point)
+  claim Work.from_code(corrected.code()) == corrected
 }
 
 pub proof fn a_save_keeps_its_work(work: Work) {
