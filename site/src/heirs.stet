@@ -21,6 +21,8 @@ pub fn pass_on(lengths: Lengths, before: Scene, after: Scene) -> Lengths {
   }
 
   heirs = before.actions.map(action => heir_of(action, after))
+
+  // An action that's read as it was is its own heir, and no other's.
   prove every i, action in before.actions {
     every heir, other in after.actions {
       if rules.is_read_alike(action, other) {

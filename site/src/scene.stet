@@ -43,8 +43,8 @@ pub fn Scene.new(take line: Line, timing: Timing) -> Scene {
     }
 
     invariant actions.map(action => action.kind) == divided[..i].flat_map(rules.kinds_of)
-    invariant every action in actions { action.automatic is none }
 
+    // They share no line with each other, or with any move that's still to come.
     invariant rules.shares_no_line(actions)
     invariant every action in actions {
       every later in i..divided.size { rules.comes_before(action.move, divided[later]) }
