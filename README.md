@@ -67,6 +67,14 @@ These go by the line's points, and not by the ink between them.
 - The lengths change no action's kind or order, no spot and no jump's height.
 - Any wanted number becomes the shortest length in range that's at least as long, or else the longest. Reading that number from the box, and giving it to the right action, are only tested.
 
+### A line without one of its holds
+
+- Taking out a hold changes nothing else in the line, and no slider. It never panics or hangs.
+- There's then no pause at that point, and every other pause keeps its spot and its length. Finding the hold of the pause that's showing is only tested.
+- An action that still has just the same stretch of the line keeps any length that it was given, and otherwise stays automatic.
+- No length goes to another kind of action, or to one that has none of the same stretch. Whether an action whose ends move keeps its length is only tested.
+- If every length was one that its action could have, the corrected work reads back from its link.
+
 ### What's shown and shared
 
 - The chart's layout has a row for each action, with as many marks as it has frames.
@@ -90,6 +98,7 @@ These are **only tested**, on generated lines as well as fixed ones:
 - that a short run-up joins its jump
 - that a ledge of 1 m or less stays part of its hump
 - that a shake on a hump's side doesn't split its jump
+- that a jump over the same humps keeps its lengths when a pause is removed
 - that a hand that stops makes one hold of that length, however it trembles, and that a hold makes no more than one pause
 
 These are **only tested**, on chosen cases:
@@ -99,6 +108,8 @@ These are **only tested**, on chosen cases:
 - the poses, and how far the chart's rings dip
 - drawing with a pointer
 - the Length box and its buttons, by mouse, keyboard and touch, and that they fit the window
+- Remove pause, by mouse, keyboard and touch: when it shows, that it fits the window, where the playhead stops, and that Undo brings back the work as it was
+- that a walk whose ends move at a removal keeps its length, and that two walks or jumps that become one are automatic
 - that a hand-timed walk starts and stops gently
 - that a link is refused wherever it's cut short
 - the notes, the marks on hand-timed actions, and the rest of what the field and the chart show
@@ -165,6 +176,7 @@ It's all in site/src.
 | rules | States what every scene has to keep |
 | line, pen, slips, humps, moves | Take a stroke, and divide it into walks, pauses and jumps |
 | timing, actions, scene | Turn those into frames, automatically or by hand |
+| heirs | Keeps each length with its action when a pause is removed |
 | poses, acting, serval, effects, field, shapes | Turn a frame into shapes |
 | spacing, lessons, film, work, shelf, examples | Make the chart's layout, the notes, the download, the link, the list of earlier work and the examples |
 | studio, player, drawing, keys | Hold the page's state |
