@@ -24,38 +24,51 @@ If removing a pause joins two walks or two jumps, and either was timed by hand, 
 
 ## The rules
 
-These are **proved**, for every line, every setting of the sliders and any lengths that are set by hand.
+These are **proved**, for every line, every setting of the sliders and any lengths that are set by hand. They're about what the page works out, and [Where the proofs stop](#where-the-proofs-stop) says what that leaves out.
+
+An *action* is a walk, a pause, a crouch, a jump or a squash, and its *stretch* is the part of the line that it comes from. A *spot* is a place along the ground, and a *hold* is a point of the line where the pen rested.
 
 ### Frames
 
-- Every line makes a scene. Making it never panics or hangs.
+- Every line can be made into an animation, without a crash or a hang.
 - Every frame belongs to exactly one action. Each action starts on the frame after the one before it, and from the spot where that one ended.
-- The serval starts where the line starts, and ends where it ends, unless there's a slip at that end. Then it starts or ends with the pause, at the pause's spot.
-- A slip is never an action, and nothing else is left out at either end. So the serval starts and ends within 20 cm across of where the line does, and a line with no pause loses nothing.
+- The serval starts where the line starts, and ends where it ends, except that it leaves out a *slip*. That's the line before the first pause or after the last, if all of it stays in the grass and within 20 cm across of that pause. The serval then starts or ends with the pause.
 - Every jump has a crouch before it and a squash after it.
 - No walk takes fewer than 6 frames.
-- A walk gets within 25 cm of every spot on its stretch of the line.
-- Every hold in the grass has a pause at its spot, which lasts as long unless it's timed by hand, and for at least two frames. There's no pause anywhere else.
+- A walk gets within 25 cm of every spot on its stretch.
+- Every hold in the grass makes one pause at its spot, and nothing else makes a pause. It lasts as long as the hold, unless it's timed by hand, and for at least two frames.
 
 ### Where a jump begins and ends
 
-These go by the line's points, and not by the ink between them.
+These go by the line's points, and not by the ink between them. The line is *steep* where it slopes by more than one in six, and *level* elsewhere.
 
-- A stretch of the line becomes a jump only if it rises above the grass, and every point above the grass is part of a jump.
-- Before it clears the grass, any jump, even the first, takes in only a run-up of 20 cm and the side of its hump. A side's foot is down a slope of over one in six from each of its other points, to the left or the right. None of them is over 25 cm, to the millimeter, above a slope of one in six down from the hump's nearest point in the grass. So a takeoff is no further from that point than 20 cm plus six times the climb to it.
-- A walk never ends partway up a hump, on a climb of over one in six, unless the line pauses, ends or turns back there.
-- If the line comes back into the grass and spreads over more than 1 m, in any shape, the jump takes in only the side of its hump and a run-out of 20 cm. So such a dip always splits a jump.
-- If it gets 25 cm or more below the hump's top before it leaves the grass, the jump takes in only its way down to such a foot, and a run-out. The one exception is a shake, where the line comes out of the grass and falls steeply on within 1 m.
-- No such side or way down has over 1 m of unbroken level line, counting the way back as well as the way out.
-- So level line at a jump's start is no more than a run-up, whichever way it runs. At its end it's no more than a run-out, unless the dip there is a wobble or a shake.
-- A dip of 25 cm or more below two points that clear the grass splits a jump too.
-- A jump lands only at a pause, at the line's end, or in a dip that's over 1 m wide or gets 25 cm or more below its top. Unless the line pauses or ends there, it's no longer falling by over one in six, and above the grass it goes on to climb 25 cm.
-- No jump, not even the line's first, takes in a level stretch in the grass whose ends are more than 1 m apart. Level means that it never slopes by over one in six from one point to the next, or else never as seen from either of its ends.
-- A run-out is never a walk of its own. If a jump lands in the grass, and not at a pause or the line's end, the line gets more than 20 cm away or leaves the grass before it next pauses or ends.
+A hump's *side* runs down through the grass to its *foot*, which is steeply below all the rest of that side. A side never has over 1 m of unbroken level line, counting both ways if it doubles back. At a takeoff or in a dip over 1 m wide, it also gets no more than about 25 cm above a slope of one in six down from its top.
+
+A *run-up* is line in the grass just before a foot, and a *run-out* is just after one. Each stays within 20 cm across of where it begins.
+
+Taking off:
+
+- Every jump's stretch rises above the grass, and every point above the grass is part of a jump.
+- Before it clears the grass, a jump takes in only a run-up and its hump's side. So a takeoff is no further across from the side's top than 20 cm plus six times the climb to it.
+- A walk never ends on a steep climb, unless the line pauses, ends or turns back there.
+
+Landing:
+
+- A jump lands in a *wide dip*, where the line comes back into the grass and spreads over more than 1 m of ground. It takes in only its hump's side and a run-out there.
+- It does the same in a *deep dip*, where the line in the grass gets 25 cm or more below the hump's top. The exception is a *shake*, where the line comes out of the grass again and, within 1 m, falls steeply on down.
+- A dip between two points that are above the grass always splits a jump, if it's 25 cm or more below both.
+- A jump lands only at a pause, at the line's end, or in a dip that's over 1 m wide or at least 25 cm below the hump's top.
+- Unless it lands at a pause or the end, the line has stopped falling steeply there. If that's above the grass, the line goes on to climb 25 cm.
+- A jump that doesn't land at a pause never stops just a run-out short of one, or of the line's end. So such a run-out is never a walk of its own.
+
+Level line in the grass:
+
+- A jump starts with no more of it than a run-up. If it lands in a wide dip, or a deep one that isn't a shake, it ends with no more than a run-out.
+- No jump takes in level line whose ends are over 1 m apart. Shaky line counts too, if all of it is level as seen from both of its ends.
 
 ### The arc
 
-- A jump's first and last frames are on the ground, directly under the two ends of its stretch of the line.
+- A jump's first and last frames are on the ground, directly under the two ends of its stretch.
 - Its middle frame is just as high as that stretch's highest point, up to 3.2 m, and no frame is higher.
 - It crosses at an even pace, to within a millimeter, and falls with steady gravity, to within rounding.
 - No action overshoots its ends or takes the serval's position below the ground.
@@ -65,29 +78,33 @@ These go by the line's points, and not by the ink between them.
 - An action that's given a length in its range lasts exactly those frames, whatever the sliders say then or later.
 - Every other action has the length that it would have if nothing were timed by hand.
 - The lengths change no action's kind or order, no spot and no jump's height.
-- Any wanted number becomes the shortest length in range that's at least as long, or else the longest. Reading that number from the box, and giving it to the right action, are only tested.
+- If an action can't have the length that you ask for, it gets the next one up that it can have, or else its longest.
 
-### A line without one of its holds
+### After a pause is taken out
 
-- Taking out a hold changes nothing else in the line, and no slider. It never panics or hangs.
-- There's then no pause at that point, and every other pause keeps its spot and its length. Finding the hold of the pause that's showing is only tested.
-- An action that still has just the same stretch of the line keeps any length that it was given, and otherwise stays automatic.
-- No length goes to another kind of action, or to one that has none of the same stretch. Whether an action whose ends move keeps its length is only tested.
-- If every length was one that its action could have, the corrected work reads back from its link.
+- Taking out a hold changes nothing else in the line, and no slider. It never crashes or hangs.
+- That hold's pause is gone, and every other pause keeps its spot and its length.
+- An action whose stretch hasn't changed keeps any length that you gave it, and otherwise stays automatic. The stretches beside the pause often do change, and what becomes of those actions' lengths is only tested.
+- No length goes to another kind of action, or to one that has none of the same stretch.
 
 ### What's shown and shared
 
-- The chart's layout has a row for each action, with as many marks as it has frames.
-- In a walk's or a jump's row, each mark is where the serval is on that frame, and is inside the row. All those rows have the same scales. In the other rows, the marks run from left to right and don't leave the sides.
-- The place that's worked out for each drawing of the serval, in the field or a download, is its position on that frame.
-- The code in a link reads back as the same line, timing and lengths, if each length is one that its action can have. No link opens with any other length.
-- The text that's saved reads back as the same line, timing and lengths.
+- The chart has a row for each action, with as many marks as it has frames.
+- In a walk's or a jump's row, each mark shows where the serval is on that frame, and is inside the row. All those rows use the same scale. In the other rows, the marks run from left to right and don't leave the sides.
+- The serval's drawing for a frame is placed at its position on that frame, in the field and in a download.
+- A link reads back as the same line, timing and lengths, also after a pause is taken out, as long as each length is one that its action can have. A link with any other length is refused.
+- The text that's made for a save reads back as the same line, timing and lengths.
 - Once the pen has run out of ink, no movement or wait changes its line.
-- Work that's put in the list of earlier work comes first there, and nothing drops off unless the list has ten.
+- Work that's put in the Earlier work list comes first there, and nothing drops off until the list reaches ten.
 
 ### Where the proofs stop
 
-Apart from the dry pen, they begin with the line's points, and they all end with values. They don't say what the views draw or what's written in the SVG, or that playing a scene and laying it out never panic. Indexes and ranges that aren't proved are checked at run time.
+No proof covers:
+
+- **Your hand.** Turning its movements into points and holds isn't proved, apart from running out of ink. So the rules are true of the line that was recorded, which may not be all that you drew.
+- **The controls.** It isn't proved that a button, a slider or the Length box acts on the right action or pause, with the right number, or that Undo puts things back.
+- **The pictures.** Places and marks are proved as they're worked out, and not as they're drawn on the page or written in the SVG. Nor is it proved that playing an animation or laying it out never crashes.
+- **The browser's storage.** It isn't proved that your work, or the Earlier work list, gets stored.
 
 These are **only tested**, on generated lines as well as fixed ones:
 
@@ -99,7 +116,7 @@ These are **only tested**, on generated lines as well as fixed ones:
 - that a ledge of 1 m or less stays part of its hump
 - that a shake on a hump's side doesn't split its jump
 - that a jump over the same humps keeps its lengths when a pause is removed
-- that a hand that stops makes one hold of that length, however it trembles, and that a hold makes no more than one pause
+- that a hand that stops makes one hold of that length, however it trembles
 
 These are **only tested**, on chosen cases:
 
@@ -112,6 +129,7 @@ These are **only tested**, on chosen cases:
 - that a walk whose ends move at a removal keeps its length, and that two walks or jumps that become one are automatic
 - that a hand-timed walk starts and stops gently
 - that a link is refused wherever it's cut short
+- that a full Earlier work list loses just its oldest piece
 - the notes, the marks on hand-timed actions, and the rest of what the field and the chart show
 - that the focus ring is whole on the timeline and on a timing slider, at each end and partway
 - Undo, saving, when work is set aside, and opening or copying a link. A refused clipboard is tested with a fake one.
