@@ -5,7 +5,7 @@ import test_tabs { BrowserTab, css, open_blank_tab, open_tab }
 import ./actions { Lengths }
 import ./sketches { at }
 import ./timing { Gravity }
-import ./visitor { choose_example, strip }
+import ./visitor { choose_earlier, choose_example, strip }
 
 with test_tabs
 
@@ -180,12 +180,6 @@ test "two tabs keep their own work, and the latest change is the one that's save
   first.type("Gravity", "50")
   expect strip(first) == bounding and strip(second) == near_miss
   expect strip(open_tab("/")) == bounding
-}
-
-// `place` counts from 1, which is the latest.
-fn choose_earlier(tab: BrowserTab, place: Int) {
-  tab.click("Earlier work")
-  tab.click(css("[role=menuitem]:nth-child({place})"))
 }
 
 test "your work isn't lost if you retime a friend's link, or an old tab" {

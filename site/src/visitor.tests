@@ -54,6 +54,12 @@ pub fn choose_example(tab: BrowserTab, label: Str) {
   tab.click(label)
 }
 
+// `place` counts from 1, which is the latest.
+pub fn choose_earlier(tab: BrowserTab, place: Int) {
+  tab.click("Earlier work")
+  tab.click(css("[role=menuitem]:nth-child({place})"))
+}
+
 // Stops on the first frame of a row of the chart. Rows count from 1.
 pub fn choose_row(tab: BrowserTab, row: Int) {
   tab.click(css("#chart-rows li:nth-child({row}) button"))
