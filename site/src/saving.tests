@@ -1,7 +1,14 @@
 // What's stored, and what the page says of it, when the browser has little room.
-import test_tabs { BrowserTab, css, open_blank_tab }
+import json
+import random
+import test_tabs { BrowserTab, css, open_blank_tab, wait }
 
+import ./examples { Example }
+import ./shelf { Shelf }
+import ./sketches { at }
+import ./timing { Feel }
 import ./visitor { choose_earlier, counter }
+import ./work { Work }
 
 with test_tabs
 
@@ -20,6 +27,7 @@ fn open_still(address: Str) -> BrowserTab {
   tab
 }
 
+// Up to 400 of them go to keys of Stet's own, which a test doesn't see.
 fn leave_room(tab: BrowserTab, characters: Int) {
   tab.store(:local, "filler", "")
   used = tab.stored_keys(:local).sum(key => key.size + (tab.stored(:local, key) else "").size)
@@ -46,4 +54,78 @@ test "saved work that doesn't fit in Earlier work stays saved, until there's roo
   expect visitor.rows(later) == visitor.rows(tab) and later.value("Gravity") == "17"
   choose_earlier(later, 1)
   expect counter(later) == "1 / 176"
+}
+
+data Stored { work: Work, earlier: List<Work> }
+
+fn stored(tab: BrowserTab) -> Stored {
+  Stored {
+    work: json.decode<Work>(tab.stored(:local, "work") else panic("nothing is saved")),
+    earlier: json.decode<Shelf>(tab.stored(:local, "earlier") else `{"pieces":[]}`).pieces,
+  }
+}
+
+fn shown(tab: BrowserTab) -> Work {
+  Work.from_code(visitor.copy_link(tab).replace("/#", "")) else panic("a link reads back")
+}
+
+// Each point takes about 30 characters to store.
+fn walk_of(points: Int) -> Work {
+  Work { line: List.filled_by(points, i => at(i * 10, 0)), timing: Feel.lifelike.timing }
+}
+
+fn menu_size(tab: BrowserTab) -> Int {
+  if not tab.is_visible("Earlier work") { return 0 }
+  tab.click("Earlier work")
+  size = tab.count(css("[role=menuitem]"))
+  tab.press("escape")
+  size
+}
+
+type Deed = retime | choose_a_line | retime_a_link | bring_back
+
+const ample_room = 100_000
+
+test "whatever two tabs do, and however little room there is, no work is lost or misreported" {
+  set_time_limit(240s)
+  (seed, pieces) = each((1, 0), (2, 10))
+  tabs = [open_still("/"), open_still("/")]
+  tabs[0].store(:local, "work", json.encode(walk_of(50)))
+  shelf = Shelf { pieces: List.filled_by(pieces, i => walk_of(2 + i)) }
+  if pieces > 0 { tabs[0].store(:local, "earlier", json.encode(shelf)) }
+
+  // The saved work that each tab's own is a later version of, if there is one.
+  var chance = random.new(seed), revised: List<Work?> = [none, none]
+  for i in 0..20 {
+    (who, deed) = (chance.below(2), Deed.all[chance.below(Deed.all.size)])
+    (tab, room) = (tabs[who], [400, 1200, 2800, ample_room][chance.below(4)])
+    before = stored(tab)
+    if deed is :bring_back and before.earlier.is_empty() { continue }
+    leave_room(tab, room)
+    was_shown = shown(tab)
+    if deed is :retime_a_link { tab.visit("/#{walk_of(20 + 3 * i).code()}") }
+    match deed {
+      :retime | :retime_a_link => tab.type("Gravity", "{120 + i}")
+      :choose_a_line => visitor.choose_example(tab, Example.all[i % Example.all.size].label)
+      :bring_back => choose_earlier(tab, before.earlier.size)
+    }
+
+    (after, now_shown) = (stored(tab), shown(tab))
+    if deed is :retime_a_link | :bring_back and now_shown != was_shown { revised[who] = none }
+    is_saved = after.work == now_shown
+    is_set_aside = is_saved and before.work != now_shown and revised[who] != before.work
+    expect is_saved or (after == before and room < ample_room)
+    if is_set_aside {
+      others = before.earlier.filter(piece => piece != before.work)
+      expect after.earlier == [before.work] + others[..min(9, others.size)]
+    } else {
+      expect after.earlier == before.earlier
+    }
+
+    expect tab.is_visible(not_saved) == not is_saved
+    expect tab.is_visible(in_the_menu) == is_set_aside
+    expect tabs.all(it => menu_size(it) == after.earlier.size)
+    if is_saved { revised[who] = after.work }
+    wait(6s)  // For the messages that go by themselves.
+  }
 }
