@@ -116,6 +116,7 @@ These are **only tested**, on generated lines as well as fixed ones:
 - that a ledge of 1 m or less stays part of its hump
 - that a shake on a hump's side doesn't split its jump
 - that a jump over the same humps keeps its lengths when a pause is removed
+- that with two tabs and little room, no saved or earlier work is lost, and the messages about saving are true
 - that a hand that stops makes one hold of that length, however it trembles
 
 These are **only tested**, on chosen cases:
@@ -153,6 +154,7 @@ These are **only tested**, on chosen cases:
 - A hold of 0.4 s or more is a pause, which lasts as long, up to 3 s, unless it's timed by hand. A hand that moves by less than 5 pixels is holding still. A hold above the grass is ignored.
 - A line has at most 800 points, and a download lasts at most a minute.
 - One piece of work is saved, which is the last that was changed in any tab. Opening a link doesn't replace it until you change something. If a change replaces what another tab saved, or what was there before a link, that goes in the Earlier work menu, which keeps the latest ten.
+- If there's no room for a change, or for what it would put in Earlier work, all that's stored stays as it was. The change shows on the page, which says that it couldn't be saved, and a reload loses it. Once there's room, the next change is saved as usual, and the message goes.
 - Undo and Redo leave the sliders alone, except that a link or earlier work comes and goes with its own timing. They don't outlast a reload, so a line that you drew over is gone once the page is closed or reloaded.
 - If the browser won't copy a link, it's put in the address bar, and the animation stays where it was.
 
@@ -198,6 +200,7 @@ It's all in site/src.
 | poses, acting, serval, effects, field, shapes | Turn a frame into shapes |
 | spacing, lessons, film, work, shelf, examples | Make the chart's layout, the notes, the download, the link, the list of earlier work and the examples |
 | studio, player, drawing, keys | Hold the page's state |
+| saving | Keeps the saved work and the earlier work in the browser |
 | copying | Puts the clipboard behind a port, which a test can fake |
 | app and the rest | Draw the views |
 

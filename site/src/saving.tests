@@ -1,14 +1,9 @@
 // What's stored, and what the page says of it, when the browser has little room.
-import json
 import random
-import test_tabs { BrowserTab, css, open_blank_tab, wait }
+import test_tabs { BrowserTab, css, open_blank_tab, open_tab, role, wait }
 
-import ./examples { Example }
-import ./shelf { Shelf }
 import ./sketches { at }
-import ./timing { Feel }
 import ./visitor { choose_earlier, counter }
-import ./work { Work }
 
 with test_tabs
 
@@ -23,6 +18,7 @@ const quota = 5 * 1024 * 1024
 fn open_still(address: Str) -> BrowserTab {
   tab = open_blank_tab()
   tab.set_reduced_motion(true)
+  tab.set_frame_rate(4)
   tab.visit(address)
   tab
 }
@@ -56,6 +52,58 @@ test "saved work that doesn't fit in Earlier work stays saved, until there's roo
   expect counter(later) == "1 / 176"
 }
 
+test "a tab that couldn't save still sets aside what another tab has saved since" {
+  (first, second) = (open_tab("/"), open_tab("/"))
+  first.type("Crouch length", "10")
+  first.set_storage_full(true)
+  first.type("Crouch length", "11")
+  first.set_storage_full(false)
+  visitor.choose_example(second, "Bounding")
+  first.type("Crouch length", "12")
+  choose_earlier(first, 1)
+  expect counter(first) == "1 / 141"
+}
+
+test "after an Undo that couldn't be saved, the next link doesn't replace the last one's work" {
+  tab = open_tab("/")
+  tab.visit(link)
+  tab.type("Crouch length", "10")
+  tab.set_storage_full(true)
+  tab.click("Undo")
+  tab.set_storage_full(false)
+  tab.visit("/#{walk_of(50).code()}")
+  tab.type("Gravity", "50")
+  choose_earlier(tab, 1)
+  expect counter(tab) == "1 / 85"
+}
+
+test "Back from a link brings back a change that couldn't be saved" {
+  tab = open_tab("/")
+  tab.set_storage_full(true)
+  tab.type("Gravity", "50")
+  tab.visit(link)
+  tab.back()
+  expect tab.value("Gravity") == "50" and tab.is_visible(not_saved)
+}
+
+test "the warning comes back at each change that isn't saved, and goes with one that is" {
+  tab = open_tab("/")
+  tab.type("Gravity", "50")
+  tab.set_storage_full(true)
+  tab.visit(link)
+  for gravity in ["60", "70", "80"] {
+    tab.type("Gravity", gravity)
+    expect tab.count(css("*", text: not_saved)) == 1
+    if gravity == "70" {
+      tab.click("OK")
+      expect not tab.is_visible(not_saved)
+    }
+  }
+
+  tab.click("Undo")
+  expect tab.value("Gravity") == "50" and not tab.is_visible(not_saved)
+}
+
 data Stored { work: Work, earlier: List<Work> }
 
 fn stored(tab: BrowserTab) -> Stored {
@@ -76,15 +124,27 @@ fn walk_of(points: Int) -> Work {
 
 fn menu_size(tab: BrowserTab) -> Int {
   if not tab.is_visible("Earlier work") { return 0 }
-  tab.click("Earlier work")
+  tab.click(role(:button, "Earlier work"))
   size = tab.count(css("[role=menuitem]"))
   tab.press("escape")
   size
 }
 
-type Deed = retime | choose_a_line | retime_a_link | bring_back
+test "a full Earlier work list loses nothing to a change that then doesn't fit" {
+  set_time_limit(120s)
+  tab = open_still("/")
+  shelf = Shelf { pieces: List.filled_by(10, i => walk_of(2 + i)) }
+  tab.store(:local, "earlier", json.encode(shelf))
+  tab.store(:local, "work", json.encode(walk_of(12)))
+  leave_room(tab, 1000)
+  tab.type("Gravity", "50")
+  expect stored(tab) == Stored { work: walk_of(12), earlier: shelf.pieces }
+  expect tab.is_visible(not_saved) and not tab.is_visible(in_the_menu)
+}
 
 const ample_room = 100_000
+
+type Deed = retime | choose_a_line | retime_a_link | bring_back
 
 test "whatever two tabs do, and however little room there is, no work is lost or misreported" {
   set_time_limit(240s)

@@ -1,32 +1,28 @@
-// The work that's on the desk, and where it's kept.
+// The work that's on the desk, and when it's saved.
 import router
-import storage
 import extra/undo
 import widgets/toasts
 
 import ./actions { Lengths }
-import ./examples { Example }
 import ./line { Line }
 import ./player
-import ./shelf { Shelf }
-import ./timing { Feel, Timing }
+import ./saving
+import ./timing { Timing }
 import ./work { Work }
-
-live saved =
-  storage.slot("work", Work { line: Example.pounce.line(), timing: Feel.lifelike.timing })
-
-live set_aside = storage.slot("earlier", Shelf {})
-pub live earlier_work = @set_aside.value.pieces
 
 // Opening a link or earlier work begins another piece of work, which has a timing of its own.
 // `stroke` counts the lines that have been drawn or chosen in that piece.
 pub data Version { work: Work, piece: Int, stroke: Int = 0 }
 
 // Each tab has a copy of its own, so that one doesn't change under someone who's using another.
-var current = Version { work: @saved.value.fitted(), piece: 0 }
+var current = Version { work: saving.opening_work(), piece: 0 }
 
-// What this tab opened with, or last saved.
-var last_saved = Version { work: @saved.value.fitted(), piece: 0 }
+// Both start as what this tab opened with. They differ once a change couldn't be saved.
+var last_changed = @current
+var last_saved = @current
+
+// No two pieces share a number, or one could be saved over the other as a later version of it.
+var pieces_opened = 0
 
 // Each stroke replaces the line, so earlier ones are kept, and so are earlier lengths.
 pub var history = undo.History<Version>.new(max_steps: 100)
@@ -43,7 +39,7 @@ task open_link {
 
   // Going back from a link brings back what was here before it.
   if router.fragment().is_empty() {
-    switch_to(@last_saved)
+    switch_to(@last_changed)
     return
   }
 
@@ -61,7 +57,8 @@ pub fn bring_back(earlier: Work) {
 }
 
 fn open(opened: Work) {
-  switch_to(Version { work: opened, piece: @current.piece + 1 })
+  @pieces_opened += 1
+  switch_to(Version { work: opened, piece: @pieces_opened })
 }
 
 fn switch_to(version: Version) {
@@ -73,22 +70,12 @@ fn switch_to(version: Version) {
 }
 
 fn save() {
-  if @saved.found is some(replaced) {
-    is_same_piece = @last_saved.work == replaced and @last_saved.piece == @current.piece
-    if not is_same_piece and replaced != @work { shelve(replaced) }
-  }
-
-  @saved.set(@work)
-  @last_saved = @current
+  revised = if @last_saved.piece == @current.piece { some(@last_saved.work) } else { none }
+  if saving.save(@work, revised) { @last_saved = @current }
+  @last_changed = @current
 
   // Otherwise a reload would bring back the link's work.
   if not router.fragment().is_empty() { router.replace("./") }
-}
-
-// Keeps work that another tab saved, or that was here before a link was opened.
-fn shelve(replaced: Work) {
-  @set_aside.change(it => it.put(replaced))
-  toasts.show("What was saved before is now in the menu beside Undo and Redo.")
 }
 
 pub fn set_line(points: Line) {

@@ -3,8 +3,10 @@ import random
 import test_tabs { BrowserTab, css, open_blank_tab, open_tab }
 
 import ./actions { Lengths }
+import ./examples { Example }
+import ./shelf { Shelf }
 import ./sketches { at }
-import ./timing { Gravity }
+import ./timing { Feel, Gravity }
 import ./visitor { choose_earlier, choose_example, strip }
 
 with test_tabs

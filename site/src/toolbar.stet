@@ -10,6 +10,7 @@ import ./examples { Example }
 import ./film
 import ./help { Help }
 import ./lessons
+import ./saving
 import ./studio
 
 pub view Toolbar() {
@@ -34,7 +35,7 @@ pub view Toolbar() {
     >
       <Icon name={icons.redo_2}/>
     </button>
-    if not studio.earlier_work.is_empty() { <EarlierWork/> }
+    if not saving.earlier_work.is_empty() { <EarlierWork/> }
     <menus.Menu class="ghost">
       view label() { "Examples" <Icon name={icons.chevron_down}/> }
       for example in Example.all {
@@ -62,7 +63,7 @@ pub view Toolbar() {
 view EarlierWork() {
   <menus.Menu class="ghost icon" aria-label="Earlier work" data-tip="Earlier work">
     view label() { <Icon name={icons.history}/> }
-    for i, earlier in studio.earlier_work key i {
+    for i, earlier in saving.earlier_work key i {
       <menus.MenuItem on.click={studio.bring_back(earlier)}>
         {lessons.title(earlier.scene())}
       </menus.MenuItem>

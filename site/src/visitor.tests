@@ -1,5 +1,5 @@
 // What page tests do to the page, and read back from it.
-import test_tabs { BrowserTab, css }
+import test_tabs { BrowserTab, css, role }
 
 import ./shapes { Vec, vec }
 
@@ -56,7 +56,7 @@ pub fn choose_example(tab: BrowserTab, label: Str) {
 
 // `place` counts from 1, which is the latest.
 pub fn choose_earlier(tab: BrowserTab, place: Int) {
-  tab.click("Earlier work")
+  tab.click(role(:button, "Earlier work"))
   tab.click(css("[role=menuitem]:nth-child({place})"))
 }
 
