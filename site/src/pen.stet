@@ -41,6 +41,10 @@ pub fn Pen.move_to(edit self, point: Point, now: F64) {
   // The line ends where the ink does, whatever the hand does after that.
   claim if old @is_dry() { @points == old @points }
 
+  // Until then it's on the same side of the grass's tips as the hand, and so is any hold that's
+  // next.
+  claim old @is_dry() or @tip().clears_grass() == point.clears_grass()
+
   @wait_until(now)
   if @is_dry() { return }
   is_at_tip = gap(@tip(), point) < @tremor

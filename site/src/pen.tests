@@ -96,3 +96,40 @@ test "a hand that shakes to both sides of a point is holding still" {
   for i in 1..=10 { pen.move_to(at(951 + i % 2 * 98, 0), F64(i) * 100.0) }
   expect pen.points == [at(1000, 0, hold: 24)]
 }
+
+// A large screen's tremor is under 30 mm, and a small phone's is over 150.
+type Tremor = Int where 20 <= it <= 200
+type NearTheTips = List<(Overshoot, Overshoot, Milliseconds)> where 1 <= it.size <= 20
+
+// The time that the hand spent on one side of the tips, in all and at its stillest.
+data Stay { is_above: Bool, time: Int = 0, longest_stop: Int = 0 }
+
+test "on any screen, the line crosses the tips whenever the hand did, and holds on its side" (
+  tremor: Tremor,
+  movements: NearTheTips,
+) {
+  var pen = Pen(at(1000, 0), 0.0, tremor), elapsed = 0
+  var stays: List<Stay> = [Stay { is_above: false }]
+  for (across, up, stop) in movements {
+    pen.move_to(at(3000 + across, 800 + up), F64(elapsed))
+    elapsed += stop
+    pen.wait_until(F64(elapsed))
+    if stays[stays.size - 1].is_above != (up > 0) { stays.push(Stay { is_above: up > 0 }) }
+    edit stay = stays[stays.size - 1]
+    stay.time += stop
+    stay.longest_stop = max(stay.longest_stop, stop)
+  }
+
+  // How many frames are held in each run of points on one side.
+  var held: List<Int> = [0]
+  for i, point in pen.points {
+    if i > 0 and (point.height > 800) != (pen.points[i - 1].height > 800) { held.push(0) }
+    held[held.size - 1] += point.hold
+  }
+
+  expect held.size == stays.size
+  for i, stay in stays {
+    if stay.longest_stop >= 400 { expect held[i] >= stay.longest_stop * 24 / 1000 }
+    if stay.time < 400 { expect held[i] == 0 }
+  }
+}
