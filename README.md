@@ -94,14 +94,14 @@ Level line in the grass:
 - The serval's drawing for a frame is placed at its position on that frame, in the field and in a download.
 - A link reads back as the same line, timing and lengths, also after a pause is taken out, as long as each length is one that its action can have. A link with any other length is refused.
 - The text that's made for a save reads back as the same line, timing and lengths.
-- Once the pen has run out of ink, no movement or wait changes its line.
+- After each movement that the pen is given, its line ends on the same side of the grass's tips as that movement, however small it was. That holds until it runs out of ink, and then no movement or wait changes its line.
 - Work that's put in the Earlier work list comes first there, and nothing drops off until the list reaches ten.
 
 ### Where the proofs stop
 
 No proof covers:
 
-- **Your hand.** Turning its movements into points and holds isn't proved, apart from running out of ink. So the rules are true of the line that was recorded, which may not be all that you drew.
+- **Your hand.** Turning its movements into points and holds isn't proved, apart from that one rule about the tips and the ink. So the rules are true of the line that was recorded, which may not be all that you drew.
 - **The controls.** It isn't proved that a button, a slider or the Length box acts on the right action or pause, with the right number, or that Undo puts things back.
 - **The pictures.** Places and marks are proved as they're worked out, and not as they're drawn on the page or written in the SVG. Nor is it proved that playing an animation or laying it out never crashes.
 - **The browser's storage.** It isn't proved that your work, or the Earlier work list, gets stored.
@@ -117,7 +117,8 @@ These are **only tested**, on generated lines as well as fixed ones:
 - that a shake on a hump's side doesn't split its jump
 - that a jump over the same humps keeps its lengths when a pause is removed
 - that with two tabs and little room, no saved or earlier work is lost, and the messages about saving are true
-- that a hand that stops makes one hold of that length, however it trembles
+- that a hand that stops makes one hold of that length, however it trembles on one side of the tips
+- that at any size of window, the line crosses the tips as often as the hand did, and each hold is on the hand's side of them
 
 These are **only tested**, on chosen cases:
 
@@ -151,7 +152,8 @@ These are **only tested**, on chosen cases:
 - A walk's automatic frames come from its distance and the pace, but it always gets at least 6. A step between two pauses is walked, however short it is.
 - A jump is as high as its hump, up to 3.2 m. Its automatic time in the air comes from that height and from gravity.
 - The crouch and the squash are actions of their own.
-- A hold of 0.4 s or more is a pause, which lasts as long, up to 3 s, unless it's timed by hand. A hand that moves by less than 5 pixels is holding still. A hold above the grass is ignored.
+- A hold of 0.4 s or more is a pause, which lasts as long, up to 3 s, unless it's timed by hand. A hand that moves by less than 5 pixels is holding still, unless it crosses the tips of the grass. A hold above the grass is ignored.
+- Crossing the tips is always a movement, however small, in any size of window. So a finger that trembles across them isn't holding still. Each time that it's above them is part of a jump, and it makes a pause only where it stays under them for 0.4 s.
 - A line has at most 800 points, and a download lasts at most a minute.
 - One piece of work is saved, which is the last that was changed in any tab. Opening a link doesn't replace it until you change something. If a change replaces what another tab saved, or what was there before a link, that goes in the Earlier work menu, which keeps the latest ten.
 - If there's no room for a change, or for what it would put in Earlier work, all that's stored stays as it was. The change shows on the page, which says that it couldn't be saved, and a reload loses it. Once there's room, the next change is saved as usual, and the message goes.

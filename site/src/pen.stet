@@ -14,13 +14,15 @@ pub type Pen {
   tremor: Int,
   arrived_at: F64,  // When the last point was added.
 
-  // The latest movements that are all within a tremor of each other. A hand seldom stops right on
+  // The latest movements that are all at the same place. A hand seldom stops right on
   // the last point, so these tell whether it's holding still somewhere past it.
   lingering: List<Movement>,
 }
   claim 1 <= @points.size <= max_points and @lingering.size >= 1
+  claim @lingering[@lingering.size - 1].to.clears_grass()
+    == @points[@points.size - 1].clears_grass()
 
-// A movement of less than `tremor` counts as holding still.
+// A movement of less than `tremor`, on one side of the grass's tips, counts as holding still.
 pub fn Pen.new(start: Point, now: F64, tremor: Int) -> Pen {
   Pen { points: [start], tremor, arrived_at: now, lingering: [Movement { to: start, time: now }] }
 }
@@ -41,20 +43,19 @@ pub fn Pen.move_to(edit self, point: Point, now: F64) {
   // The line ends where the ink does, whatever the hand does after that.
   claim if old @is_dry() { @points == old @points }
 
-  // Until then it's on the same side of the grass's tips as the hand, and so is any hold that's
-  // next.
+  // Until then, its end is on the same side of the grass's tips as the hand.
   claim old @is_dry() or @tip().clears_grass() == point.clears_grass()
 
   @wait_until(now)
   if @is_dry() { return }
-  is_at_tip = gap(@tip(), point) < @tremor
+  is_at_tip = is_same_place(@tip(), point, @tremor)
 
   // Once a hold has begun, it lasts until the hand leaves the place where it stopped.
   if @tip().hold > 0 {
-    if is_at_tip or gap(@lingering[@lingering.size - 1].to, point) < @tremor { return }
+    if is_at_tip or is_same_place(@lingering[@lingering.size - 1].to, point, @tremor) { return }
   }
 
-  if @lingering.find_last_where(earlier => gap(earlier.to, point) >= @tremor) is some(left) {
+  if @lingering.find_last_where(it => not is_same_place(it.to, point, @tremor)) is some(left) {
     @lingering.remove_range(0, left + 1)
   }
 
@@ -68,6 +69,12 @@ pub fn Pen.move_to(edit self, point: Point, now: F64) {
 pub fn Pen.line(self) -> Line? {
   if @points.all(point => gap(point, @points[0]) < least_stroke) { return none }
   Line.of(@points)
+}
+
+// Crossing the tips of the grass is a movement, however small. Otherwise the size of the screen
+// would decide what's a jump and what's a pause.
+fn is_same_place(a: Point, b: Point, tremor: Int) -> Bool {
+  gap(a, b) < tremor and a.clears_grass() == b.clears_grass()
 }
 
 fn gap(a: Point, b: Point) -> Int { max((a.x - b.x).abs(), (a.height - b.height).abs()) }

@@ -1,4 +1,4 @@
-import ./sketches { at }
+import ./sketches { at, sheet }
 
 test "a stop becomes a hold of the same length, even if the hand trembles" {
   var pen = Pen(at(1000, 0), 0.0, 50)
@@ -132,4 +132,11 @@ test "on any screen, the line crosses the tips whenever the hand did, and holds 
     if stay.longest_stop >= 400 { expect held[i] >= stay.longest_stop * 24 / 1000 }
     if stay.time < 400 { expect held[i] == 0 }
   }
+}
+
+test "a finger that trembles across the tips makes a jump, and no pause" {
+  var pen = Pen(at(1000, 100), 0.0, 134)
+  for i in 0..20 { pen.move_to(at(3000, 790 + i % 2 * 27), F64(i) * 50.0) }
+  pen.move_to(at(3100, 100), 1000.0)
+  expect holds(pen) == [] and sheet(pen.points).starts_with("jump 310 ")
 }
