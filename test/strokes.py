@@ -1,6 +1,6 @@
-#!/usr/bin/env python3
 # Draws on the built page in Chromium, a movement at a time and by the real clock, which a page test
 # can't do. Each movement carries its own time, so a slow machine gets the same line.
+import contextlib
 import functools
 import http.server
 import json
@@ -20,6 +20,8 @@ HOLD = "hold"
 
 # How many centimeters a spot may be off by.
 LEEWAY = 15
+
+faults = []
 
 
 class Files(http.server.SimpleHTTPRequestHandler):
@@ -116,14 +118,21 @@ def pointer_event(window, phase, at):
     return {"method": "Input.dispatchMouseEvent", "type": kind, "x": x, "y": y, "button": "left"}
 
 
-# Points are in centimeters. Returns what the page made of them.
-def draw(window, stroke, pixels=1, interval=0.008):
-    path = list(movements(stroke, open_page(window), pixels, interval))
+# Points are in centimeters. Returns what the page made of them. A stall is how far across the
+# pointer is when the page gets busy, and for how many seconds. `setup` is a script to run first.
+def draw(window, stroke, pixels=1, interval=0.008, stall=None, setup=""):
+    box = open_page(window)
+    browser.call("Runtime.evaluate", expression=setup)
+    path = list(movements(stroke, box, pixels, interval))
     began = time.time()
     for i, (at, elapsed) in enumerate(path):
         time.sleep(max(0, began + elapsed - time.time()))
         event = pointer_event(window, "move" if i else "down", at)
         browser.send(timestamp=began + elapsed, **event)
+        if stall and at[0] + 1 >= box["x"] + stall[0] * box["width"] / 1000:
+            busy = f"for (const end = Date.now() + {stall[1] * 1000}; Date.now() < end;);"
+            browser.send("Runtime.evaluate", expression=busy)
+            stall = None
     browser.call(timestamp=began + elapsed, **pointer_event(window, "up", at))
     return browser.wait_for(r"""localStorage.work && !document.querySelector('.drawing') && {
         line: JSON.parse(localStorage.work).line,
@@ -131,41 +140,30 @@ def draw(window, stroke, pixels=1, interval=0.008):
             .map(it => [it.dataset.kind, Number(it.style.flexGrow)]),
         pins: [...document.querySelectorAll('.pins')]
             .flatMap(it => it.getAttribute('d').match(/(?<=M)[\d.]+/g).map(Number)),
+        is_dry: document.body.innerText.includes('ran out of ink'),
     }""")
 
 
 # `pins` are where the jumps take off and land. Each pause is to last about a second.
 def check(name, drawn, moves, pins=()):
     found = " ".join(kind for kind, _ in drawn["actions"] if kind not in ("crouch", "squash"))
-    if (found != moves
+    if (found != moves or drawn["is_dry"]
             or any(abs(a - b) > LEEWAY for a, b in zip(drawn["pins"], pins, strict=True))
             or any(kind == "pause" and not 24 <= frames <= 28 for kind, frames in drawn["actions"])):
         faults.append(f"{name}: {drawn['actions']}, with pins at {drawn['pins']}")
 
 
-def check_the_tips_on_a_phone():
-    for top in range(160, 231, 10):
-        stroke = [(100, 10), (300, top), (350, 70), HOLD, (600, 70)]
-        check(f"a hold just in the grass, from {top}", draw(PHONE, stroke),
-              "jump pause walk", [100, 350])
-
-    for top, moves, pins in [(84, "walk jump walk", [300, 380]), (76, "walk", [])]:
-        stroke = [(100, 10), (300, 10), (340, top), (380, 10), (600, 10)]
-        check(f"a hump {top} high", draw(PHONE, stroke), moves, pins)
-
-    stroke = [(100, 10), (300, 10), (340, 84), HOLD, (400, 200), (500, 10)]
-    check("a hold just above the grass", draw(PHONE, stroke), "walk jump", [300, 500])
-
-
-faults = []
-server = http.server.ThreadingHTTPServer(
-    ("127.0.0.1", 0), functools.partial(Files, directory=os.environ["SITE"]))
-threading.Thread(target=server.serve_forever, daemon=True).start()
-with tempfile.TemporaryDirectory(ignore_cleanup_errors=True) as profile:
-    browser = Browser(profile)
-    try:
-        check_the_tips_on_a_phone()
-    finally:
-        browser.close()
-
-sys.exit("\n".join(faults) or None)
+# Serves the site and keeps a browser open, and then exits with any faults.
+@contextlib.contextmanager
+def session():
+    global browser, server
+    server = http.server.ThreadingHTTPServer(
+        ("127.0.0.1", 0), functools.partial(Files, directory=os.environ["SITE"]))
+    threading.Thread(target=server.serve_forever, daemon=True).start()
+    with tempfile.TemporaryDirectory(ignore_cleanup_errors=True) as profile:
+        browser = Browser(profile)
+        try:
+            yield
+        finally:
+            browser.close()
+    sys.exit("\n".join(faults) or None)
