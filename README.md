@@ -14,7 +14,7 @@ Space plays and stops, and the arrow keys step through the frames.
 The page is written in Stet, whose pages are experimental. It has only been tried in Chromium.
 
     stet run --watch    # serves it, with Node 22.15 or later
-    stet test           # some of the tests need Chromium, and --scripts needs Python 3
+    stet test           # some of the tests need Chromium, and --scripts needs Python 3 too
     stet prove
     stet release        # writes the site to site/dist
 
@@ -95,13 +95,14 @@ Level line in the grass:
 - A link reads back as the same line, timing and lengths, also after a pause is taken out, as long as each length is one that its action can have. A link with any other length is refused.
 - The text that's made for a save reads back as the same line, timing and lengths.
 - After each movement that the pen is given, its line ends on the same side of the grass's tips as that movement, however small it was. That holds until it runs out of ink, and then no movement or wait changes its line.
+- The point that a full pen picks to take back is never an end of the line, a hold, or a hump's only point above the grass.
 - Work that's put in the Earlier work list comes first there, and nothing drops off until the list reaches ten.
 
 ### Where the proofs stop
 
 No proof covers:
 
-- **Your hand.** Turning its movements into points and holds isn't proved, apart from that one rule about the tips and the ink. So the rules are true of the line that was recorded, which may not be all that you drew.
+- **Your hand.** Turning its movements into points and holds isn't proved, apart from the two rules about the pen, and nor is getting them from the browser. So the rules are true of the line that was recorded, which may not be all that you drew.
 - **The controls.** It isn't proved that a button, a slider or the Length box acts on the right action or pause, with the right number, or that Undo puts things back.
 - **The pictures.** Places and marks are proved as they're worked out, and not as they're drawn on the page or written in the SVG. Nor is it proved that playing an animation or laying it out never crashes.
 - **The browser's storage.** It isn't proved that your work, or the Earlier work list, gets stored.
@@ -118,14 +119,16 @@ These are **only tested**, on generated lines as well as fixed ones:
 - that a jump over the same humps keeps its lengths when a pause is removed
 - that with two tabs and little room, no saved or earlier work is lost, and the messages about saving are true
 - that a hand that stops makes one hold of that length, however it trembles on one side of the tips
-- that at any size of window, the line crosses the tips as often as the hand did, and each hold is on the hand's side of them
+- that at any size of window, a line that isn't full crosses the tips as often as the hand did, and each hold is on the hand's side of them
+- that a stall changes no point and no hold of a line
 
 These are **only tested**, on chosen cases:
 
 - which foot a hump gets if it levels out more than once
 - just how many frames a walk, a crouch, a jump or a squash gets automatically, and where a walk turns
 - the poses, and how far the chart's rings dip
-- drawing with a pointer
+- drawing with a pointer, also in a browser that hasn't kept the missed movements
+- that a quick stroke doesn't run out of ink, and keeps its humps and holds
 - the Length box and its buttons, by mouse, keyboard and touch, and that they fit the window
 - Remove pause, by mouse, keyboard and touch: when it shows, that it fits the window, where the playhead stops, and that Undo brings back the work as it was
 - that a walk whose ends move at a removal keeps its length, and that two walks or jumps that become one are automatic
@@ -154,7 +157,9 @@ These are **only tested**, on chosen cases:
 - The crouch and the squash are actions of their own.
 - A hold of 0.4 s or more is a pause, which lasts as long, up to 3 s, unless it's timed by hand. A hand that moves by less than 5 pixels is holding still, unless it crosses the tips of the grass. A hold above the grass is ignored.
 - Crossing the tips is always a movement, however small, in any size of window. So a finger that trembles across them isn't holding still. Each time that it's above them is part of a jump, and it makes a pause only where it stays under them for 0.4 s.
-- A line has at most 800 points, and a download lasts at most a minute.
+- The line has the movements that came while the page was busy, each at its own time. Some browsers don't keep those, and some only keep them for an https address. Drawing still works there, but a stall leaves a straight line, which can lose a hump, and one of 0.4 s or more is read as a hold.
+- A line has at most 800 points. When it's full, the pen takes back the point that matters least among those that came quickly, so only a long stroke runs out of ink.
+- A download lasts at most a minute.
 - One piece of work is saved, which is the last that was changed in any tab. Opening a link doesn't replace it until you change something. If a change replaces what another tab saved, or what was there before a link, that goes in the Earlier work menu, which keeps the latest ten.
 - If there's no room for a change, or for what it would put in Earlier work, all that's stored stays as it was. The change shows on the page, which says that it couldn't be saved, and a reload loses it. Once there's room, the next change is saved as usual, and the message goes.
 - Undo and Redo leave the sliders alone, except that a link or earlier work comes and goes with its own timing. They don't outlast a reload, so a line that you drew over is gone once the page is closed or reloaded.

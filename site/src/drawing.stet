@@ -1,4 +1,5 @@
 // The stroke that's being drawn. The scene doesn't change until it's finished.
+import browser
 import widgets/toasts
 
 import ./field
@@ -40,7 +41,25 @@ pub fn begin(event: PointerEvent) {
 
 pub fn extend(event: PointerEvent) {
   if event.id != @pointer_id { return }
-  if edit @stroke is some(held) { held.move_to(point_under(event), event.time_stamp) }
+  if edit @stroke is some(held) {
+    for movement in movements_in(event) { held.move_to(point_under(movement), movement.time_stamp) }
+  }
+}
+
+// One event stands for all the movements since the page last heard of any, which may be long ago.
+// Some browsers keep just the latest.
+fn movements_in(event: PointerEvent) -> List<PointerEvent> {
+  own = browser.event_of(event.handle)?.as<browser.PointerEvent>() else return [event]
+  kept = own.get_coalesced_events() catch _ { return [event] }
+  latest = kept.last() else return [event]
+
+  // These are measured from the event, since a page test gives only that its own clock's time.
+  kept.map(it => PointerEvent {
+    ..event,
+    x: event.x + it.client_x - event.client_x,
+    y: event.y + it.client_y - event.client_y,
+    time_stamp: event.time_stamp - (latest.time_stamp - it.time_stamp),
+  })
 }
 
 pub fn finish(event: PointerEvent) {

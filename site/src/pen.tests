@@ -1,4 +1,6 @@
+import ./scene { Scene }
 import ./sketches { at, sheet }
+import ./timing { Feel }
 
 test "a stop becomes a hold of the same length, even if the hand trembles" {
   var pen = Pen(at(1000, 0), 0.0, 50)
@@ -32,15 +34,15 @@ test "a click or a slip isn't a line" {
 
 test "a pen that has run dry keeps what it drew" {
   var pen = Pen(at(0, 0), 0.0, 5)
-  for i in 1..1000 { pen.move_to(at(i * 10, 0), F64(i)) }
+  for i in 1..1000 { pen.move_to(at(i * 10, 0), F64(i) * 50.0) }
   expect pen.is_dry() and pen.tip() == at(7990, 0) and pen.line() is not none
 }
 
 test "a hand that goes on moving after the ink runs out leaves no pause" {
   var pen = Pen(at(0, 0), 0.0, 5)
   for i in 1..1000 {
-    pen.move_to(at(i * 10, 0), F64(i) * 16.0)
-    pen.wait_until(F64(i) * 16.0 + 8.0)
+    pen.move_to(at(i * 10, 0), F64(i) * 50.0)
+    pen.wait_until(F64(i) * 50.0 + 8.0)
   }
 
   expect pen.tip() == at(7990, 0)
@@ -139,4 +141,48 @@ test "a finger that trembles across the tips makes a jump, and no pause" {
   for i in 0..20 { pen.move_to(at(3000, 790 + i % 2 * 27), F64(i) * 50.0) }
   pen.move_to(at(3100, 100), 1000.0)
   expect holds(pen) == [] and sheet(pen.points).starts_with("jump 310 ")
+}
+
+// Pointed humps 3 m high and 45 cm wide, out across the field and back. `drawn` is in millimeters.
+fn bouncing(drawn: Int) -> Point {
+  across = drawn * 450 / 6000 % 18_000
+  at(500 + min(across, 18_000 - across), 3100 - (drawn % 6000 - 3000).abs())
+}
+
+test "a quick stroke has as much ink as if the pen heard just one movement in each frame" {
+  set_time_limit(120s)
+
+  // In milliseconds, and in millimeters for each of those.
+  (interval, speed) = (each(1, 4, 8, 16), each(2, 3, 15, 30))
+  var pen = Pen(bouncing(0), 0.0, 50), once_a_frame: List<Point> = [bouncing(0)], elapsed = 0
+  while once_a_frame.size < 799 {
+    elapsed += interval
+    point = bouncing(elapsed * speed)
+    pen.move_to(point, F64(elapsed))
+    is_new_frame = elapsed * 60 / 1000 > (elapsed - interval) * 60 / 1000
+    if is_new_frame and gap(once_a_frame[once_a_frame.size - 1], point) >= 50 {
+      once_a_frame.push(point)
+    }
+  }
+
+  expect not pen.is_dry() and holds(pen) == []
+  jumps = Scene(pen.points, Feel.lifelike.timing).actions.filter(it => it.kind == :jump)
+  expect jumps.size == (elapsed * speed - 701).ceil_div(6000)
+  expect jumps[..jumps.size - 1].all(jump => jump.peak >= 3100 - 50 - interval * speed)
+}
+
+test "making room for a quick stroke loses no hold, and no hump that just clears the grass" {
+  var pen = Pen(at(0, 800), 0.0, 5)
+  for i in 1..=1000 {
+    pen.move_to(at(i * 10, if i % 200 == 50 { 801 } else { 800 }), F64(i + i / 400 * 1000))
+  }
+
+  expect pen.tip().x == 10_000 and holds(pen) == [24, 24]
+  expect pen.points.count(point => point.clears_grass()) == 5
+}
+
+test "a scribble that turns sharply in every frame still runs out of ink" {
+  var pen = Pen(at(0, 0), 0.0, 50)
+  for i in 1..1000 { pen.move_to(at(i * 10, i % 2 * 100), F64(i) * 17.0) }
+  expect pen.is_dry() and pen.tip() == at(7990, 100)
 }
