@@ -1,4 +1,4 @@
-import test_tabs { css, open_tab }
+import test_tabs { BrowserTab, css, open_tab, wait }
 
 import ./visitor { counter }
 
@@ -77,4 +77,39 @@ test "a drag leaves the serval where one leap would, whichever frame it was put 
 
     expect counter(dragged) == counter(leaped)
   }
+}
+
+fn frame(tab: BrowserTab) -> Int {
+  tab.value("Frame").to_int() else panic("a frame is a number")
+}
+
+// Goes to and fro between 100 and 115.
+fn nudge_gravity(tab: BrowserTab, notch: Int) {
+  tab.type("Gravity", "{115 - (notch % 30 - 15).abs()}")
+}
+
+test "the animation plays on, and loops, while Gravity is dragged" {
+  set_time_limit(120s)
+  tab = open_tab("/")
+  var has_looped = false
+  for notch in 1..=333 {
+    before = frame(tab)
+    nudge_gravity(tab, notch)
+    wait(30ms)
+    if notch == 67 { expect (frame(tab) - 49).abs() <= 3 }
+    if before > 150 and frame(tab) == 1 { has_looped = true }
+  }
+
+  expect has_looped and tab.is_visible("Stop")
+}
+
+test "a drag doesn't hold up an animation at Quarter speed either" {
+  tab = open_tab("/")
+  tab.type("Playback speed", "Quarter speed")
+  for notch in 1..=20 {
+    nudge_gravity(tab, notch)
+    wait(100ms)
+  }
+
+  expect (frame(tab) - 13).abs() <= 2
 }
