@@ -1,6 +1,10 @@
+import random
 import test_tabs { BrowserTab, css, open_tab, wait }
 
+import ./sketches { in_centimeters }
+import ./timing { Feel }
 import ./visitor { counter }
+import ./work { Work }
 
 with test_tabs
 
@@ -112,4 +116,57 @@ test "a drag doesn't hold up an animation at Quarter speed either" {
   }
 
   expect (frame(tab) - 13).abs() <= 2
+}
+
+// An action's length changes under the playhead, so the time is counted in parts of an action.
+// Those come from the chart, and the rest between two loops is one more, of 12 frames.
+data Part { action: Int, done: F64 }
+
+fn lengths(tab: BrowserTab) -> List<Int> {
+  ends = visitor.rows(tab).split(' ').list().filter_map(row => row.cut_text("–").1?.to_int())
+  List.filled_by(ends.size, i => ends[i] - if i == 0 { 0 } else { ends[i - 1] }) + [12]
+}
+
+fn Part.play(edit self, frames: F64, lengths: [Int]) {
+  var left = @done * F64(lengths[@action]) + frames
+  while left >= F64(lengths[@action]) {
+    left -= F64(lengths[@action])
+    @action = (@action + 1) % lengths.size
+  }
+
+  @done = left / F64(lengths[@action])
+}
+
+fn Part.frame(self, lengths: [Int]) -> Int {
+  step = (@done * F64(lengths[@action])).floor().to_int() else panic("a step is finite")
+  min(lengths[..@action].sum() + step + 1, lengths.sum() - 12)
+}
+
+test "however any slider is dragged, it plays on at its speed from the same part of its action" {
+  set_time_limit(120s)
+  (label, least, most) = each(
+    ("Gravity", 60, 200),
+    ("Crouch length", 3, 12),
+    ("Squash length", 3, 12),
+    ("Walking pace", 100, 300),
+  )
+
+  (speed, rate) = each(("Full speed", 24.0), ("Half speed", 12.0))
+  line = in_centimeters([(100, 10), (200, 10), (250, 100), (300, 10)])
+  tab = open_tab("/#{Work { line, timing: Feel.lifelike.timing }.code()}")
+  tab.type("Playback speed", speed)
+  var chance = random.new(1), part = Part { action: 0, done: 0.0 }
+  for _ in 0..80 {
+    tab.type(label, "{least + chance.below(most - least + 1)}")
+    time = 1 + chance.below(150)
+    wait(Duration.from_ms(time))
+    now = lengths(tab)
+    part.play(F64(time) / 1000.0 * rate, now)
+
+    // The first frame is next to the last.
+    apart = (frame(tab) - part.frame(now)).abs()
+    expect min(apart, now.sum() - 12 - apart) <= 1
+  }
+
+  expect tab.is_visible("Stop")
 }
