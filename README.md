@@ -121,6 +121,7 @@ These are **only tested**, on generated lines as well as fixed ones:
 - that a hand that stops makes one hold of that length, however it trembles on one side of the tips
 - that at any size of window, a line that isn't full crosses the tips as often as the hand did, and each hold is on the hand's side of them
 - that a stall changes no point and no hold of a line
+- that an animation plays on at its speed while any timing slider is dragged
 
 These are **only tested**, on chosen cases:
 
@@ -155,6 +156,7 @@ These are **only tested**, on chosen cases:
 - A walk's automatic frames come from its distance and the pace, but it always gets at least 6. A step between two pauses is walked, however short it is.
 - A jump is as high as its hump, up to 3.2 m. Its automatic time in the air comes from that height and from gravity.
 - The crouch and the squash are actions of their own.
+- Each notch of a timing slider keeps the playhead at the same part of the same action. An animation that's playing goes on at its speed, and loops, all through a drag.
 - A hold of 0.4 s or more is a pause, which lasts as long, up to 3 s, unless it's timed by hand. A hand that moves by less than 5 pixels is holding still, unless it crosses the tips of the grass. A hold above the grass is ignored.
 - Crossing the tips is always a movement, however small, in any size of window. So a finger that trembles across them isn't holding still. Each time that it's above them is part of a jump, and it makes a pause only where it stays under them for 0.4 s.
 - The line has the movements that came while the page was busy, each at its own time. Some browsers don't keep those, and some only keep them for an https address. Drawing still works there, but a stall leaves a straight line, which can lose a hump, and one of 0.4 s or more is read as a hold.

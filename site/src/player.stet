@@ -19,7 +19,7 @@ pub var speed = Speed.full
 // This counts frames, with their fractions, since screens run at many rates.
 var playhead = 0.0
 
-// How far through its action the playhead was before the sliders moved it. Measuring that again at
+// How far through its action a stopped playhead was before the sliders moved it. Measuring that again at
 // each notch of a drag would add up the rounding.
 var kept_progress: F64? = none
 
@@ -66,11 +66,20 @@ pub fn restart() {
 pub fn keep_place(retime: fn()) {
   index = @action_index
   before = studio.scene.actions[index]
-  progress = @kept_progress else (F64(@frame - before.start) / F64(before.length - 1))
-  @kept_progress = progress
+  step = @frame - before.start
   retime()
   after = studio.scene.actions[index]
-  @playhead = F64(after.start) + (progress * F64(after.length - 1)).round()
+  if @is_playing {
+    // Notches can come faster than frames, so no fraction of one may be lost. Nor may the time
+    // that's been spent between two loops.
+    played = min(@playhead - F64(before.start), F64(before.length))
+    waited = max(@playhead - F64(before.end()), 0.0)
+    move_to(F64(after.start) + played * F64(after.length) / F64(before.length) + waited)
+  } else {
+    progress = @kept_progress else (F64(step) / F64(before.length - 1))
+    @kept_progress = progress
+    @playhead = F64(after.start) + (progress * F64(after.length - 1)).round()
+  }
 }
 
 // Stops where a pause begins or began, once `correct` has brought it back or taken it out.
