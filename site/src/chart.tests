@@ -1,8 +1,8 @@
-import test_tabs { BrowserTab, css, open_tab, wait }
+import test_tabs { BoundingBox, BrowserTab, css, open_tab, wait }
 
 import ./scene { Scene }
-import ./sketches { ShortLine }
-import ./timing { Timing }
+import ./sketches { ShortLine, in_centimeters }
+import ./timing { Feel, Timing }
 import ./visitor { attribute, counter, draw, draw_one_jump, is_at, place_in, places }
 import ./work { Work }
 
@@ -104,5 +104,36 @@ test "for any line, the chart marks where the serval is on every frame" (
     chosen = action.length / 3
     tab.type("Frame", "{action.start + chosen + 1}")
     expect place_in(attribute(tab, ".now", "transform"), "(", ")") == drawn[chosen]
+  }
+}
+
+// The only jump has its numbers inside its row, and clear of each other and its hang time.
+fn expect_readable(tab: BrowserTab, numbers: List<Text>, is_first_on_the_left: Bool) {
+  expect tab.texts(css(".key-frame")) == numbers
+  row = tab.bounding_box(css(".chart-row[data-kind=jump] > svg"))
+  boxes = tab.bounding_boxes(css(".key-frame")) + [tab.bounding_box(css(".hang-label"))]
+  for i, box in boxes {
+    expect row.x <= box.x and box.x + box.width <= row.x + row.width
+    expect row.y <= box.y and box.y + box.height <= row.y + row.height
+    padded = BoundingBox { ..box, x: box.x - 6.0, width: box.width + 12.0 }
+    expect not boxes[..i].any(other => other.overlaps(padded))
+  }
+
+  expect (boxes[0].x < boxes[2].x) == is_first_on_the_left
+}
+
+test "a narrow jump's frame numbers can be read apart, with the first on the takeoff's side" {
+  set_time_limit(120s)
+  (points, first, is_first_on_the_left) = each<(List<(Int, Int)>, Int, Bool)>(
+    ([(490, 10), (500, 200), (500, 10)], 10, true),
+    ([(100, 10), (850, 10), (875, 200), (900, 10)], 135, true),
+    ([(900, 10), (150, 10), (125, 200), (100, 10)], 135, false),
+    ([(100, 10), (900, 10), (900, 200), (900, 10)], 143, true),
+  )
+
+  tab = open_tab("/#{Work { line: in_centimeters(points), timing: Feel.lifelike.timing }.code()}")
+  for (width, height) in [(1400, 900), (390, 800)] {
+    tab.resize(width, height)
+    expect_readable(tab, ["{first}", "{first + 15}", "{first + 30}"], is_first_on_the_left)
   }
 }
