@@ -107,10 +107,7 @@ view Arc(row: Row) {
   <path class="rail" d="M10 {@top}V{row.floor}"/>
   <path class="ticks ladder" d={row.marks.map(mark => "M{pair(vec(5.0, mark.y))}h10").join("")}/>
   <path class="marks beads" d={dots(row.marks)}/>
-  for (step, offset) in [(0, 16.0), (@action.length / 2, -8.0), (@action.length - 1, 16.0)]
-      key step {
-    <text class="key-frame" x={row.marks[step].x} y={row.marks[step].y + offset}>
-      "{@action.start + step + 1}"
-    </text>
+  for i, frame in row.key_frames() key i {
+    <text class="key-frame" x={frame.at.x} y={frame.at.y}>"{frame.number}"</text>
   }
 }

@@ -19,8 +19,8 @@ pub var speed = Speed.full
 // This counts frames, with their fractions, since screens run at many rates.
 var playhead = 0.0
 
-// How far through its action a stopped playhead was before the sliders moved it. Measuring that again at
-// each notch of a drag would add up the rounding.
+// How far through its action a stopped playhead was before the sliders moved it. Measuring that
+// again at each notch of a drag would add up the rounding.
 var kept_progress: F64? = none
 
 pub live frame = @playhead.floor().to_int_clamped(0, studio.scene.length() - 1)

@@ -26,6 +26,42 @@ pub fn Row.mark_scale(self) -> F64 {
   (gaps.sum() / F64(gaps.size) / 8.0).clamp(0.25, 1.0)
 }
 
+// A frame's number, as the page counts them. `at` is the middle of its baseline.
+pub data KeyFrame { number: Int, at: Vec }
+
+// Returns a jump's first, middle and last frames.
+pub fn Row.key_frames(self) -> List<KeyFrame> {
+  require @marks.size == @action.length
+  claim result.size == 3
+  claim result[0].number == @action.start + 1 and result[2].number == @action.end()
+
+  // Neither of those is cut off, there's a clear gap between them, and the first is on the
+  // takeoff's side. This allows 7 pixels for a digit.
+  claim if 0 <= @action.start
+      and @action.end() < 1_000_000
+      and every mark in @marks { 0.0 < mark.x < width } {
+    (lefter, righter) = if @action.from <= @action.to {
+      (result[0], result[2])
+    } else {
+      (result[2], result[0])
+    }
+
+    (left_half, right_half) = (3.5 * F64(digits(lefter.number)), 3.5 * F64(digits(righter.number)))
+    0.0 <= lefter.at.x - left_half
+      and lefter.at.x + left_half + 7.0 <= righter.at.x - right_half
+      and righter.at.x + right_half <= width
+  }
+
+  [(0, 16.0), (@action.length / 2, -8.0), (@action.length - 1, 16.0)].map(
+    ((step, offset)) => KeyFrame {
+      number: @action.start + step + 1,
+      at: @marks[step] + vec(0.0, offset),
+    }
+  )
+}
+
+fn digits(number: Int) -> Int { "{number}".size }
+
 pub fn rows(scene: Scene) -> List<Row> {
   claim result.size == scene.actions.size
   claim every i, row in result {
