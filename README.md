@@ -91,6 +91,7 @@ Level line in the grass:
 
 - The chart has a row for each action, with as many marks as it has frames.
 - In a walk's or a jump's row, each mark shows where the serval is on that frame, and is inside the row. All those rows use the same scale. In the other rows, the marks run from left to right and don't leave the sides.
+- Given marks that are inside its row, a jump's first and last frame numbers are inside it too, with a gap between them. The first is on the takeoff's side, or on the left if the jump lands where it took off. This takes a digit to be up to 7 pixels wide, and a number to have up to six.
 - The serval's drawing for a frame is placed at its position on that frame, in the field and in a download.
 - A link reads back as the same line, timing and lengths, also after a pause is taken out, as long as each length is one that its action can have. A link with any other length is refused.
 - The text that's made for a save reads back as the same line, timing and lengths.
@@ -136,6 +137,7 @@ These are **only tested**, on chosen cases:
 - that a hand-timed walk starts and stops gently
 - that a link is refused wherever it's cut short
 - that a full Earlier work list loses just its oldest piece
+- that a jump's three frame numbers, as they're drawn, are inside its row and clear of each other and of its hang time
 - the notes, the marks on hand-timed actions, and the rest of what the field and the chart show
 - that the focus ring is whole on the timeline and on a timing slider, at each end and partway
 - Undo, saving, when work is set aside, and opening or copying a link. A refused clipboard is tested with a fake one.

@@ -1,5 +1,6 @@
 import test_tabs { BoundingBox, BrowserTab, css, open_tab, wait }
 
+import ./actions { Length }
 import ./scene { Scene }
 import ./sketches { ShortLine, in_centimeters }
 import ./timing { Feel, Timing }
@@ -135,5 +136,20 @@ test "a narrow jump's frame numbers can be read apart, with the first on the tak
   for (width, height) in [(1400, 900), (390, 800)] {
     tab.resize(width, height)
     expect_readable(tab, ["{first}", "{first + 15}", "{first + 30}"], is_first_on_the_left)
+  }
+}
+
+// Each walk is 480 frames long. The jump is as wide as any of them, or goes straight up.
+test "numbers of four and five digits are readable too, at either end of the row" {
+  set_time_limit(120s)
+  (walks, hump) = (each(3, 21), each((500, 100), (900, 900)))
+  pacing = List.filled_by(walks + 1, i => (100 + i % 2 * 800, 10))
+  line = in_centimeters(pacing + [(hump.0, 200), (hump.1, 10)])
+  lengths = Map.of_pairs(List.filled_by(walks, i => (i, Length(480))))
+  tab = open_tab("/#{Work { line, timing: Feel.lifelike.timing, lengths }.code()}")
+  first = 480 * walks + 10
+  for (width, height) in [(1400, 900), (340, 800)] {
+    tab.resize(width, height)
+    expect_readable(tab, ["{first}", "{first + 15}", "{first + 30}"], hump.1 == 900)
   }
 }

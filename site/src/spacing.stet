@@ -11,6 +11,8 @@ pub const left = 24.0
 const span = 240.0
 const headroom = 22.0
 const widest_pitch = 10.0
+const digit_width = 7.0  // In the widest of the usual fonts.
+const number_gap = 8.0
 
 // Heights have a scale of their own, so that several jumps fit in view.
 const millimeters_per_pixel_up = 25.0
@@ -29,38 +31,57 @@ pub fn Row.mark_scale(self) -> F64 {
 // A frame's number, as the page counts them. `at` is the middle of its baseline.
 pub data KeyFrame { number: Int, at: Vec }
 
-// Returns a jump's first, middle and last frames.
+// Returns a jump's first, middle and last frames. Each number is by its mark, if there's room.
 pub fn Row.key_frames(self) -> List<KeyFrame> {
   require @marks.size == @action.length
   claim result.size == 3
   claim result[0].number == @action.start + 1 and result[2].number == @action.end()
 
-  // Neither of those is cut off, there's a clear gap between them, and the first is on the
-  // takeoff's side. This allows 7 pixels for a digit.
-  claim if 0 <= @action.start
-      and @action.end() < 1_000_000
-      and every mark in @marks { 0.0 < mark.x < width } {
-    (lefter, righter) = if @action.from <= @action.to {
-      (result[0], result[2])
+  // The first is on the takeoff's side.
+  spec is_usual = 0 <= @action.start and @action.end() < 1_000_000
+  claim if is_usual and every mark in @marks { 0.0 < mark.x < width } {
+    if @action.from <= @action.to {
+      can_be_read_apart(result[0], result[2])
     } else {
-      (result[2], result[0])
+      can_be_read_apart(result[2], result[0])
     }
-
-    (left_half, right_half) = (3.5 * F64(digits(lefter.number)), 3.5 * F64(digits(righter.number)))
-    0.0 <= lefter.at.x - left_half
-      and lefter.at.x + left_half + 7.0 <= righter.at.x - right_half
-      and righter.at.x + right_half <= width
   }
 
-  [(0, 16.0), (@action.length / 2, -8.0), (@action.length - 1, 16.0)].map(
-    ((step, offset)) => KeyFrame {
-      number: @action.start + step + 1,
-      at: @marks[step] + vec(0.0, offset),
-    }
-  )
+  (first, middle, last) = (@marks[0], @marks[@action.length / 2], @marks[@action.length - 1])
+  digits = "{@action.end()}".size
+  prove if is_usual { "{@action.start + 1}".size <= digits <= 6 }
+  (low, high) = spread_out(min(first.x, last.x), max(first.x, last.x), digits)
+  (first_x, last_x) = if @action.from <= @action.to { (low, high) } else { (high, low) }
+  [
+    KeyFrame { number: @action.start + 1, at: vec(first_x, first.y + 16.0) },
+    KeyFrame { number: @action.start + @action.length / 2 + 1, at: vec(middle.x, middle.y - 8.0) },
+    KeyFrame { number: @action.end(), at: vec(last_x, last.y + 16.0) },
+  ]
 }
 
-fn digits(number: Int) -> Int { "{number}".size }
+// Moves two numbers of up to that many digits apart, and in from the row's sides.
+fn spread_out(low: F64, high: F64, digits: Int) -> (F64, F64) {
+  claim if 0.0 < low <= high < width and digits <= 6 {
+    every a in 0..=digits {
+      every b in 0..=digits { are_clear(result.0, a, result.1, b) }
+    }
+  }
+
+  half = digit_width / 2.0 * F64(digits)
+  (apart, margin) = (2.0 * half + number_gap, half + 1.0)
+  moved = max(margin, min(min(low, (low + high - apart) / 2.0), width - margin - apart))
+  (moved, min(max(high, moved + apart), width - margin))
+}
+
+spec fn can_be_read_apart(a: KeyFrame, b: KeyFrame) -> Bool {
+  are_clear(a.at.x, "{a.number}".size, b.at.x, "{b.number}".size)
+}
+
+// With digits up to 7 pixels wide, neither number is cut off, and a digit would fit between them.
+spec fn are_clear(a: F64, digits_of_a: Int, b: F64, digits_of_b: Int) -> Bool {
+  (half_a, half_b) = (3.5 * F64(digits_of_a), 3.5 * F64(digits_of_b))
+  0.0 <= a - half_a and a + half_a + 7.0 <= b - half_b and b + half_b <= width
+}
 
 pub fn rows(scene: Scene) -> List<Row> {
   claim result.size == scene.actions.size
