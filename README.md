@@ -18,10 +18,6 @@ The page is written in Stet, whose pages are experimental. It has only been trie
     stet prove
     stet release        # writes the site to site/dist
 
-## An open question
-
-If removing a pause joins two walks or two jumps, and either was timed by hand, how long should the joined one be? The ticket doesn't say. For now it's automatic, since neither length was chosen for the whole of it, and Undo brings them back.
-
 ## The rules
 
 These are **proved**, for every line, every setting of the sliders and any lengths that are set by hand. They're about what the page works out, and [Where the proofs stop](#where-the-proofs-stop) says what that leaves out.
@@ -146,6 +142,8 @@ These are **only tested**, on chosen cases:
 
 - The field is 10 m wide, its grass is 80 cm tall, and there are 24 frames a second. A hump that only touches the tips of the grass is a walk.
 - A keyboard reaches every control, but doesn't draw. Its lines are the examples, links and earlier work.
+- The first pointer to touch the field is the one that draws. So a pinch there draws and doesn't zoom, and a palm that lands first blocks the pen.
+- Outside the field, a stroke runs along its edge. A hand that keeps moving straight away from it counts as holding still, and can make a pause.
 - A spot is a place along the ground. If the line starts, ends or bounces in the air, the serval uses the ground directly below.
 - Take the line's points from where it comes back into the grass until it next rises above it, or ends. If they spread over more than 1 m of ground, or get 25 cm or more below the hump's top, the jump lands at the foot of its hump, however low that was. Otherwise, or above the grass, a dip of less than 25 cm is a wobble, and doesn't split a jump.
 - A shake at the tips of the grass doesn't split a jump either, however far below the top it is. That's a narrow dip after which the line comes out of the grass, and then falls below it all by over one in six. On the way, it mustn't pause, climb 25 cm or cover more than 1 m of ground.
@@ -159,14 +157,17 @@ These are **only tested**, on chosen cases:
 - A jump is as high as its hump, up to 3.2 m. Its automatic time in the air comes from that height and from gravity.
 - The crouch and the squash are actions of their own.
 - Each notch of a timing slider keeps the playhead at the same part of the same action. An animation that's playing goes on at its speed, and loops, all through a drag.
+- On a phone, a scroll that starts on a slider can move it too. That's saved at once, and Undo doesn't take it back.
+- In high contrast, with forced colors, the timeline has no playhead, strip or stripes, and the title of the chart's current row is hard to read.
 - A hold of 0.4 s or more is a pause, which lasts as long, up to 3 s, unless it's timed by hand. A hand that moves by less than 5 pixels is holding still, unless it crosses the tips of the grass. A hold above the grass is ignored.
 - Crossing the tips is always a movement, however small, in any size of window. So a finger that trembles across them isn't holding still. Each time that it's above them is part of a jump, and it makes a pause only where it stays under them for 0.4 s.
 - The line has the movements that came while the page was busy, each at its own time. Some browsers don't keep those, and some only keep them for an https address. Drawing still works there, but a stall leaves a straight line, which can lose a hump, and one of 0.4 s or more is read as a hold.
 - A line has at most 800 points. When it's full, the pen takes back the point that matters least among those that came quickly, so only a long stroke runs out of ink.
 - A download lasts at most a minute.
-- One piece of work is saved, which is the last that was changed in any tab. Opening a link doesn't replace it until you change something. If a change replaces what another tab saved, or what was there before a link, that goes in the Earlier work menu, which keeps the latest ten.
+- One piece of work is saved, which is the last that was changed in any tab. Opening a link doesn't replace it until you change something, or press a preset, even the one that's already on. If a change replaces what another tab saved, or what was there before a link, that goes in the Earlier work menu, which keeps the latest ten.
+- When that menu is full, its oldest piece goes with no warning. Small changes in two tabs, by turns, can fill it with versions of one line. Opening a piece from it sets the saved work aside, so that can lose the oldest too, even if you then press Undo.
 - If there's no room for a change, or for what it would put in Earlier work, all that's stored stays as it was. The change shows on the page, which says that it couldn't be saved, and a reload loses it. Once there's room, the next change is saved as usual, and the message goes.
-- Undo and Redo leave the sliders alone, except that a link or earlier work comes and goes with its own timing. They don't outlast a reload, so a line that you drew over is gone once the page is closed or reloaded.
+- Undo and Redo leave the sliders alone, except that a link or earlier work comes and goes with its own timing. They go back 100 steps, and don't outlast a reload. A line that you drew over doesn't go in Earlier work, so it's gone once the page is closed or reloaded.
 - If the browser won't copy a link, it's put in the address bar, and the animation stays where it was.
 
 ### Timing by hand
@@ -181,7 +182,8 @@ These are **only tested**, on chosen cases:
 - A typed number counts on Enter, or on leaving the box, and goes to the action that it was typed for. A press or a touch anywhere else is leaving the box.
 - A number outside the range becomes its nearest end, even if it's negative, and an even number for a jump becomes the next one up. Anything but digits, with or without a sign, changes nothing. Nor does a number that comes to the present length.
 - An action stays timed by hand even if it's set back to its old number. The playhead stays at the same part of the same action.
-- If a key press disables Shorter, Longer or Automatic, the focus goes to the box. The keys for Undo and Redo work there too, unless a number is being typed.
+- If a key press disables Shorter, Longer or Automatic, the focus goes to the box, with two exceptions. If it's a Tab out of the box, or the keys for Undo or Redo, the focus can be left on nothing, and the next Tab goes on from the right place.
+- The keys for Undo and Redo work in the box too, unless a number is being typed.
 - The chart marks such an action with a hand, and the timeline with stripes. Its note gives the frames that it would get automatically, and a jump's gives the gravity that its time in the air stands for.
 - Setting a length is a step for Undo, and so are Automatic and All automatic. Setting the same action several times running is one step. Any other step ends the run, and so does Undo or Redo, but moving the playhead or a slider doesn't. Undoing or redoing these keeps the playhead's place.
 - A new stroke or an example starts all automatic, even if it's the same line, and Undo brings back the old line with its lengths.
@@ -191,12 +193,13 @@ These are **only tested**, on chosen cases:
 ### Taking out a pause
 
 - Remove pause is in the close-up while the animation is stopped on a pause, and at no other time. After a press by key, the focus goes to the Length box.
+- If another pause comes next, a double click on Remove pause can take out both, which takes two Undos.
 - It takes that one hold out of the line, and changes nothing else there. The line is then read as if the pen had never rested at that point.
 - The animation stays stopped, on the frame number where the pause began, or on the last frame if there are now fewer.
 - Each removal is a step of its own. Undo brings back the line and its lengths, and stops on the pause's first frame. Redo does as the button did. Both stop an animation that's playing, and go by the sliders as they are now, without moving them.
 - The corrected line is what's saved, linked and downloaded. A removal is a change to an opened link.
 - It's still the same work, so an action that's timed by hand keeps its length, even if its ends move. It carries on as the action of its kind that has the most of its stretch of the line.
-- A length goes if its action does, as the pause's own does. Two walks or two jumps that become one are a new action, which is automatic, and so are such a jump's crouch and squash.
+- A length goes if its action does, as the pause's own does. Two walks or two jumps that become one are a new action, which is automatic, and so are such a jump's crouch and squash. There's no message when a length goes.
 
 ## The code
 

@@ -13,7 +13,7 @@ const tremor_pixels = 5.0
 
 pub var stroke: Pen? = none
 
-// Only the pointer that began a stroke can go on with it, so a resting palm does no harm.
+// Only the pointer that began a stroke can go on with it, so a palm that lands later does no harm.
 var pointer_id = 0
 
 pub live is_active = @stroke is not none
