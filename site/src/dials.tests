@@ -151,14 +151,16 @@ test "however any slider is dragged, it plays on at its speed from the same part
     ("Walking pace", 100, 300),
   )
 
-  (speed, rate) = each(("Full speed", 24.0), ("Half speed", 12.0))
+  // A long line on a slow device draws only a few times a second during a drag.
+  (speed, rate, draws) = each(("Full speed", 24.0, 60), ("Half speed", 12.0, 4))
   line = in_centimeters([(100, 10), (200, 10), (250, 100), (300, 10)])
   tab = open_tab("/#{Work { line, timing: Feel.lifelike.timing }.code()}")
   tab.type("Playback speed", speed)
+  tab.set_frame_rate(draws)
   var chance = random.new(1), part = Part { action: 0, done: 0.0 }
   for _ in 0..80 {
     tab.type(label, "{least + chance.below(most - least + 1)}")
-    time = 1 + chance.below(150)
+    time = 1 + chance.below(150) + 1000 / draws * chance.below(2)
     wait(Duration.from_ms(time))
     now = lengths(tab)
     part.play(F64(time) / 1000.0 * rate, now)

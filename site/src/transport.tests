@@ -51,3 +51,12 @@ test "each action's share of the timeline is its share of the frames" {
   expect tab.bounding_boxes(css(".strip div")).map(box => (box.width / frame_width).round())
     == [27.0, 20.0, 9.0, 37.0, 7.0, 9.0, 27.0, 7.0, 24.0]
 }
+
+test "a tab that was hidden for a while goes on from about where it was" {
+  tab = open_tab("/")
+  tab.hide()
+  wait(3s)
+  tab.show()
+  wait(100ms)
+  expect ["3 / 167", "4 / 167", "5 / 167"].has(counter(tab))
+}
