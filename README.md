@@ -156,7 +156,7 @@ These are **only tested**, on chosen cases:
 - A walk's automatic frames come from its distance and the pace, but it always gets at least 6. A step between two pauses is walked, however short it is.
 - A jump is as high as its hump, up to 3.2 m. Its automatic time in the air comes from that height and from gravity.
 - The crouch and the squash are actions of their own.
-- Each notch of a timing slider keeps the playhead at the same part of the same action. An animation that's playing goes on at its speed, and loops, all through a drag.
+- Each notch of a timing slider keeps the playhead at the same part of the same action. An animation that's playing goes on at its speed, and loops, all through a drag. If the page is slow to draw, it skips frames to keep time.
 - On a phone, a scroll that starts on a slider can move it too. That's saved at once, and Undo doesn't take it back.
 - In high contrast, with forced colors, the timeline has no playhead, strip or stripes, and the title of the chart's current row is hard to read.
 - A hold of 0.4 s or more is a pause, which lasts as long, up to 3 s, unless it's timed by hand. A hand that moves by less than 5 pixels is holding still, unless it crosses the tips of the grass. A hold above the grass is ignored.

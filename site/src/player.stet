@@ -27,15 +27,23 @@ pub live frame = @playhead.floor().to_int_clamped(0, studio.scene.length() - 1)
 pub live action_index = studio.scene.index_at(@frame)
 pub live cel = acting.cel(studio.scene, @frame)
 
+// The animation waits for a hidden tab. It doesn't for a slow page, as when a long line is retimed.
+var is_visible = true
+
+task watch_visibility {
+  loop {
+    @is_visible = Window.is_visible()
+    await Window.wait_for(["visibilitychange"])
+  }
+}
+
 task advance {
-  run while @is_playing and not drawing.is_active
+  run while @is_playing and @is_visible and not drawing.is_active
 
   var before = await Window.next_frame()
   loop {
     now = await Window.next_frame()
-
-    // A hidden tab gets no frames, so a long gap counts as a short one.
-    frames = min(now - before, 100.0) / 1000.0 * F64(frames_per_second) * @speed.rate
+    frames = (now - before) / 1000.0 * F64(frames_per_second) * @speed.rate
     move_to((@playhead + frames).floor_mod(F64(studio.scene.length() + frames_between_loops)))
     before = now
   }
