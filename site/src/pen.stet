@@ -9,11 +9,10 @@ const least_hold_time = 400.0
 const least_stroke = 300
 
 // A mouse can report a thousand movements a second, so a full pen takes back points that came close
-// together. A point's neighbors have to be less than this far apart, which is two of a screen's
-// frames.
+// together. A point's neighbors have to be within this time, which is two of a screen's frames.
 const quick_time = 33.0
 
-// They can be this far apart if the point is within a tremor of the straight way between them.
+// They can be within this time if the point is within a tremor of the straight way between them.
 const quick_straight_time = 100.0
 
 data Movement { to: Point, time: F64 }
@@ -23,8 +22,8 @@ pub type Pen {
   times: List<F64>,  // When each point was added.
   tremor: Int,
 
-  // The latest movements that are all at the same place. A hand seldom stops right on
-  // the last point, so these tell whether it's holding still somewhere past it.
+  // The latest movements that are all at the same place. A hand seldom stops right on the last
+  // point, so these tell whether it's holding still somewhere past it.
   lingering: List<Movement>,
 }
   claim 1 <= @points.size <= max_points and @times.size == @points.size and @lingering.size >= 1
