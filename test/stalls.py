@@ -12,6 +12,13 @@ with session():
         if abs(peak - 200) > 5 or abs(frames - 159) > 3:
             faults.append(f"{name}: the line is {peak} cm high, and takes {frames} frames")
 
+    name, stroke = "a stall as the hand lets go", leap[:-1] + [(620, 10)]
+    drawn = draw(DESKTOP, stroke, 4, stall=(560, 1.5))
+    check(name, drawn, "walk jump walk", [420, 580])
+    frames = sum(length for _, length in drawn["actions"])
+    if abs(frames - 114) > 3:
+        faults.append(f"{name}: the line takes {frames} frames")
+
     check("a stall in a walk", draw(DESKTOP, [(100, 10), (900, 10)], 4, stall=(400, 1)), "walk")
     stroke = [(100, 10), (300, 10), HOLD, (500, 10)]
     check("a stall in a hold", draw(DESKTOP, stroke, 4, stall=(300, 0.5)), "walk pause walk")

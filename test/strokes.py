@@ -108,32 +108,45 @@ def movements(stroke, box, pixels, interval):
             yield at, elapsed
 
 
-def pointer_event(window, phase, at):
+def pointer_event(window, phase, at, button):
     x, y = at
     if window == PHONE:
         kind = {"down": "touchStart", "move": "touchMove", "up": "touchEnd"}[phase]
         touches = [] if phase == "up" else [{"x": x, "y": y}]
         return {"method": "Input.dispatchTouchEvent", "type": kind, "touchPoints": touches}
     kind = {"down": "mousePressed", "move": "mouseMoved", "up": "mouseReleased"}[phase]
-    return {"method": "Input.dispatchMouseEvent", "type": kind, "x": x, "y": y, "button": "left"}
+    return {"method": "Input.dispatchMouseEvent", "type": kind, "x": x, "y": y, "button": button}
 
 
-# Points are in centimeters. Returns what the page made of them. A stall is how far across the
-# pointer is when the page gets busy, and for how many seconds. `setup` is a script to run first.
-def draw(window, stroke, pixels=1, interval=0.008, stall=None, setup=""):
+# Drags through points, in centimeters, on a fresh page. A stall is how far across the pointer is
+# when the page gets busy, and for how many seconds. `setup` is a script to run first.
+def drag(window, stroke, pixels=1, interval=0.008, stall=None, setup="", button="left"):
     box = open_page(window)
     browser.call("Runtime.evaluate", expression=setup)
     path = list(movements(stroke, box, pixels, interval))
     began = time.time()
     for i, (at, elapsed) in enumerate(path):
         time.sleep(max(0, began + elapsed - time.time()))
-        event = pointer_event(window, "move" if i else "down", at)
+        event = pointer_event(window, "move" if i else "down", at, button)
         browser.send(timestamp=began + elapsed, **event)
         if stall and at[0] + 1 >= box["x"] + stall[0] * box["width"] / 1000:
             busy = f"for (const end = Date.now() + {stall[1] * 1000}; Date.now() < end;);"
             browser.send("Runtime.evaluate", expression=busy)
             stall = None
-    browser.call(timestamp=began + elapsed, **pointer_event(window, "up", at))
+    browser.call(timestamp=began + elapsed, **pointer_event(window, "up", at, button))
+
+
+# Returns the expression's value once the page has drawn what it last heard of.
+def read(expression):
+    drawn = "new Promise(done => requestAnimationFrame(() => requestAnimationFrame(done)))"
+    found = browser.call("Runtime.evaluate", expression=f"{drawn}.then(() => ({expression}))",
+                         awaitPromise=True, returnByValue=True)
+    return found["result"]["value"]
+
+
+# Drags, and returns what the page made of it.
+def draw(*args, **options):
+    drag(*args, **options)
     return browser.wait_for(r"""localStorage.work && !document.querySelector('.drawing') && {
         line: JSON.parse(localStorage.work).line,
         actions: [...document.querySelectorAll('.strip div')]

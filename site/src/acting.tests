@@ -1,7 +1,10 @@
+import test_tabs { open_tab }
+
 import ./examples { Example }
 import ./line { Line }
 import ./sketches { at }
 import ./timing { Feel, Timing }
+import ./visitor
 
 fn cels(scene: Scene, index: Int) -> List<Cel> {
   List.filled_by(scene.actions[index].length, step => cel(scene, scene.actions[index].start + step))
@@ -26,6 +29,15 @@ test "it keeps facing forward through a pause, and turns as it crouches to jump 
   scene = lifelike([at(1000, 0), at(5000, 0, hold: 12), at(4000, 2000), at(2000, 0)])
   expect scene.actions.map(action => cel(scene, action.start + 1).facing)
     == [1.0, 1.0, -1.0, -1.0, -1.0]
+}
+
+test "it turns on the spot, and is half as wide for one frame" with test_tabs {
+  tab = open_tab("/")
+  visitor.choose_example(tab, "There and back")
+  for (frame, width) in [(127, "1.0"), (128, "-0.5"), (129, "-1.0")] {
+    tab.type("Frame", "{frame}")
+    expect visitor.serval(tab) == "translate(870.0 440.0) scale({width} -1)"
+  }
 }
 
 test "if it starts with a pause, it faces the way that it's about to go" {

@@ -58,6 +58,15 @@ test "a number past either end becomes that end, however large it is" {
   }
 }
 
+test "a number can have a plus sign" {
+  tab = open_tab("/")
+  choose_row(tab, 4)
+  for (typed, length, frames) in [("+48", 49, 179), ("+0", 7, 137)] {
+    enter_length(tab, typed)
+    expect tab.value("Length") == "{length}" and counter(tab) == "57 / {frames}"
+  }
+}
+
 test "what isn't a whole number, or comes to the present length, changes nothing" {
   tab = open_tab("/")
   choose_row(tab, 4)

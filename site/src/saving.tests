@@ -104,6 +104,21 @@ test "the warning comes back at each change that isn't saved, and goes with one 
   expect tab.value("Gravity") == "50" and not tab.is_visible(not_saved)
 }
 
+test "an Earlier work list that can't be read is empty, and takes the next piece" {
+  tab = open_blank_tab()
+  walk = Work { line: [at(1000, 100), at(5000, 100)], timing: Feel.lifelike.timing }
+  tab.store(:local, "work", json.encode(walk))
+  tab.store(:local, "earlier", "oops")
+  tab.visit("/")
+  expect counter(tab) == "1 / 69" and not tab.is_visible("Earlier work")
+  tab.visit(link)
+  tab.click("Moon")
+  tab.reload()
+  expect counter(tab) == "1 / 187" and tab.stored(:local, "earlier.unread") == "oops"
+  tab.click("Earlier work")
+  expect tab.texts(css("[role=menuitem]")) == ["1 walk, 0 pauses and 0 jumps, in 2.9 s"]
+}
+
 data Stored { work: Work, earlier: List<Work> }
 
 fn stored(tab: BrowserTab) -> Stored {
