@@ -89,13 +89,3 @@ pub fn keep_place(retime: fn()) {
     @playhead = F64(after.start) + (progress * F64(after.length - 1)).round()
   }
 }
-
-// Stops where a pause begins or began, once `correct` has brought it back or taken it out.
-pub fn stop_at_changed_pause(correct: fn()) {
-  before = studio.scene
-  correct()
-  start = before.start_of_pause_not_in(studio.scene.line)
-    else studio.scene.start_of_pause_not_in(before.line)
-    else panic("no pause came or went")
-  show(min(start, studio.scene.length() - 1))
-}

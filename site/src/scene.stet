@@ -190,22 +190,6 @@ pub fn Scene.index_at(self, frame: Int) -> Size {
   index
 }
 
-// `other` has the same points as this scene's line, but may lack one of its holds.
-pub fn Scene.start_of_pause_not_in(self, other: Line) -> Int? {
-  require other.size == @line.size
-  claim if result is some(start) {
-    any action in @actions {
-      action.kind == :pause
-        and action.start == start
-        and not rules.is_held(other[action.move.first])
-    }
-  } else {
-    every i, point in @line { not rules.is_held(point) or rules.is_held(other[i]) }
-  }
-
-  @actions.first_where(it => it.kind == :pause and not other[it.move.first].is_rest())?.start
-}
-
 pub fn Scene.position(self, frame: Int) -> Position {
   // So what's proved of an action's positions is true of the frames that are played.
   claim every owner in @actions {
