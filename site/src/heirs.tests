@@ -1,14 +1,12 @@
 import ./examples { Example }
 import ./line { Point }
-import ./sketches { at }
-import ./timing { Feel }
+import ./sketches { at, work_of }
 import ./work { Work }
 
 // Every action is timed by hand, and its length tells which it was: 11 frames, then 13, and so on.
 fn all_by_hand(line: Line) -> Work {
-  timing = Feel.lifelike.timing
-  count = Scene(line, timing).actions.size
-  Work { line, timing, lengths: Map.of_pairs(List.filled_by(count, i => (i, 11 + i % 19 * 2))) }
+  count = work_of(line).scene().actions.size
+  work_of(line, lengths: Map.of_pairs(List.filled_by(count, i => (i, 11 + i % 19 * 2))))
 }
 
 // The actions that are left without the line's first pause, with any lengths that they've kept.

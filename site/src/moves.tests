@@ -1,9 +1,5 @@
 import ./line { Point }
-import ./sketches { at, shaky_hump, traced }
-
-fn reading(line: Line) -> Text {
-  divide(line).map(move => "{move.kind.name} {line[move.first].x}-{line[move.last].x}").join(", ")
-}
+import ./sketches { at, reading, shaky_hump, traced }
 
 test "a hump is a jump only if it clears the grass" {
   expect reading([at(0, 0), at(500, 800), at(1000, 0)]) == "walk 0-1000"

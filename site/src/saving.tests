@@ -2,7 +2,7 @@
 import random
 import test_tabs { BrowserTab, css, open_blank_tab, open_tab, role, wait }
 
-import ./sketches { at }
+import ./sketches { at, work_of }
 import ./visitor { choose_earlier, counter }
 
 with test_tabs
@@ -106,7 +106,7 @@ test "the warning comes back at each change that isn't saved, and goes with one 
 
 test "an Earlier work list that can't be read is empty, and takes the next piece" {
   tab = open_blank_tab()
-  walk = Work { line: [at(1000, 100), at(5000, 100)], timing: Feel.lifelike.timing }
+  walk = work_of([at(1000, 100), at(5000, 100)])
   tab.store(:local, "work", json.encode(walk))
   tab.store(:local, "earlier", "oops")
   tab.visit("/")
@@ -133,9 +133,7 @@ fn shown(tab: BrowserTab) -> Work {
 }
 
 // Each point takes about 30 characters to store.
-fn walk_of(points: Int) -> Work {
-  Work { line: List.filled_by(points, i => at(i * 10, 0)), timing: Feel.lifelike.timing }
-}
+fn walk_of(points: Int) -> Work { work_of(List.filled_by(points, i => at(i * 10, 0))) }
 
 fn menu_size(tab: BrowserTab) -> Int {
   if not tab.is_visible("Earlier work") { return 0 }

@@ -1,7 +1,7 @@
 import ./sketches { at }
 import ./timing { Feel }
 
-fn sheet(scene: Scene) -> Text {
+fn starts_and_lengths(scene: Scene) -> Text {
   scene.actions.map(action => "{action.kind.name} {action.start}+{action.length}").join(", ")
 }
 
@@ -9,7 +9,7 @@ fn sheet(scene: Scene) -> Text {
 test "each move gets its frames, and a jump gets a crouch and a squash" {
   line: Line = [at(0, 0), at(1500, 0, hold: 20), at(2000, 1226), at(4000, 0)]
   scene = Scene(line, Feel.lifelike.timing)
-  expect sheet(scene) == "walk 0+29, pause 29+20, crouch 49+9, jump 58+25, squash 83+7"
+  expect starts_and_lengths(scene) == "walk 0+29, pause 29+20, crouch 49+9, jump 58+25, squash 83+7"
   expect scene.length() == 90
 }
 
@@ -22,7 +22,7 @@ test "a lopsided hump becomes an even arc between the same two spots" {
 
 test "a quarter of the gravity keeps the serval up for twice as long" {
   timing = Timing { ..Feel.lifelike.timing, gravity: 25 }
-  expect sheet(Scene([at(0, 0), at(900, 1226), at(2000, 0)], timing))
+  expect starts_and_lengths(Scene([at(0, 0), at(900, 1226), at(2000, 0)], timing))
     == "crouch 0+9, jump 9+49, squash 58+7"
 }
 
@@ -47,7 +47,7 @@ test "a hump that's too high is lowered" {
 
 test "the slowest walk can cross the whole field" {
   timing = Timing { ..Feel.moon.timing, pace: 60 }
-  expect sheet(Scene([at(10_000, 0), at(0, 0)], timing)) == "walk 0+405"
+  expect starts_and_lengths(Scene([at(10_000, 0), at(0, 0)], timing)) == "walk 0+405"
 }
 
 test "any line can be timed, and each action runs between its own ends" (
@@ -76,7 +76,8 @@ test "no walk pops: at any pace, no one frame takes it more than a third of the 
 
 test "a walk takes the time that its pace gives it, if that's 6 frames or more" {
   for (distance, frames) in [(0, 6), (187, 6), (249, 6), (250, 8), (313, 10), (375, 11)] {
-    expect sheet(Scene([at(0, 0), at(distance, 0)], Feel.lifelike.timing)) == "walk 0+{frames}"
+    expect starts_and_lengths(Scene([at(0, 0), at(distance, 0)], Feel.lifelike.timing))
+      == "walk 0+{frames}"
   }
 }
 
@@ -86,7 +87,8 @@ fn walk_pause_and_jump() -> Scene {
 
 test "a length that's set by hand moves the later actions along, and changes no other length" {
   scene = walk_pause_and_jump().timed_by_hand(Map.of_pairs([(3, 49), (1, 240), (4, 7)]))
-  expect sheet(scene) == "walk 0+29, pause 29+240, crouch 269+9, jump 278+49, squash 327+7"
+  expect starts_and_lengths(scene)
+    == "walk 0+29, pause 29+240, crouch 269+9, jump 278+49, squash 327+7"
   expect scene.actions.map(action => action.automatic) == [none, 20, none, 25, 7]
   expect scene.position(302) == Position { x: 2750, height: 1226 }
 }

@@ -1,7 +1,11 @@
 // Short ways for tests to write a line, and to read back how it's timed.
+import ./actions { Length, Lengths }
+import ./examples { Example }
 import ./line { Height, Hold, Line, Point, Spot }
+import ./moves
 import ./scene { Scene }
 import ./timing { Feel }
+import ./work { Work }
 
 // For tests that look at every frame, which a long line would make slow.
 pub type ShortLine = List<Point> where 2 <= it.size <= 6
@@ -16,7 +20,7 @@ pub fn shaky_hump(peak: Int, shake: Int) -> Line {
   })
 }
 
-pub fn in_centimeters(points: [(Int, Int)]) -> Line {
+pub fn in_centimeters(points: [(Int, Int)]) -> List<Point> {
   points.map(((x, height)) => at(x * 10, height * 10))
 }
 
@@ -36,6 +40,22 @@ pub fn traced(corners: Line) -> Line {
   }
 
   points
+}
+
+pub fn work_of(line: Line, lengths: Lengths = Map()) -> Work {
+  Work { line, timing: Feel.lifelike.timing, lengths }
+}
+
+// Each length comes after its action's index.
+pub fn pounce_with(lengths: [(Int, Length)]) -> Work {
+  work_of(Example.pounce.line(), lengths: Map.of_pairs(lengths))
+}
+
+// Where each move starts and ends, in millimeters.
+pub fn reading(line: Line) -> Text {
+  moves.divide(line)
+    .map(move => "{move.kind.name} {line[move.first].x}-{line[move.last].x}")
+    .join(", ")
 }
 
 // Where each move ends, in centimeters, and its frames. The total counts crouches and squashes too.

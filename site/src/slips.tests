@@ -9,10 +9,6 @@ import ./work { Work }
 // A hold of a second, at this many centimeters across.
 fn held(x: Int) -> List<Point> { [at(x * 10, 100, hold: 24)] }
 
-fn through(points: [(Int, Int)]) -> List<Point> {
-  points.map(((x, height)) => at(x * 10, height * 10))
-}
-
 // The line's sheet, which has to be the same when it has a point about every 5 cm.
 fn timed(corners: Line) -> Text {
   expect sheet(traced(corners)) == sheet(corners)
@@ -20,50 +16,53 @@ fn timed(corners: Line) -> Text {
 }
 
 test "a slip after the last pause isn't walked, but 21 cm is" {
-  leap = through([(100, 10), (200, 200)]) + held(300)
+  leap = in_centimeters([(100, 10), (200, 200)]) + held(300)
   for end in [(294, 12), (280, 10), (320, 10), (300, 60)] {
-    expect timed(leap + through([end])) == "jump 300 (31), pause 300 (24): 71"
+    expect timed(leap + in_centimeters([end])) == "jump 300 (31), pause 300 (24): 71"
   }
 
-  expect timed(leap + through([(321, 10)])) == "jump 300 (31), pause 300 (24), walk 321 (6): 77"
+  expect timed(leap + in_centimeters([(321, 10)]))
+    == "jump 300 (31), pause 300 (24), walk 321 (6): 77"
 }
 
 test "a slip before the first pause isn't walked, but 21 cm is" {
-  leap = held(100) + through([(200, 200), (300, 10)])
+  leap = held(100) + in_centimeters([(200, 200), (300, 10)])
   for start in [94, 80, 120] {
-    expect timed(through([(start, 10)]) + leap) == "pause 100 (24), jump 300 (31): 71"
+    expect timed(in_centimeters([(start, 10)]) + leap) == "pause 100 (24), jump 300 (31): 71"
   }
 
-  expect timed(through([(79, 10)]) + leap) == "walk 100 (6), pause 100 (24), jump 300 (31): 77"
+  expect timed(in_centimeters([(79, 10)]) + leap)
+    == "walk 100 (6), pause 100 (24), jump 300 (31): 77"
 }
 
 test "it's how far the line strays that makes a slip, and not where it ends" {
-  stroll = through([(100, 10)]) + held(300)
-  expect timed(stroll + through([(320, 10), (305, 10)])) == "walk 300 (37), pause 300 (24): 61"
-  expect timed(stroll + through([(330, 10), (305, 10)]))
+  stroll = in_centimeters([(100, 10)]) + held(300)
+  expect timed(stroll + in_centimeters([(320, 10), (305, 10)]))
+    == "walk 300 (37), pause 300 (24): 61"
+  expect timed(stroll + in_centimeters([(330, 10), (305, 10)]))
     == "walk 300 (37), pause 300 (24), walk 330 (8), walk 305 (8): 77"
 }
 
 test "a short step that strays too far for a slip takes 6 frames" {
-  expect timed(through([(100, 10)]) + held(300) + through([(322, 10), (305, 10)]))
+  expect timed(in_centimeters([(100, 10)]) + held(300) + in_centimeters([(322, 10), (305, 10)]))
     == "walk 300 (37), pause 300 (24), walk 305 (6): 67"
 }
 
 test "a short step between two pauses is no slip, and takes 6 frames" {
-  start = through([(100, 10)]) + held(300) + [at(3060, 100, hold: 12)]
+  start = in_centimeters([(100, 10)]) + held(300) + [at(3060, 100, hold: 12)]
   pauses = "walk 300 (37), pause 300 (24), walk 306 (6), pause 306 (12)"
-  expect timed(start + through([(500, 10)])) == "{pauses}, walk 500 (36): 115"
-  expect timed(start + through([(310, 10)])) == "{pauses}: 79"
+  expect timed(start + in_centimeters([(500, 10)])) == "{pauses}, walk 500 (36): 115"
+  expect timed(start + in_centimeters([(310, 10)])) == "{pauses}: 79"
 }
 
 test "a line that leaves the grass is no slip" {
-  expect timed(through([(100, 10)]) + held(300) + through([(305, 95)]))
+  expect timed(in_centimeters([(100, 10)]) + held(300) + in_centimeters([(305, 95)]))
     == "walk 300 (37), pause 300 (24), jump 305 (23): 100"
 }
 
 // The dip is only over 1 m wide if the slip counts.
 test "leaving out a slip doesn't move a landing" {
-  hop = through([(100, 10), (150, 90), (200, 70)]) + [at(2900, 700, hold: 24), at(3050, 700)]
+  hop = in_centimeters([(100, 10), (150, 90), (200, 70)]) + [at(2900, 700, hold: 24), at(3050, 700)]
   expect timed(hop) == "jump 200 (21), walk 290 (19), pause 290 (24): 80"
 }
 
@@ -92,7 +91,7 @@ test "a hand that slides as it lets go ends on its pause, and its line is kept w
 }
 
 test "a pause with a slip at each end plays, has one row, and can be downloaded" with test_tabs {
-  line: Line = through([(290, 10)]) + held(300) + through([(300, 60)])
+  line: Line = in_centimeters([(290, 10)]) + held(300) + in_centimeters([(300, 60)])
   expect timed(line) == "pause 300 (24): 24"
 
   tab = open_tab("/#{Work { line, timing: Feel.lifelike.timing }.code()}")

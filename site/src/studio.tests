@@ -2,10 +2,8 @@ import json
 import random
 import test_tabs { BrowserTab, css, open_blank_tab, open_tab }
 
-import ./actions { Lengths }
-import ./examples { Example }
 import ./shelf { Shelf }
-import ./sketches { at }
+import ./sketches { at, pounce_with }
 import ./timing { Feel, Gravity }
 import ./visitor { choose_earlier, choose_example, strip }
 
@@ -284,12 +282,8 @@ test "old work and links whose first jump flew over a ledge open, and walk it" {
 
 const both_crouches = "1–27 28–47 48–65 66–102 103–109 110–113 114–140 141–147 148–171"
 
-fn pounce_with(lengths: Lengths) -> Work {
-  Work { line: Example.pounce.line(), timing: Feel.lifelike.timing, lengths }
-}
-
 test "a link's lengths are played, and an example starts all automatic until it's undone" {
-  tab = open_tab("/#{pounce_with(Map.of_pairs([(2, 18), (5, 4)])).code()}")
+  tab = open_tab("/#{pounce_with([(2, 18), (5, 4)]).code()}")
   expect visitor.counter(tab) == "1 / 171"
   (example, frames) = each(("Bounding", 141), ("The pounce", 167))
   choose_example(tab, example)
@@ -300,7 +294,7 @@ test "a link's lengths are played, and an example starts all automatic until it'
 }
 
 test "saved or earlier work with a length that doesn't fit opens without it, and can be linked" {
-  damaged = pounce_with(Map.of_pairs([(2, 18), (3, 48), (9, 9)]))
+  damaged = pounce_with([(2, 18), (3, 48), (9, 9)])
   tab = open_blank_tab()
   is_earlier = each(false, true)
   if is_earlier {
@@ -338,7 +332,7 @@ test "lengths that were set outlast a reload, and go with a link unless it's cut
 }
 
 test "a link with a length that doesn't fit gets the same message" {
-  tab = open_tab("/#{pounce_with(Map.of_pairs([each((3, 48), (9, 9))])).code()}")
+  tab = open_tab("/#{pounce_with([each((3, 48), (9, 9))]).code()}")
   expect tab.is_visible("That link couldn't be read. It may have been cut short.")
 }
 
@@ -409,7 +403,7 @@ test "a line without its pause is saved, linked and downloaded, and a link's rem
 }
 
 test "the lengths that outlast a removal outlast a reload too, and go with a link" {
-  tab = open_tab("/#{pounce_with(Map.of_pairs([(1, 60), (2, 18), (8, 30)])).code()}")
+  tab = open_tab("/#{pounce_with([(1, 60), (2, 18), (8, 30)]).code()}")
   visitor.remove_pause(tab, 2)
   tab.reload()
   for later in [tab, open_tab(visitor.copy_link(tab), browser: "friend")] {
