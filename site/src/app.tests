@@ -1,6 +1,6 @@
-import test_tabs { BrowserTab, css, open_blank_tab, open_tab }
+import test_tabs { BrowserTab, css, open_tab }
 
-import ./visitor
+import ./visitor { open_phone }
 
 with test_tabs
 
@@ -49,10 +49,7 @@ test "at 1400 by 900, the field, the close-up and the Timing panel show without 
 }
 
 test "on a phone, no control is cut off, and Longer doesn't move from under a finger" {
-  tab = open_blank_tab()
-  tab.add_touch_screen()
-  tab.visit("/")
-  tab.resize(each(390, 340), 800)
+  tab = open_phone(width: each(390, 340))
   visitor.choose_row(tab, each(4, 2))  // A jump has the longest note, and a pause the most buttons.
   before = tab.bounding_box("Longer").y - tab.bounding_box(css(".desk")).y
   tab.tap("Longer")
@@ -68,10 +65,7 @@ test "on a phone, no control is cut off, and Longer doesn't move from under a fi
 }
 
 test "a finger removes a pause, even straight from the box, and doesn't bring up the keyboard" {
-  tab = open_blank_tab()
-  tab.add_touch_screen()
-  tab.visit("/")
-  tab.resize(390, 800)
+  tab = open_phone()
   tab.tap("Pause, frames 28 to 47")
   is_typing = each(false, true)
   if is_typing { tab.type("Length", "60") }

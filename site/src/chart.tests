@@ -2,17 +2,16 @@ import test_tabs { BoundingBox, BrowserTab, css, open_tab, wait }
 
 import ./actions { Length }
 import ./scene { Scene }
-import ./sketches { ShortLine, in_centimeters }
-import ./timing { Feel, Timing }
-import ./visitor { attribute, counter, draw, draw_one_jump, is_at, place_in, places }
+import ./shapes { Vec }
+import ./sketches { ShortLine, in_centimeters, work_of }
+import ./timing { Timing }
+import ./visitor { attribute, counter, draw, draw_one_jump, is_at, link_to, place_in, places }
 import ./work { Work }
 
 with test_tabs
 
-// The marks in a row, each as "x y".
-fn marks(tab: BrowserTab, row: Int) -> List<Text> {
-  path = attribute(tab, "#chart-rows li:nth-child({row}) .marks", "d")
-  path.replace("h0", "").replace("m0-5v10", "").split('M').list()[1..].map(mark => "{mark}")
+fn marks(tab: BrowserTab, row: Int) -> List<Vec> {
+  places(tab, "#chart-rows li:nth-child({row}) .marks")
 }
 
 test "the rows cover every frame once, and have a mark for each" {
@@ -28,7 +27,7 @@ test "the rows cover every frame once, and have a mark for each" {
 test "a jump's marks are even across and bunched at the top, where its hang time is counted" {
   tab = open_tab("/")
   draw_one_jump(tab)
-  arc = marks(tab, 2)
+  arc = marks(tab, 2).map(pair)
   expect [arc[0], arc[1], arc[6], arc[11], arc[12], arc[24]]
     == ["24.0 70.0", "34.0 62.4", "84.0 34.0", "134.0 22.4", "144.0 22.0", "264.0 70.0"]
   expect attribute(tab, ".ladder", "d").starts_with("M5.0 70.0h10M5.0 62.4h10")
@@ -40,18 +39,18 @@ test "a jump's marks are even across and bunched at the top, where its hang time
 test "rows share a scale, and a move to the left runs to the left" {
   tab = open_tab("/")
   draw(tab, [(100, 10), (900, 10), (700, 10)])
-  expect marks(tab, 1).first() == "24.0 22.0" and marks(tab, 1).last() == "264.0 22.0"
-  expect marks(tab, 2).first() == "84.0 22.0" and marks(tab, 2).last() == "24.0 22.0"
+  expect marks(tab, 1).first() == vec(24.0, 22.0) and marks(tab, 1).last() == vec(264.0, 22.0)
+  expect marks(tab, 2).first() == vec(84.0, 22.0) and marks(tab, 2).last() == vec(24.0, 22.0)
 }
 
 test "choosing a row goes to its first frame, and just the current frame is picked out" {
   tab = open_tab("/")
   tab.click("Jump, frames 57 to 93")
   expect counter(tab) == "57 / 167"
-  expect attribute(tab, ".now", "transform") == "translate({marks(tab, 4)[0]})"
+  expect attribute(tab, ".now", "transform") == "translate({pair(marks(tab, 4)[0])})"
   tab.click("Previous frame")
   expect tab.texts(css("[aria-current=true] .title")) == ["Crouch 48–56"]
-  expect attribute(tab, ".now", "transform") == "translate({marks(tab, 3)[8]})"
+  expect attribute(tab, ".now", "transform") == "translate({pair(marks(tab, 3)[8])})"
 }
 
 test "a long chart scrolls to keep the current row in view" {
@@ -66,9 +65,9 @@ test "a long chart scrolls to keep the current row in view" {
 // Standing is at 17. The body is 28 cm lower in a crouch and 30 in a squash, at two to a pixel.
 test "the rings dip as the body does" {
   tab = open_tab("/")
-  expect marks(tab, 2)[0] == "24.0 17.0"
-  expect marks(tab, 3)[7] == "94.0 31.0"
-  expect marks(tab, 5)[1] == "34.0 32.0"
+  expect marks(tab, 2)[0] == vec(24.0, 17.0)
+  expect marks(tab, 3)[7] == vec(94.0, 31.0)
+  expect marks(tab, 5)[1] == vec(34.0, 32.0)
 }
 
 test "a hand that runs on as it stops adds no row" {
@@ -83,13 +82,13 @@ test "for any line, the chart marks where the serval is on every frame" (
   timing: Timing,
 ) {
   set_time_limit(120s)
-  tab = open_tab("/#{Work { line, timing }.code()}")
+  tab = open_tab(link_to(Work { line, timing }))
   scene = Scene(line, timing)
   widest = max(2400, scene.actions.map(it => (it.to - it.from).abs()).max() else 0)
   expect tab.count(css(".chart-row")) == scene.actions.size
 
   for i, action in scene.actions {
-    drawn = places(tab, "#chart-rows li:nth-child({i + 1}) .marks")
+    drawn = marks(tab, i + 1)
     expect drawn.size == action.length
     for step, mark in drawn {
       serval = scene.position(action.start + step)
@@ -132,7 +131,7 @@ test "a narrow jump's frame numbers can be read apart, with the first on the tak
     ([(100, 10), (900, 10), (900, 200), (900, 10)], 143, true),
   )
 
-  tab = open_tab("/#{Work { line: in_centimeters(points), timing: Feel.lifelike.timing }.code()}")
+  tab = open_tab(link_to(work_of(in_centimeters(points))))
   for (width, height) in [(1400, 900), (390, 800)] {
     tab.resize(width, height)
     expect_readable(tab, ["{first}", "{first + 15}", "{first + 30}"], is_first_on_the_left)
@@ -146,7 +145,7 @@ test "numbers of four and five digits are readable too, at either end of the row
   pacing = List.filled_by(walks + 1, i => (100 + i % 2 * 800, 10))
   line = in_centimeters(pacing + [(hump.0, 200), (hump.1, 10)])
   lengths = Map.of_pairs(List.filled_by(walks, i => (i, Length(480))))
-  tab = open_tab("/#{Work { line, timing: Feel.lifelike.timing, lengths }.code()}")
+  tab = open_tab(link_to(work_of(line, lengths: lengths)))
   first = 480 * walks + 10
   for (width, height) in [(1400, 900), (340, 800)] {
     tab.resize(width, height)

@@ -1,10 +1,8 @@
 import random
 import test_tabs { BrowserTab, css, open_tab, wait }
 
-import ./sketches { in_centimeters }
-import ./timing { Feel }
-import ./visitor { counter }
-import ./work { Work }
+import ./sketches { in_centimeters, work_of }
+import ./visitor { counter, link_to, lit_presets }
 
 with test_tabs
 
@@ -33,9 +31,9 @@ test "every slider works at both of its ends" {
 test "a preset sets the sliders, and is lit until one of them moves" {
   tab = open_tab("/")
   tab.click("Moon")
-  expect tab.texts(css(".dials [aria-pressed=true]")) == ["Moon"] and tab.value("Gravity") == "17"
+  expect lit_presets(tab) == ["Moon"] and tab.value("Gravity") == "17"
   tab.type("Gravity", "18")
-  expect tab.count(css(".dials [aria-pressed=true]")) == 0
+  expect lit_presets(tab) == []
 }
 
 test "a serval that's stopped at the top of a jump stays there when the timing changes" {
@@ -154,7 +152,7 @@ test "however any slider is dragged, it plays on at its speed from the same part
   // A long line on a slow device draws only a few times a second during a drag.
   (speed, rate, draws) = each(("Full speed", 24.0, 60), ("Half speed", 12.0, 4))
   line = in_centimeters([(100, 10), (200, 10), (250, 100), (300, 10)])
-  tab = open_tab("/#{Work { line, timing: Feel.lifelike.timing }.code()}")
+  tab = open_tab(link_to(work_of(line)))
   tab.type("Playback speed", speed)
   tab.set_frame_rate(draws)
   var chance = random.new(1), part = Part { action: 0, done: 0.0 }

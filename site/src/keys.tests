@@ -1,6 +1,6 @@
 import test_tabs { BrowserTab, css, open_tab, wait }
 
-import ./visitor { counter, strip }
+import ./visitor { counter, rows_with_both_crouches, strip }
 
 with test_tabs
 
@@ -75,7 +75,7 @@ test "both crouches can be timed with the keyboard alone, and the arrows move th
   for key in ["space", "enter"] { tab.press(key) }
   expect tab.is_focused("Longer") and tab.is_visible("Play")
   tab.press_in("Shorter", "space")
-  expect visitor.rows(tab) == "1–27 28–47 48–65 66–102 103–109 110–113 114–140 141–147 148–171"
+  expect visitor.rows(tab) == rows_with_both_crouches
 }
 
 test "a button that disables itself leaves the keyboard in the box, so Space doesn't then play" {

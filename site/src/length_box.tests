@@ -1,6 +1,9 @@
 import test_tabs { css, open_blank_tab, open_tab, wait }
 
-import ./visitor { choose_row, counter, enter_length, marked, rows, set_both_crouches, set_length }
+import ./visitor {
+  choose_row, counter, enter_length, lit_presets, marked, open_phone, rows, rows_with_both_crouches,
+  set_both_crouches, set_length,
+}
 
 with test_tabs
 
@@ -12,9 +15,9 @@ test "each crouch can have its own length, and the playhead keeps its place" {
   enter_length(tab, "18")
   expect counter(tab) == "65 / 176" and tab.is_visible("Play")
   set_length(tab, 6, 4)
-  expect rows(tab) == "1–27 28–47 48–65 66–102 103–109 110–113 114–140 141–147 148–171"
+  expect rows(tab) == rows_with_both_crouches
   expect marked(tab) == [3, 6] and tab.value("Crouch length") == "9"
-  expect tab.texts(css(".dials [aria-pressed=true]")) == ["Lifelike"]
+  expect lit_presets(tab) == ["Lifelike"]
 }
 
 test "a jump's length is odd and in range, and a run of changes is one step" {
@@ -113,10 +116,7 @@ test "a number counts on leaving the box, for the action that it was typed for" 
 }
 
 test "on a phone, a number counts when a finger goes to the chart, the timeline or the field" {
-  tab = open_blank_tab()
-  tab.add_touch_screen()
-  tab.visit("/")
-  tab.resize(390, 800)
+  tab = open_phone()
   tab.tap("Pause, frames 28 to 47")
   tab.tap("Longer")
   expect counter(tab) == "28 / 168"
@@ -175,7 +175,7 @@ test "presets leave hand-timed actions alone, until they're made automatic" {
   for (button, frames) in [("Undo", 133), ("Undo", 131), ("Redo", 133), ("Redo", 149)] {
     tab.click(button)
     expect counter(tab) == "{frames} / {frames}" and tab.is_visible("Play")
-    expect tab.texts(css(".dials [aria-pressed=true]")) == ["Cartoon"]
+    expect lit_presets(tab) == ["Cartoon"]
     expect counter(open_tab("/")) == "1 / {frames}"
   }
 }
@@ -270,11 +270,8 @@ test "an action that's set back to its old number is still timed by hand" {
 }
 
 test "on a narrow screen, the press that leaves the box still lands, though the note grows" {
-  tab = open_blank_tab()
   is_finger = each(true, false)
-  if is_finger { tab.add_touch_screen() }
-  tab.visit("/")
-  tab.resize(390, 800)
+  tab = open_phone(has_touch: is_finger)
   choose_row(tab, 4)
   tab.type("Length", "49")
   if is_finger { tab.tap("Cartoon") } else { tab.click("Cartoon") }

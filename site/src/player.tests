@@ -2,7 +2,7 @@
 import test_tabs { BrowserTab, css, open_tab, wait }
 
 import ./visitor {
-  choose_row, counter, marked, move_through, remove_pause, rows, set_length, strip,
+  choose_row, counter, lit_presets, marked, move_through, remove_pause, rows, set_length, strip,
 }
 
 with test_tabs
@@ -62,7 +62,7 @@ test "Undo and Redo stop where the pause is under today's sliders, even if it wa
     if was_playing { tab.click("Play") }
     tab.click(button)
     expect is_stopped_on(tab, 18, frames) and rings(tab) == holds and tab.is_disabled(button)
-    expect tab.texts(css(".dials [aria-pressed=true]")) == ["Cartoon"]
+    expect lit_presets(tab) == ["Cartoon"]
     expect counter(open_tab("/")) == "1 / {frames}"
   }
 }

@@ -3,13 +3,12 @@ import random
 import test_tabs { BrowserTab, css, open_blank_tab, open_tab, role, wait }
 
 import ./sketches { at, work_of }
-import ./visitor { choose_earlier, counter }
+import ./visitor { choose_earlier, counter, link_to, old_link }
 
 with test_tabs
 
 const not_saved = "Your changes couldn't be saved on this device."
 const in_the_menu = "What was saved before is now in the menu beside Undo and Redo."
-const link = "/#gvwBGLSkA_9ui61-5BhkGegDABhkGbgLGBgZ0AcZoA8AGGQZiBMAhLkiTC2mpcTrGQQBGL4FFA"
 
 // How many characters Chromium stores for a site, counting the keys.
 const quota = 5 * 1024 * 1024
@@ -37,7 +36,7 @@ test "saved work that doesn't fit in Earlier work stays saved, until there's roo
   tab = open_still("/")
   visitor.set_length(tab, 3, 18)
   leave_room(tab, 1000)
-  tab.visit(link)
+  tab.visit(old_link)
   visitor.remove_pause(tab, 2)
   expect counter(tab) == "24 / 71" and tab.is_visible(not_saved)
   expect counter(open_still("/")) == "1 / 176"
@@ -66,12 +65,12 @@ test "a tab that couldn't save still sets aside what another tab has saved since
 
 test "after an Undo that couldn't be saved, the next link doesn't replace the last one's work" {
   tab = open_tab("/")
-  tab.visit(link)
+  tab.visit(old_link)
   tab.type("Crouch length", "10")
   tab.set_storage_full(true)
   tab.click("Undo")
   tab.set_storage_full(false)
-  tab.visit("/#{walk_of(50).code()}")
+  tab.visit(link_to(walk_of(50)))
   tab.type("Gravity", "50")
   choose_earlier(tab, 1)
   expect counter(tab) == "1 / 85"
@@ -81,7 +80,7 @@ test "Back from a link brings back a change that couldn't be saved" {
   tab = open_tab("/")
   tab.set_storage_full(true)
   tab.type("Gravity", "50")
-  tab.visit(link)
+  tab.visit(old_link)
   tab.back()
   expect tab.value("Gravity") == "50" and tab.is_visible(not_saved)
 }
@@ -90,7 +89,7 @@ test "the warning comes back at each change that isn't saved, and goes with one 
   tab = open_tab("/")
   tab.type("Gravity", "50")
   tab.set_storage_full(true)
-  tab.visit(link)
+  tab.visit(old_link)
   for gravity in ["60", "70", "80"] {
     tab.type("Gravity", gravity)
     expect tab.count(css("*", text: not_saved)) == 1
@@ -111,7 +110,7 @@ test "an Earlier work list that can't be read is empty, and takes the next piece
   tab.store(:local, "earlier", "oops")
   tab.visit("/")
   expect counter(tab) == "1 / 69" and not tab.is_visible("Earlier work")
-  tab.visit(link)
+  tab.visit(old_link)
   tab.click("Moon")
   tab.reload()
   expect counter(tab) == "1 / 187" and tab.stored(:local, "earlier.unread") == "oops"
@@ -128,7 +127,7 @@ fn stored(tab: BrowserTab) -> Stored {
   }
 }
 
-fn shown(tab: BrowserTab) -> Work {
+fn work_on_desk(tab: BrowserTab) -> Work {
   Work.from_code(visitor.copy_link(tab).replace("/#", "")) else panic("a link reads back")
 }
 
@@ -175,15 +174,15 @@ test "whatever two tabs do, and however little room there is, no work is lost or
     before = stored(tab)
     if deed is :bring_back and before.earlier.is_empty() { continue }
     leave_room(tab, room)
-    was_shown = shown(tab)
-    if deed is :retime_a_link { tab.visit("/#{walk_of(20 + 3 * i).code()}") }
+    was_shown = work_on_desk(tab)
+    if deed is :retime_a_link { tab.visit(link_to(walk_of(20 + 3 * i))) }
     match deed {
       :retime | :retime_a_link => tab.type("Gravity", "{120 + i}")
       :choose_a_line => visitor.choose_example(tab, Example.all[i % Example.all.size].label)
       :bring_back => choose_earlier(tab, before.earlier.size)
     }
 
-    (after, now_shown) = (stored(tab), shown(tab))
+    (after, now_shown) = (stored(tab), work_on_desk(tab))
     if deed is :retime_a_link | :bring_back and now_shown != was_shown { revised[who] = none }
     is_saved = after.work == now_shown
     is_set_aside = is_saved and before.work != now_shown and revised[who] != before.work

@@ -1,10 +1,9 @@
 import test_tabs { css, open_tab, wait }
 
-import ./line { Line, Point }
-import ./sketches { at, in_centimeters, sheet, traced }
-import ./timing { Feel }
-import ./visitor { attribute, counter, move_through, start_stroke, strip }
-import ./work { Work }
+import ./sketches { at, in_centimeters, sheet, traced, work_of }
+import ./visitor {
+  attribute, counter, downloaded_frames, link_to, move_through, start_stroke, strip,
+}
 
 // A hold of a second, at this many centimeters across.
 fn held(x: Int) -> List<Point> { [at(x * 10, 100, hold: 24)] }
@@ -78,9 +77,7 @@ test "a hand that slides as it lets go ends on its pause, and its line is kept w
     == ["Crouch 1–9", "Jump 10–40", "Squash 41–47", "Pause 48–71"]
   expect tab.has_text(css(".lesson"), "This line has 0 walks, 1 pause and 1 jump.")
 
-  tab.click("Copy link")
-  link = tab.copied() else panic("nothing was copied")
-  friend = open_tab("/#{link.cut('#').1 else panic("that's no link")}", browser: "friend")
+  friend = open_tab(visitor.copy_link(tab), browser: "friend")
   tab.reload()
   for opened in [tab, friend] {
     expect attribute(opened, ".ink", "d") == "M100.0 430.0L200.0 240.0L300.0 430.0L294.0 428.0"
@@ -94,7 +91,7 @@ test "a pause with a slip at each end plays, has one row, and can be downloaded"
   line: Line = in_centimeters([(290, 10)]) + held(300) + in_centimeters([(300, 60)])
   expect timed(line) == "pause 300 (24): 24"
 
-  tab = open_tab("/#{Work { line, timing: Feel.lifelike.timing }.code()}")
+  tab = open_tab(link_to(work_of(line)))
   tab.click("Compare with no timing")
   wait(550ms)
   expect counter(tab) == "14 / 24" and tab.texts(css(".chart-row .title")) == ["Pause 1–24"]
@@ -107,6 +104,6 @@ test "a pause with a slip at each end plays, has one row, and can be downloaded"
   }
 
   tab.click("Download")
-  frames = tab.downloads()[0].text().split_text("<animate ").list()[1..]
+  frames = downloaded_frames(tab)
   expect frames.size == 24 and frames.all(frame => frame.contains("translate(300.0 440.0)"))
 }

@@ -1,8 +1,10 @@
 import test_tabs { css, open_tab, wait }
 
-import ./sketches { ShortLine, in_centimeters, traced }
-import ./timing { Feel, Timing }
-import ./visitor { attribute, counter, draw, draw_one_jump, move_through, start_stroke, strip }
+import ./sketches { ShortLine, in_centimeters, traced, work_of }
+import ./timing { Timing }
+import ./visitor {
+  attribute, counter, draw, draw_one_jump, link_to, move_through, start_stroke, strip,
+}
 import ./work { Work }
 
 with test_tabs
@@ -113,7 +115,7 @@ test "a hop and a leap each get their own pins, with the walk between them" {
 
 test "a leap back the way it came has its pins at the two feet of the hump" {
   line = traced(in_centimeters([(50, 10), (600, 10), (400, 120), (200, 10)]))
-  tab = open_tab("/#{Work { line, timing: Feel.lifelike.timing }.code()}")
+  tab = open_tab(link_to(work_of(line)))
   expect attribute(tab, ".pins", "d") == "M600.0 448.0l6 10h-12ZM200.0 448.0l6 10h-12Z"
   expect strip(tab) == "walk crouch jump squash" and counter(tab) == "1 / 134"
 }
@@ -123,7 +125,7 @@ test "for any line, the field has a dot for every frame, and the serval stands o
   timing: Timing,
 ) {
   set_time_limit(120s)
-  tab = open_tab("/#{Work { line, timing }.code()}")
+  tab = open_tab(link_to(Work { line, timing }))
   scene = Scene(line, timing)
   expect tab.count(css(".stage .dots")) == scene.actions.size
 

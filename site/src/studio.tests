@@ -5,7 +5,10 @@ import test_tabs { BrowserTab, css, open_blank_tab, open_tab }
 import ./shelf { Shelf }
 import ./sketches { at, pounce_with }
 import ./timing { Feel, Gravity }
-import ./visitor { choose_earlier, choose_example, strip }
+import ./visitor {
+  choose_earlier, choose_example, downloaded_frames, ink_and_gravity, link_to, lit_presets,
+  old_link, rows_with_both_crouches, strip,
+}
 
 with test_tabs
 
@@ -78,54 +81,49 @@ test "Undo after a link brings back your own timing too" {
   expect strip(tab) == own and tab.value("Gravity") == "50"
 }
 
-// The work in this link is a walk.
-fn link_to(meters: Int, gravity: Gravity) -> Text {
+fn link_to_walk(meters: Int, gravity: Gravity) -> Text {
   line: Line = [at(0, 0), at(meters * 1000, 0)]
-  "/#{Work { line, timing: Timing { ..Feel.lifelike.timing, gravity } }.code()}"
-}
-
-fn shown(tab: BrowserTab) -> (Text, Text) {
-  (visitor.attribute(tab, ".ink", "d"), tab.value("Gravity"))
+  link_to(Work { line, timing: Timing { ..Feel.lifelike.timing, gravity } })
 }
 
 test "Undo and Redo go through each link's work as it was left, retimed or not" {
   visits = [(each(1, 2), each(false, true)), (2, each(false, true))]
-  tab = open_tab(link_to(1, 50))
-  var left: List<(Text, Text)> = [shown(tab)]
+  tab = open_tab(link_to_walk(1, 50))
+  var left: List<(Text, Text)> = [ink_and_gravity(tab)]
   for i, (meters, is_retimed) in visits {
-    tab.visit(link_to(meters, 20 + i))
+    tab.visit(link_to_walk(meters, 20 + i))
     if is_retimed { tab.type("Gravity", "{120 + i}") }
-    left.push(shown(tab))
+    left.push(ink_and_gravity(tab))
   }
 
   for i in reverse 0..visits.size {
     tab.click("Undo")
-    expect shown(tab) == left[i]
+    expect ink_and_gravity(tab) == left[i]
   }
 
   for i in 1..=visits.size {
     tab.click("Redo")
-    expect shown(tab) == left[i]
+    expect ink_and_gravity(tab) == left[i]
   }
 }
 
 test "Back and Forward show what each address showed before" {
   tab = open_tab("/")
   if each(false, true) { tab.type("Gravity", "60") }
-  var seen: List<(Text, Text)> = [shown(tab)]
+  var seen: List<(Text, Text)> = [ink_and_gravity(tab)]
   for meters in [1, 2] {
-    tab.visit(link_to(meters, 50))
-    seen.push(shown(tab))
+    tab.visit(link_to_walk(meters, 50))
+    seen.push(ink_and_gravity(tab))
   }
 
   for i in [1, 0] {
     tab.back()
-    expect shown(tab) == seen[i]
+    expect ink_and_gravity(tab) == seen[i]
   }
 
   for i in [1, 2] {
     tab.forward()
-    expect shown(tab) == seen[i]
+    expect ink_and_gravity(tab) == seen[i]
   }
 }
 
@@ -210,7 +208,7 @@ fn latest_set_aside(tab: BrowserTab, browser: Str) -> (Text, Text) {
   later.store(:local, "earlier", tab.stored(:local, "earlier") else "")
   later.visit("/")
   choose_earlier(later, 1)
-  found = shown(later)
+  found = ink_and_gravity(later)
   later.close()
   found
 }
@@ -219,13 +217,13 @@ test "whatever two tabs do, saved work is changed by someone who can see it, or 
   set_time_limit(120s)
   tabs = [open_tab("/"), open_tab("/")]
   tabs[0].type("Gravity", "99")
-  var chance = random.new(each(1, 2, 3)), latest = shown(tabs[0])
+  var chance = random.new(each(1, 2, 3)), latest = ink_and_gravity(tabs[0])
   for i in 0..30 {
     (tab, deed) = (tabs[chance.below(2)], Deed.all[chance.below(Deed.all.size)])
     if deed is :undo and tab.is_disabled("Undo") { continue }
     if deed is :redo and tab.is_disabled("Redo") { continue }
-    if deed is :retime_a_link { tab.visit(link_to(1 + chance.below(3), 20 + i)) }
-    before = shown(tab)
+    if deed is :retime_a_link { tab.visit(link_to_walk(1 + chance.below(3), 20 + i)) }
+    before = ink_and_gravity(tab)
     match deed {
       :retime | :retime_a_link => tab.type("Gravity", "{120 + i}")
       :choose_a_line => choose_example(tab, "Bounding")
@@ -233,36 +231,36 @@ test "whatever two tabs do, saved work is changed by someone who can see it, or 
       :redo => tab.click("Redo")
     }
 
-    if latest != before and latest != shown(tab) {
+    if latest != before and latest != ink_and_gravity(tab) {
       expect latest_set_aside(tab, "copy {i}") == latest
     }
 
-    latest = shown(tab)
+    latest = ink_and_gravity(tab)
   }
 
-  expect shown(open_tab("/")) == latest
+  expect ink_and_gravity(open_tab("/")) == latest
 }
 
 test "changing your own work sets nothing aside, even if it can't be saved" {
-  tab = open_tab(each("/", link_to(1, 50)))
+  tab = open_tab(each("/", link_to_walk(1, 50)))
   choose_example(tab, "Bounding")
   tab.reload()
   tab.set_storage_full(each(false, true))
   for gravity in ["60", "70"] { tab.type("Gravity", gravity) }
-  tab.visit(link_to(2, 50))
+  tab.visit(link_to_walk(2, 50))
   tab.click("Undo")
   expect not tab.is_visible("Earlier work")
 }
 
 // Both hold the same line: a walk, a low hop, a walk, and a leap with a run-out of 6 cm.
-const old_link = "/#gvwBGLSoA_9ui61-5Bm8Ahn0AQAZvAIZuAsAGYQDGawNABm8AhmgDwAZvAIZWBsAGdAHGUAfABhkGSgjABhkGWQjAIS5IkwtpqXE6xiWGGQHCQ"
-const old_save = `{"line":[{"x":500,"height":700,"hold":0},{"x":3000,"height":700,"hold":0},{"x":3500,"height":900,"hold":0},{"x":4000,"height":700,"hold":0},{"x":7000,"height":700,"hold":0},{"x":8000,"height":2000,"hold":0},{"x":9000,"height":100,"hold":0},{"x":9060,"height":100,"hold":0}],"timing":{"gravity":100,"crouch":9,"squash":7,"pace":150}}`
+const first_link = "/#gvwBGLSoA_9ui61-5Bm8Ahn0AQAZvAIZuAsAGYQDGawNABm8AhmgDwAZvAIZWBsAGdAHGUAfABhkGSgjABhkGWQjAIS5IkwtpqXE6xiWGGQHCQ"
+const first_save = `{"line":[{"x":500,"height":700,"hold":0},{"x":3000,"height":700,"hold":0},{"x":3500,"height":900,"hold":0},{"x":4000,"height":700,"hold":0},{"x":7000,"height":700,"hold":0},{"x":8000,"height":2000,"hold":0},{"x":9000,"height":100,"hold":0},{"x":9060,"height":100,"hold":0}],"timing":{"gravity":100,"crouch":9,"squash":7,"pace":150}}`
 
 test "work and links from the page's first version open, and are read by today's rules" {
   tab = open_blank_tab()
   is_saved = each(true, false)
-  if is_saved { tab.store(:local, "work", old_save) }
-  tab.visit(if is_saved { "/" } else { old_link })
+  if is_saved { tab.store(:local, "work", first_save) }
+  tab.visit(if is_saved { "/" } else { first_link })
   expect strip(tab) == "walk crouch jump squash walk crouch jump squash"
   expect visitor.counter(tab) == "1 / {45 + 37 + 53 + 47}"
 }
@@ -280,17 +278,15 @@ test "old work and links whose first jump flew over a ledge open, and walk it" {
   expect visitor.counter(tab) == "1 / 122"
 }
 
-const both_crouches = "1–27 28–47 48–65 66–102 103–109 110–113 114–140 141–147 148–171"
-
 test "a link's lengths are played, and an example starts all automatic until it's undone" {
-  tab = open_tab("/#{pounce_with([(2, 18), (5, 4)]).code()}")
+  tab = open_tab(link_to(pounce_with([(2, 18), (5, 4)])))
   expect visitor.counter(tab) == "1 / 171"
   (example, frames) = each(("Bounding", 141), ("The pounce", 167))
   choose_example(tab, example)
   expect visitor.counter(tab) == "1 / {frames}"
   tab.click("Undo")
   tab.reload()
-  expect visitor.rows(tab) == both_crouches
+  expect visitor.rows(tab) == rows_with_both_crouches
 }
 
 test "saved or earlier work with a length that doesn't fit opens without it, and can be linked" {
@@ -323,7 +319,7 @@ test "lengths that were set outlast a reload, and go with a link unless it's cut
   link = visitor.copy_link(tab)
   tab.reload()
   for later in [tab, open_tab(link, browser: "friend")] {
-    expect visitor.rows(later) == both_crouches and visitor.marked(later) == [3, 6]
+    expect visitor.rows(later) == rows_with_both_crouches and visitor.marked(later) == [3, 6]
   }
 
   stranger = open_tab(link.first_bytes(link.size - each(1, 4, 8)), browser: "stranger")
@@ -332,19 +328,16 @@ test "lengths that were set outlast a reload, and go with a link unless it's cut
 }
 
 test "a link with a length that doesn't fit gets the same message" {
-  tab = open_tab("/#{pounce_with([each((3, 48), (9, 9))]).code()}")
+  tab = open_tab(link_to(pounce_with([each((3, 48), (9, 9))])))
   expect tab.is_visible("That link couldn't be read. It may have been cut short.")
 }
-
-const link_without_lengths =
-  "/#gvwBGLSkA_9ui61-5BhkGegDABhkGbgLGBgZ0AcZoA8AGGQZiBMAhLkiTC2mpcTrGQQBGL4FFA"
 
 test "setting a length in an old link is a change, which sets hand-timed work aside whole" {
   tab = open_tab("/")
   visitor.set_both_crouches(tab)
-  tab.visit(link_without_lengths)
+  tab.visit(old_link)
   expect visitor.rows(tab) == "1–23 24–47 48–67 68–90 91–95" and visitor.marked(tab) == []
-  expect tab.texts(css(".dials [aria-pressed=true]")) == ["Cartoon"]
+  expect lit_presets(tab) == ["Cartoon"]
   visitor.set_length(tab, 2, 24)
   expect not tab.is_visible("Earlier work")
   visitor.set_length(tab, 2, 12)
@@ -355,13 +348,13 @@ test "setting a length in an old link is a change, which sets hand-timed work as
   tab.click("Earlier work")
   expect tab.texts(css("[role=menuitem]")) == ["2 walks, 1 pause and 2 jumps, in 7.1 s"]
   tab.click(css("[role=menuitem]"))
-  expect visitor.rows(tab) == both_crouches and visitor.marked(tab) == [3, 6]
+  expect visitor.rows(tab) == rows_with_both_crouches and visitor.marked(tab) == [3, 6]
 }
 
 test "a length that's set in a link is a step of its own, after the step that opened it" {
   tab = open_tab("/")
   visitor.set_length(tab, 2, 30)
-  tab.visit(link_without_lengths)
+  tab.visit(old_link)
   for frames in [12, 13] { visitor.set_length(tab, 2, frames) }
   for shown in ["24 / 95", "1 / 177", "1 / 167"] {
     tab.click("Undo")
@@ -389,21 +382,21 @@ test "a line without its pause is saved, linked and downloaded, and a link's rem
   }
 
   tab.click("Download")
-  expect tab.downloads()[0].text().split_text("<animate ").list()[1..].size == 143
+  expect downloaded_frames(tab).size == 143
 
-  tab.visit(link_without_lengths)
+  tab.visit(old_link)
   expect visitor.counter(tab) == "1 / 95" and not tab.is_visible("Earlier work")
   visitor.remove_pause(tab, 2)
   expect visitor.counter(tab) == "24 / 71" and tab.is_visible("Play") and tab.address() == "/"
   tab.reload()
   expect visitor.counter(tab) == "1 / 71"
-  expect tab.texts(css(".dials [aria-pressed=true]")) == ["Cartoon"]
+  expect lit_presets(tab) == ["Cartoon"]
   tab.click("Earlier work")
   expect tab.texts(css("[role=menuitem]")) == ["2 walks, 0 pauses and 2 jumps, in 6.0 s"]
 }
 
 test "the lengths that outlast a removal outlast a reload too, and go with a link" {
-  tab = open_tab("/#{pounce_with([(1, 60), (2, 18), (8, 30)]).code()}")
+  tab = open_tab(link_to(pounce_with([(1, 60), (2, 18), (8, 30)])))
   visitor.remove_pause(tab, 2)
   tab.reload()
   for later in [tab, open_tab(visitor.copy_link(tab), browser: "friend")] {

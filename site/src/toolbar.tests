@@ -1,7 +1,6 @@
 import test_tabs { open_tab }
 
-import ./copying { Copier }
-import ./visitor { choose_example, strip }
+import ./visitor { choose_example, downloaded_frames, strip }
 
 with test_tabs
 
@@ -24,8 +23,7 @@ test "the download has each frame once, at its time and in its place" {
   tab.click("Download")
   expect tab.downloads().map(file => file.name) == ["pouncing-line.svg"]
 
-  svg = tab.downloads()[0].text()
-  frames = svg.split_text("<animate ").list()[1..]
+  frames = downloaded_frames(tab)
   expect frames.size == 48 and frames.all(frame => frame.contains(`dur="2s"`))
   expect frames[21].contains(`keyTimes="0;0.4375;0.4583`)
   expect frames[21].contains("translate(320.0 320.0)")
@@ -52,8 +50,7 @@ test "hand-timed lengths are downloaded, and count toward the minute" {
 
   tab.click("Shorter")
   tab.click("Download")
-  svg = tab.downloads()[0].text()
-  frames = svg.split_text("<animate ").list()[1..]
+  frames = downloaded_frames(tab)
   expect frames.size == 1440 and frames.all(frame => frame.contains(`dur="60s"`))
   expect frames[480 + 240 + 9 + 60].contains("translate(395.0 176.2)")
 }

@@ -1,11 +1,9 @@
 // Undo and Redo: what makes a step, and what becomes of the sliders and the playhead.
 import test_tabs { BrowserTab, open_tab }
 
-import ./visitor { choose_example, choose_row, counter, marked, remove_pause, set_length }
+import ./visitor { choose_example, choose_row, counter, marked, old_link, remove_pause, set_length }
 
 with test_tabs
-
-const link = "/#gvwBGLSkA_9ui61-5BhkGegDABhkGbgLGBgZ0AcZoA8AGGQZiBMAhLkiTC2mpcTrGQQBGL4FFA"
 
 fn playhead(tab: BrowserTab) -> Text {
   "{if tab.is_visible("Stop") { "playing" } else { "stopped" }} {counter(tab)}"
@@ -21,7 +19,7 @@ test "Undo and Redo move the playhead as each kind of step calls for" {
   expect playhead(tab) == "stopped 120 / 205"
   set_length(tab, 1, 20)
   expect counter(tab) == "1 / 188"
-  tab.visit(link)
+  tab.visit(old_link)
   expect counter(tab) == "1 / 95"
 
   for expected in [

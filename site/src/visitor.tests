@@ -1,7 +1,21 @@
 // What page tests do to the page, and read back from it.
-import test_tabs { BrowserTab, css, role }
+import test_tabs { BrowserTab, css, open_blank_tab, role }
 
 import ./shapes { Vec, vec }
+import ./work { Work }
+
+// A walk, a pause and a jump, which take 95 frames on Cartoon. It's from before there were lengths.
+pub const old_link = "/#gvwBGLSkA_9ui61-5BhkGegDABhkGbgLGBgZ0AcZoA8AGGQZiBMAhLkiTC2mpcTrGQQBGL4FFA"
+
+pub fn link_to(work: Work) -> Text { "/#{work.code()}" }
+
+pub fn open_phone(width: Int = 390, has_touch: Bool = true) -> BrowserTab {
+  tab = open_blank_tab()
+  if has_touch { tab.add_touch_screen() }
+  tab.visit("/")
+  tab.resize(width, 800)
+  tab
+}
 
 pub fn counter(tab: BrowserTab) -> Text { tab.texts(css(".counter")).join("") }
 
@@ -86,11 +100,26 @@ pub fn set_both_crouches(tab: BrowserTab) {
   set_length(tab, 6, 4)
 }
 
+pub const rows_with_both_crouches =
+  "1–27 28–47 48–65 66–102 103–109 110–113 114–140 141–147 148–171"
+
 // Returns the address that another tab would open.
 pub fn copy_link(tab: BrowserTab) -> Text {
   tab.click("Copy link")
   link = tab.copied() else panic("nothing was copied")
   "/#{link.cut('#').1 else ""}"
+}
+
+// Returns the markup of each frame in the first download.
+pub fn downloaded_frames(tab: BrowserTab) -> List<Text> {
+  tab.downloads()[0].text().split_text("<animate ").list()[1..].map(frame => "{frame}")
+}
+
+pub fn lit_presets(tab: BrowserTab) -> List<Text> { tab.texts(css(".dials [aria-pressed=true]")) }
+
+// This tells one piece of work from another.
+pub fn ink_and_gravity(tab: BrowserTab) -> (Text, Text) {
+  (attribute(tab, ".ink", "d"), tab.value("Gravity"))
 }
 
 // The frames of each of the chart's rows, as in "1–27 28–47".
