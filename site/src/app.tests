@@ -64,16 +64,6 @@ test "on a phone, no control is cut off, and Longer doesn't move from under a fi
   }
 }
 
-test "a finger removes a pause, even straight from the box, and doesn't bring up the keyboard" {
-  tab = open_phone()
-  tab.tap("Pause, frames 28 to 47")
-  is_typing = each(false, true)
-  if is_typing { tab.type("Length", "60") }
-  tab.tap("Remove pause")
-  expect visitor.counter(tab) == "28 / 143" and visitor.marked(tab) == []
-  expect not tab.is_focused("Length")
-}
-
 test "Help opens at its top on a small screen" {
   tab = open_tab("/")
   tab.resize(390, 700)

@@ -1,6 +1,6 @@
-import test_tabs { BrowserTab, css, open_tab, wait }
+import test_tabs { css, open_tab, wait }
 
-import ./visitor { counter, rows_with_both_crouches, strip }
+import ./visitor { counter, rows_with_both_crouches, strip, tab_to }
 
 with test_tabs
 
@@ -45,15 +45,6 @@ test "the help lists the keys, and Escape closes it" {
   expect tab.has_text(css("dialog"), "press Remove pause in the close-up")
   tab.press("escape")
   expect not tab.is_visible("Give up a stroke")
-}
-
-fn tab_to(tab: BrowserTab, label: Str, key: Str) {
-  for _ in 0..40 {
-    if tab.is_focused(label) { return }
-    tab.press(key)
-  }
-
-  panic("the keyboard can't get there")
 }
 
 test "both crouches can be timed with the keyboard alone, and the arrows move the box's cursor" {
@@ -103,27 +94,4 @@ test "once a number has counted, Undo and Redo work from the box" {
   tab.type("Length", "30")
   tab.press("ctrl+z")
   expect counter(tab) == "48 / 176"
-}
-
-test "a pause can be removed with the keyboard alone, which leaves the focus in the Length box" {
-  tab = open_tab("/")
-  tab.resize(1400, 900)
-  tab.press("space")
-  for _ in 1..40 { tab.press("right") }
-  tab_to(tab, "Remove pause", "tab")
-  tab.press(each("space", "enter"))
-  expect counter(tab) == "28 / 143" and tab.is_visible("Play")
-  expect tab.is_focused("Length") and tab.value("Length") == "9"
-  tab.press("ctrl+z")
-  expect counter(tab) == "28 / 167" and tab.value("Length") == "20"
-}
-
-test "the shortcuts still work after a click on Remove pause has taken that button away" {
-  tab = open_tab("/")
-  tab.resize(1400, 900)
-  visitor.remove_pause(tab, 2)
-  tab.press("right")
-  expect counter(tab) == "29 / 143"
-  tab.press("ctrl+z")
-  expect counter(tab) == "28 / 167"
 }

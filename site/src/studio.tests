@@ -6,8 +6,8 @@ import ./shelf { Shelf }
 import ./sketches { at, pounce_with }
 import ./timing { Feel, Gravity }
 import ./visitor {
-  choose_earlier, choose_example, downloaded_frames, ink_and_gravity, link_to, lit_presets,
-  old_link, rows_with_both_crouches, strip,
+  choose_earlier, choose_example, ink_and_gravity, link_to, lit_presets, old_link,
+  rows_with_both_crouches, strip,
 }
 
 with test_tabs
@@ -370,39 +370,6 @@ test "if two tabs set lengths in the same line, neither's are lost" {
   expect visitor.marked(first) == [3] and visitor.marked(later) == [6]
   choose_earlier(later, 1)
   expect visitor.marked(later) == [3]
-}
-
-test "a line without its pause is saved, linked and downloaded, and a link's removal is a change" {
-  set_time_limit(120s)
-  tab = open_tab("/")
-  visitor.remove_pause(tab, 2)
-  tab.reload()
-  for later in [tab, open_tab(visitor.copy_link(tab), browser: "friend")] {
-    expect visitor.counter(later) == "1 / 143" and later.count(css(".stage .hold")) == 0
-  }
-
-  tab.click("Download")
-  expect downloaded_frames(tab).size == 143
-
-  tab.visit(old_link)
-  expect visitor.counter(tab) == "1 / 95" and not tab.is_visible("Earlier work")
-  visitor.remove_pause(tab, 2)
-  expect visitor.counter(tab) == "24 / 71" and tab.is_visible("Play") and tab.address() == "/"
-  tab.reload()
-  expect visitor.counter(tab) == "1 / 71"
-  expect lit_presets(tab) == ["Cartoon"]
-  tab.click("Earlier work")
-  expect tab.texts(css("[role=menuitem]")) == ["2 walks, 0 pauses and 2 jumps, in 6.0 s"]
-}
-
-test "the lengths that outlast a removal outlast a reload too, and go with a link" {
-  tab = open_tab(link_to(pounce_with([(1, 60), (2, 18), (8, 30)])))
-  visitor.remove_pause(tab, 2)
-  tab.reload()
-  for later in [tab, open_tab(visitor.copy_link(tab), browser: "friend")] {
-    expect visitor.rows(later) == "1–23 24–41 42–78 79–85 86–94 95–121 122–128 129–158"
-    expect visitor.marked(later) == [2, 8]
-  }
 }
 
 test "if one tab removes a pause while another times it, neither's work is lost" {

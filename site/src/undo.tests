@@ -1,13 +1,12 @@
 // Undo and Redo: what makes a step, and what becomes of the sliders and the playhead.
-import test_tabs { BrowserTab, open_tab }
+import test_tabs { open_tab, wait }
 
-import ./visitor { choose_example, choose_row, counter, marked, old_link, remove_pause, set_length }
+import ./visitor {
+  choose_example, choose_row, counter, is_stopped_on, lit_presets, marked, move_through, old_link,
+  playhead, remove_pause, rings, rows, set_length, start_stroke, strip,
+}
 
 with test_tabs
-
-fn playhead(tab: BrowserTab) -> Text {
-  "{if tab.is_visible("Stop") { "playing" } else { "stopped" }} {counter(tab)}"
-}
 
 test "Undo and Redo move the playhead as each kind of step calls for" {
   tab = open_tab("/")
@@ -51,5 +50,53 @@ test "Undo goes back 100 steps, and no further" {
   expect counter(tab) == "1 / 272"
   for _ in 0..100 { tab.click("Undo") }
   expect tab.is_disabled("Undo") and counter(tab) == "1 / 172"
-  expect visitor.rows(tab).starts_with("1–30 31–52 ")
+  expect rows(tab).starts_with("1–30 31–52 ")
+}
+
+test "Undo and Redo stop where the pause is under today's sliders, even if it was playing" {
+  tab = open_tab("/")
+  remove_pause(tab, 2)
+  tab.click("Cartoon")
+  expect counter(tab).ends_with(" / 127")
+  was_playing = each(false, true)
+  for (button, frames, holds) in [("Undo", 149, 1), ("Redo", 127, 0)] {
+    tab.type("Frame", "100")
+    if was_playing { tab.click("Play") }
+    tab.click(button)
+    expect is_stopped_on(tab, 18, frames) and rings(tab) == holds and tab.is_disabled(button)
+    expect lit_presets(tab) == ["Cartoon"]
+    expect counter(open_tab("/")) == "1 / {frames}"
+  }
+}
+
+test "each removal is a step of its own, and the stroke before them is undone as a stroke" {
+  tab = open_tab("/")
+  start_stroke(tab, [(100, 10), (300, 10)])
+  for (time, x) in [(1s, 500), (500ms, 200)] {
+    wait(time)
+    move_through(tab, [(x, 10)])
+  }
+
+  tab.pointer_up()
+  expect counter(tab).ends_with(" / 163")
+  remove_pause(tab, 4)
+  expect strip(tab) == "walk pause walk walk" and rows(tab) == "1–37 38–61 62–98 99–151"
+  expect is_stopped_on(tab, 99, 151) and rings(tab) == 1
+  remove_pause(tab, 2)
+  expect strip(tab) == "walk walk" and rows(tab) == "1–69 70–122"
+  for (frame, frames) in [(38, 151), (99, 163)] {
+    tab.click("Undo")
+    expect is_stopped_on(tab, frame, frames)
+  }
+
+  tab.click("Undo")
+  expect counter(tab) == "1 / 167" and tab.is_visible("Stop")
+}
+
+test "choosing the example again is a new stroke, though it only brings back the hold" {
+  tab = open_tab("/")
+  remove_pause(tab, 2)
+  choose_example(tab, "The pounce")
+  tab.click("Undo")
+  expect counter(tab) == "1 / 143" and tab.is_visible("Stop")
 }

@@ -19,6 +19,15 @@ pub fn open_phone(width: Int = 390, has_touch: Bool = true) -> BrowserTab {
 
 pub fn counter(tab: BrowserTab) -> Text { tab.texts(css(".counter")).join("") }
 
+// As in "stopped 28 / 167" or "playing 1 / 167".
+pub fn playhead(tab: BrowserTab) -> Text {
+  "{if tab.is_visible("Play") { "stopped" } else { "playing" }} {counter(tab)}"
+}
+
+pub fn is_stopped_on(tab: BrowserTab, frame: Int, frames: Int) -> Bool {
+  playhead(tab) == "stopped {frame} / {frames}"
+}
+
 pub fn attribute(tab: BrowserTab, selector: Str, name: Str) -> Text {
   tab.attribute(css(selector), name) else panic("the attribute is missing")
 }
@@ -44,6 +53,9 @@ pub fn is_at(place: Vec, x: F64, y: F64) -> Bool {
 // Where the serval is in the field's picture, and which way it faces.
 pub fn serval(tab: BrowserTab) -> Text { attribute(tab, ".serval", "transform") }
 
+// The field has a ring for each pause.
+pub fn rings(tab: BrowserTab) -> Int { tab.count(css(".stage .hold")) }
+
 // Points are in centimeters, across and up from the ground.
 pub fn move_through(tab: BrowserTab, points: [(Int, Int)]) {
   for (x, height) in points { tab.point_at(css(".stage"), F64(x), F64(440 - height)) }
@@ -62,6 +74,15 @@ pub fn draw(tab: BrowserTab, points: [(Int, Int)]) {
 
 // This makes a crouch of 9 frames, a jump of 25 from 2 m to 4.4 m, and a squash of 7.
 pub fn draw_one_jump(tab: BrowserTab) { draw(tab, [(200, 10), (230, 120), (440, 20)]) }
+
+pub fn tab_to(tab: BrowserTab, label: Str, key: Str) {
+  for _ in 0..40 {
+    if tab.is_focused(label) { return }
+    tab.press(key)
+  }
+
+  panic("the keyboard can't get there")
+}
 
 pub fn choose_example(tab: BrowserTab, label: Str) {
   tab.click("Examples")

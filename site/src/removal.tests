@@ -1,27 +1,24 @@
-// Where the playhead goes, and what it finds there, when a pause is taken out or brought back.
+// Taking out a pause on the page. heirs.tests has which lengths are kept, and undo.tests has Undo.
 import test_tabs { BrowserTab, css, open_tab, wait }
 
+import ./sketches { pounce_with }
 import ./visitor {
-  choose_row, counter, lit_presets, marked, move_through, remove_pause, rows, set_length, strip,
+  attribute, choose_row, copy_link, counter, downloaded_frames, is_stopped_on, link_to, lit_presets,
+  marked, move_through, old_link, open_phone, place_in, remove_pause, rings, rows, serval,
+  set_both_crouches, set_length, start_stroke, strip, tab_to,
 }
 
 with test_tabs
 
-fn is_stopped_on(tab: BrowserTab, frame: Int, frames: Int) -> Bool {
-  counter(tab) == "{frame} / {frames}" and tab.is_visible("Play")
-}
-
 // Where the serval is on a frame, in centimeters.
 fn spot_on(tab: BrowserTab, frame: Int) -> F64 {
   tab.type("Frame", "{frame}")
-  visitor.place_in(visitor.serval(tab), "translate(", ")").x
+  place_in(serval(tab), "translate(", ")").x
 }
-
-fn rings(tab: BrowserTab) -> Int { tab.count(css(".stage .hold")) }
 
 // Draws through the points, holds still for a second, and goes on to `end`.
 fn draw_with_hold(tab: BrowserTab, points: [(Int, Int)], end: (Int, Int)) {
-  visitor.start_stroke(tab, points)
+  start_stroke(tab, points)
   wait(1s)
   move_through(tab, [end])
   tab.pointer_up()
@@ -41,30 +38,14 @@ test "Remove pause is there only while the animation is stopped on a pause" {
 test "without its pause, the pounce's first jump finds its own foot" {
   tab = open_tab("/")
   tab.type("Frame", "40")
-  ink = visitor.attribute(tab, ".ink", "d")
+  ink = attribute(tab, ".ink", "d")
   expect rings(tab) == 1
   tab.click("Remove pause")
   expect strip(tab) == "walk crouch jump squash crouch jump squash walk"
   expect rows(tab) == "1–23 24–32 33–69 70–76 77–85 86–112 113–119 120–143"
   expect is_stopped_on(tab, 28, 143) and rings(tab) == 0 and not tab.is_visible("Remove pause")
-  expect visitor.attribute(tab, ".ink", "d") == ink
+  expect attribute(tab, ".ink", "d") == ink
   expect spot_on(tab, 33) == 203.5 and spot_on(tab, 69) == 560.0
-}
-
-test "Undo and Redo stop where the pause is under today's sliders, even if it was playing" {
-  tab = open_tab("/")
-  remove_pause(tab, 2)
-  tab.click("Cartoon")
-  expect counter(tab).ends_with(" / 127")
-  was_playing = each(false, true)
-  for (button, frames, holds) in [("Undo", 149, 1), ("Redo", 127, 0)] {
-    tab.type("Frame", "100")
-    if was_playing { tab.click("Play") }
-    tab.click(button)
-    expect is_stopped_on(tab, 18, frames) and rings(tab) == holds and tab.is_disabled(button)
-    expect lit_presets(tab) == ["Cartoon"]
-    expect counter(open_tab("/")) == "1 / {frames}"
-  }
 }
 
 test "two walks that go the same way become one" {
@@ -74,30 +55,6 @@ test "two walks that go the same way become one" {
   remove_pause(tab, 2)
   expect strip(tab) == "walk" and is_stopped_on(tab, 38, 69)
   expect spot_on(tab, 1) == 100.0 and spot_on(tab, 69) == 500.0
-}
-
-test "each removal is a step of its own, and the stroke before them is undone as a stroke" {
-  tab = open_tab("/")
-  visitor.start_stroke(tab, [(100, 10), (300, 10)])
-  for (time, x) in [(1s, 500), (500ms, 200)] {
-    wait(time)
-    move_through(tab, [(x, 10)])
-  }
-
-  tab.pointer_up()
-  expect counter(tab).ends_with(" / 163")
-  remove_pause(tab, 4)
-  expect strip(tab) == "walk pause walk walk" and rows(tab) == "1–37 38–61 62–98 99–151"
-  expect is_stopped_on(tab, 99, 151) and rings(tab) == 1
-  remove_pause(tab, 2)
-  expect strip(tab) == "walk walk" and rows(tab) == "1–69 70–122"
-  for (frame, frames) in [(38, 151), (99, 163)] {
-    tab.click("Undo")
-    expect is_stopped_on(tab, frame, frames)
-  }
-
-  tab.click("Undo")
-  expect counter(tab) == "1 / 167" and tab.is_visible("Stop")
 }
 
 test "a slip becomes a run-out, and the playhead goes to the last frame if there are too few" {
@@ -125,7 +82,7 @@ test "a line that was only a pause becomes a walk over its slips" {
 
 test "the other actions keep their lengths, and Undo brings back the pause's too" {
   tab = open_tab("/")
-  visitor.set_both_crouches(tab)
+  set_both_crouches(tab)
   set_length(tab, 1, 30)
   set_length(tab, 2, 60)
   before = tab.stored(:local, "work")
@@ -154,10 +111,68 @@ test "a number that was being typed for the pause goes to no other action" {
   expect is_stopped_on(tab, 28, 177)
 }
 
-test "choosing the example again is a new stroke, though it only brings back the hold" {
+test "a pause can be removed with the keyboard alone, which leaves the focus in the Length box" {
+  tab = open_tab("/")
+  tab.resize(1400, 900)
+  tab.press("space")
+  for _ in 1..40 { tab.press("right") }
+  tab_to(tab, "Remove pause", "tab")
+  tab.press(each("space", "enter"))
+  expect counter(tab) == "28 / 143" and tab.is_visible("Play")
+  expect tab.is_focused("Length") and tab.value("Length") == "9"
+  tab.press("ctrl+z")
+  expect counter(tab) == "28 / 167" and tab.value("Length") == "20"
+}
+
+test "the shortcuts still work after a click on Remove pause has taken that button away" {
+  tab = open_tab("/")
+  tab.resize(1400, 900)
+  remove_pause(tab, 2)
+  tab.press("right")
+  expect counter(tab) == "29 / 143"
+  tab.press("ctrl+z")
+  expect counter(tab) == "28 / 167"
+}
+
+test "a finger removes a pause, even straight from the box, and doesn't bring up the keyboard" {
+  tab = open_phone()
+  tab.tap("Pause, frames 28 to 47")
+  is_typing = each(false, true)
+  if is_typing { tab.type("Length", "60") }
+  tab.tap("Remove pause")
+  expect counter(tab) == "28 / 143" and marked(tab) == []
+  expect not tab.is_focused("Length")
+}
+
+test "a line without its pause is saved, linked and downloaded, and a link's removal is a change" {
+  set_time_limit(120s)
   tab = open_tab("/")
   remove_pause(tab, 2)
-  visitor.choose_example(tab, "The pounce")
-  tab.click("Undo")
-  expect counter(tab) == "1 / 143" and tab.is_visible("Stop")
+  tab.reload()
+  for later in [tab, open_tab(copy_link(tab), browser: "friend")] {
+    expect counter(later) == "1 / 143" and later.count(css(".stage .hold")) == 0
+  }
+
+  tab.click("Download")
+  expect downloaded_frames(tab).size == 143
+
+  tab.visit(old_link)
+  expect counter(tab) == "1 / 95" and not tab.is_visible("Earlier work")
+  remove_pause(tab, 2)
+  expect counter(tab) == "24 / 71" and tab.is_visible("Play") and tab.address() == "/"
+  tab.reload()
+  expect counter(tab) == "1 / 71"
+  expect lit_presets(tab) == ["Cartoon"]
+  tab.click("Earlier work")
+  expect tab.texts(css("[role=menuitem]")) == ["2 walks, 0 pauses and 2 jumps, in 6.0 s"]
+}
+
+test "the lengths that outlast a removal outlast a reload too, and go with a link" {
+  tab = open_tab(link_to(pounce_with([(1, 60), (2, 18), (8, 30)])))
+  remove_pause(tab, 2)
+  tab.reload()
+  for later in [tab, open_tab(copy_link(tab), browser: "friend")] {
+    expect rows(later) == "1–23 24–41 42–78 79–85 86–94 95–121 122–128 129–158"
+    expect marked(later) == [2, 8]
+  }
 }
