@@ -180,73 +180,6 @@ test "presets leave hand-timed actions alone, until they're made automatic" {
   }
 }
 
-test "Automatic gives a pause back to its hold, and is a step between two settings" {
-  tab = open_tab("/")
-  set_length(tab, 2, 60)
-  tab.click(each("Automatic", "All automatic"))
-  expect counter(open_tab("/")) == "1 / 167"
-  tab.click("Longer")
-  for frames in ["20", "60", "20"] {
-    tab.click("Undo")
-    expect tab.value("Length") == frames
-  }
-
-  expect tab.is_disabled("Undo")
-}
-
-test "a run of settings ends at another action, an Undo or a Redo, but not at a slider" {
-  tab = open_tab("/")
-  set_length(tab, 1, 30)
-  tab.type("Squash length", "8")
-  set_length(tab, 1, 31)
-  set_length(tab, 2, 30)
-  set_length(tab, 1, 40)
-  tab.click("Undo")
-  set_length(tab, 1, 50)
-  expect tab.is_disabled("Redo")
-  for button in ["Undo", "Redo"] { tab.click(button) }
-  set_length(tab, 1, 60)
-  for frames in [202, 183, 173, 169] {
-    tab.click("Undo")
-    expect counter(tab) == "1 / {frames}"
-  }
-
-  expect tab.is_disabled("Undo")
-}
-
-test "undoing a length doesn't stop or restart a playing animation, but undoing an example does" {
-  tab = open_tab("/")
-  set_length(tab, 3, 18)
-  visitor.choose_example(tab, "The pounce")
-  tab.type("Frame", "75")
-  tab.click("Undo")
-  expect counter(tab) == "1 / 176" and tab.is_visible("Stop")
-  tab.type("Frame", "84")
-  tab.click("Play")
-  tab.click("Undo")
-  expect counter(tab) == "75 / 167" and tab.is_visible("Stop")
-}
-
-test "Undo and Redo go through strokes, examples and lengths in order" {
-  tab = open_tab("/")
-  visitor.draw(tab, [(100, 10), (200, 200), (300, 10)])
-  choose_row(tab, 1)
-  expect counter(tab) == "1 / 47"
-  for _ in 0..3 { tab.click("Longer") }
-  expect counter(tab) == "1 / 50"
-  set_length(tab, 3, 10)
-  expect counter(tab) == "44 / 53"
-  visitor.choose_example(tab, "Bounding")
-  expect counter(tab) == "1 / 141" and marked(tab) == []
-  for (button, frames) in [
-    ("Undo", 53), ("Undo", 50), ("Undo", 47), ("Undo", 167), ("Redo", 47), ("Redo", 50),
-    ("Redo", 53),
-  ] {
-    tab.click(button)
-    expect counter(tab).ends_with(" / {frames}")
-  }
-}
-
 test "an action that's set back to its old number is still timed by hand" {
   tab = open_tab("/")
   choose_row(tab, 1)

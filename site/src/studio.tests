@@ -3,24 +3,13 @@ import random
 import test_tabs { BrowserTab, css, open_blank_tab, open_tab }
 
 import ./shelf { Shelf }
-import ./sketches { at, pounce_with }
-import ./timing { Feel, Gravity }
+import ./sketches { pounce_with }
 import ./visitor {
-  choose_earlier, choose_example, ink_and_gravity, link_to, lit_presets, old_link,
-  rows_with_both_crouches, strip,
+  bounding, choose_earlier, choose_example, friends_link, ink_and_gravity, link_to, link_to_walk,
+  lit_presets, near_miss, old_link, rows_with_both_crouches, strip,
 }
 
 with test_tabs
-
-const near_miss = "walk pause crouch jump squash walk"
-const bounding = "crouch jump squash crouch jump squash crouch jump squash"
-
-fn friends_link() -> Text {
-  tab = open_tab("/", browser: "friend")
-  choose_example(tab, "Bounding")
-  tab.click("Moon")
-  visitor.copy_link(tab)
-}
 
 test "the line and its timing outlast a reload" {
   tab = open_tab("/")
@@ -58,55 +47,6 @@ test "a change to a friend's work outlasts a reload" {
   expect strip(tab) == bounding and tab.value("Gravity") == "50"
 }
 
-test "a link plays from its start, and Undo brings back your own line" {
-  link = friends_link()
-  tab = open_tab("/")
-  choose_example(tab, "Too low, then over")
-  tab.type("Frame", "40")
-  tab.visit(link)
-  expect strip(tab) == bounding and tab.value("Frame") == "1" and tab.is_visible("Stop")
-  tab.click("Undo")
-  expect strip(tab) == near_miss
-}
-
-test "Undo after a link brings back your own timing too" {
-  link = friends_link()
-  tab = open_tab("/")
-  choose_example(tab, each("Too low, then over", "Bounding"))
-  tab.type("Gravity", "50")
-  own = strip(tab)
-  tab.visit(link)
-  tab.click("Undo")
-  tab.reload()
-  expect strip(tab) == own and tab.value("Gravity") == "50"
-}
-
-fn link_to_walk(meters: Int, gravity: Gravity) -> Text {
-  line: Line = [at(0, 0), at(meters * 1000, 0)]
-  link_to(Work { line, timing: Timing { ..Feel.lifelike.timing, gravity } })
-}
-
-test "Undo and Redo go through each link's work as it was left, retimed or not" {
-  visits = [(each(1, 2), each(false, true)), (2, each(false, true))]
-  tab = open_tab(link_to_walk(1, 50))
-  var left: List<(Text, Text)> = [ink_and_gravity(tab)]
-  for i, (meters, is_retimed) in visits {
-    tab.visit(link_to_walk(meters, 20 + i))
-    if is_retimed { tab.type("Gravity", "{120 + i}") }
-    left.push(ink_and_gravity(tab))
-  }
-
-  for i in reverse 0..visits.size {
-    tab.click("Undo")
-    expect ink_and_gravity(tab) == left[i]
-  }
-
-  for i in 1..=visits.size {
-    tab.click("Redo")
-    expect ink_and_gravity(tab) == left[i]
-  }
-}
-
 test "Back and Forward show what each address showed before" {
   tab = open_tab("/")
   if each(false, true) { tab.type("Gravity", "60") }
@@ -127,32 +67,12 @@ test "Back and Forward show what each address showed before" {
   }
 }
 
-test "undoing or redoing a line of your own leaves the sliders alone" {
-  tab = open_tab("/")
-  choose_example(tab, "Bounding")
-  for (button, gravity) in [("Undo", "50"), ("Redo", "60")] {
-    tab.type("Gravity", gravity)
-    tab.click(button)
-    expect tab.value("Gravity") == gravity
-  }
-}
-
 test "a link to the line that's already open still brings its timing" {
   link = friends_link()
   tab = open_tab("/")
   choose_example(tab, "Bounding")
   tab.visit(link)
   expect tab.value("Gravity") == "17"
-}
-
-test "undoing and redoing are saved too" {
-  tab = open_tab("/")
-  choose_example(tab, "Too low, then over")
-  choose_example(tab, "Bounding")
-  tab.click("Undo")
-  expect strip(open_tab("/")) == near_miss
-  tab.click("Redo")
-  expect strip(open_tab("/")) == bounding
 }
 
 test "a link that was cut short says so" {
@@ -278,17 +198,6 @@ test "old work and links whose first jump flew over a ledge open, and walk it" {
   expect visitor.counter(tab) == "1 / 122"
 }
 
-test "a link's lengths are played, and an example starts all automatic until it's undone" {
-  tab = open_tab(link_to(pounce_with([(2, 18), (5, 4)])))
-  expect visitor.counter(tab) == "1 / 171"
-  (example, frames) = each(("Bounding", 141), ("The pounce", 167))
-  choose_example(tab, example)
-  expect visitor.counter(tab) == "1 / {frames}"
-  tab.click("Undo")
-  tab.reload()
-  expect visitor.rows(tab) == rows_with_both_crouches
-}
-
 test "saved or earlier work with a length that doesn't fit opens without it, and can be linked" {
   damaged = pounce_with([(2, 18), (3, 48), (9, 9)])
   tab = open_blank_tab()
@@ -349,17 +258,6 @@ test "setting a length in an old link is a change, which sets hand-timed work as
   expect tab.texts(css("[role=menuitem]")) == ["2 walks, 1 pause and 2 jumps, in 7.1 s"]
   tab.click(css("[role=menuitem]"))
   expect visitor.rows(tab) == rows_with_both_crouches and visitor.marked(tab) == [3, 6]
-}
-
-test "a length that's set in a link is a step of its own, after the step that opened it" {
-  tab = open_tab("/")
-  visitor.set_length(tab, 2, 30)
-  tab.visit(old_link)
-  for frames in [12, 13] { visitor.set_length(tab, 2, frames) }
-  for shown in ["24 / 95", "1 / 177", "1 / 167"] {
-    tab.click("Undo")
-    expect visitor.counter(tab) == shown
-  }
 }
 
 test "if two tabs set lengths in the same line, neither's are lost" {

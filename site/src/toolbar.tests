@@ -4,18 +4,6 @@ import ./visitor { choose_example, downloaded_frames, strip }
 
 with test_tabs
 
-test "a line that was replaced can be brought back" {
-  tab = open_tab("/")
-  first = strip(tab)
-  expect tab.is_disabled("Undo") and tab.is_disabled("Redo")
-  choose_example(tab, "Too low, then over")
-  choose_example(tab, "Too low, then over")
-  tab.click("Undo")
-  expect strip(tab) == first and tab.is_disabled("Undo")
-  tab.click("Redo")
-  expect strip(tab) == "walk pause crouch jump squash walk"
-}
-
 test "the download has each frame once, at its time and in its place" {
   tab = open_tab("/")
   visitor.draw_one_jump(tab)

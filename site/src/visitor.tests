@@ -1,13 +1,28 @@
 // What page tests do to the page, and read back from it.
-import test_tabs { BrowserTab, css, open_blank_tab, role }
+import test_tabs { BrowserTab, css, open_blank_tab, open_tab, role }
 
 import ./shapes { Vec, vec }
+import ./sketches { at }
+import ./timing { Feel, Gravity, Timing }
 import ./work { Work }
 
 // A walk, a pause and a jump, which take 95 frames on Cartoon. It's from before there were lengths.
 pub const old_link = "/#gvwBGLSkA_9ui61-5BhkGegDABhkGbgLGBgZ0AcZoA8AGGQZiBMAhLkiTC2mpcTrGQQBGL4FFA"
 
 pub fn link_to(work: Work) -> Text { "/#{work.code()}" }
+
+pub fn link_to_walk(meters: Int, gravity: Gravity) -> Text {
+  timing = Timing { ..Feel.lifelike.timing, gravity }
+  link_to(Work { line: [at(0, 0), at(meters * 1000, 0)], timing })
+}
+
+// "Bounding", on Moon, from another browser.
+pub fn friends_link() -> Text {
+  tab = open_tab("/", browser: "friend")
+  choose_example(tab, "Bounding")
+  tab.click("Moon")
+  copy_link(tab)
+}
 
 pub fn open_phone(width: Int = 390, has_touch: Bool = true) -> BrowserTab {
   tab = open_blank_tab()
@@ -169,3 +184,7 @@ pub fn strip(tab: BrowserTab) -> Text {
     )
     .join(" ")
 }
+
+// The strips of "Too low, then over" and "Bounding".
+pub const near_miss = "walk pause crouch jump squash walk"
+pub const bounding = "crouch jump squash crouch jump squash crouch jump squash"
