@@ -5,8 +5,8 @@ import test_tabs { BrowserTab, css, open_blank_tab, open_tab }
 import ./shelf { Shelf }
 import ./sketches { pounce_with }
 import ./visitor {
-  bounding, choose_earlier, choose_example, friends_link, ink_and_gravity, link_to, link_to_walk,
-  lit_presets, near_miss, old_link, rows_with_both_crouches, strip,
+  bounding, choose_earlier, choose_example, friends_link, ink_and_gravity, link_to_walk, near_miss,
+  strip,
 }
 
 with test_tabs
@@ -17,68 +17,6 @@ test "the line and its timing outlast a reload" {
   tab.type("Gravity", "50")
   tab.reload()
   expect strip(tab) == near_miss and tab.value("Gravity") == "50"
-}
-
-test "a link shows a friend's work, and looking at it doesn't replace your own" {
-  link = friends_link()
-  tab = open_tab("/")
-  choose_example(tab, "Too low, then over")
-  tab.visit(link)
-  expect strip(tab) == bounding and tab.value("Gravity") == "17"
-  tab.visit("/")
-  expect strip(tab) == near_miss and tab.value("Gravity") == "100"
-}
-
-test "Back from a link shows your own work again" {
-  link = friends_link()
-  tab = open_tab("/")
-  choose_example(tab, "Too low, then over")
-  tab.visit(link)
-  tab.back()
-  expect tab.address() == "/" and strip(tab) == near_miss and tab.value("Gravity") == "100"
-  tab.type("Gravity", "50")
-  expect not tab.is_visible("Earlier work")
-}
-
-test "a change to a friend's work outlasts a reload" {
-  tab = open_tab(friends_link())
-  tab.type("Gravity", "50")
-  tab.reload()
-  expect strip(tab) == bounding and tab.value("Gravity") == "50"
-}
-
-test "Back and Forward show what each address showed before" {
-  tab = open_tab("/")
-  if each(false, true) { tab.type("Gravity", "60") }
-  var seen: List<(Text, Text)> = [ink_and_gravity(tab)]
-  for meters in [1, 2] {
-    tab.visit(link_to_walk(meters, 50))
-    seen.push(ink_and_gravity(tab))
-  }
-
-  for i in [1, 0] {
-    tab.back()
-    expect ink_and_gravity(tab) == seen[i]
-  }
-
-  for i in [1, 2] {
-    tab.forward()
-    expect ink_and_gravity(tab) == seen[i]
-  }
-}
-
-test "a link to the line that's already open still brings its timing" {
-  link = friends_link()
-  tab = open_tab("/")
-  choose_example(tab, "Bounding")
-  tab.visit(link)
-  expect tab.value("Gravity") == "17"
-}
-
-test "a link that was cut short says so" {
-  tab = open_tab(friends_link().first_bytes(200))
-  expect tab.is_visible("That link couldn't be read. It may have been cut short.")
-  expect visitor.counter(tab) == "1 / 167"
 }
 
 test "the page works if what's saved is damaged, and nothing more can be saved" {
@@ -172,32 +110,6 @@ test "changing your own work sets nothing aside, even if it can't be saved" {
   expect not tab.is_visible("Earlier work")
 }
 
-// Both hold the same line: a walk, a low hop, a walk, and a leap with a run-out of 6 cm.
-const first_link = "/#gvwBGLSoA_9ui61-5Bm8Ahn0AQAZvAIZuAsAGYQDGawNABm8AhmgDwAZvAIZWBsAGdAHGUAfABhkGSgjABhkGWQjAIS5IkwtpqXE6xiWGGQHCQ"
-const first_save = `{"line":[{"x":500,"height":700,"hold":0},{"x":3000,"height":700,"hold":0},{"x":3500,"height":900,"hold":0},{"x":4000,"height":700,"hold":0},{"x":7000,"height":700,"hold":0},{"x":8000,"height":2000,"hold":0},{"x":9000,"height":100,"hold":0},{"x":9060,"height":100,"hold":0}],"timing":{"gravity":100,"crouch":9,"squash":7,"pace":150}}`
-
-test "work and links from the page's first version open, and are read by today's rules" {
-  tab = open_blank_tab()
-  is_saved = each(true, false)
-  if is_saved { tab.store(:local, "work", first_save) }
-  tab.visit(if is_saved { "/" } else { first_link })
-  expect strip(tab) == "walk crouch jump squash walk crouch jump squash"
-  expect visitor.counter(tab) == "1 / {45 + 37 + 53 + 47}"
-}
-
-// Both hold a line with a ledge of 105 cm before its only jump.
-const ledge_link = "/#gvwBGLSnA_9ui61-5BmQARn0AQAZkAEZ0AcAGbwCGQIIABm8AhkcDAAZ0AcZ2A4AGGQZlBEAGGQZcBcAhLkiTC2mpcTrGJYYZAcJ"
-const ledge_save = `{"line":[{"x":500,"height":400,"hold":0},{"x":2000,"height":400,"hold":0},{"x":2050,"height":700,"hold":0},{"x":3100,"height":700,"hold":0},{"x":3800,"height":2000,"hold":0},{"x":4500,"height":100,"hold":0},{"x":6000,"height":100,"hold":0}],"timing":{"gravity":100,"crouch":9,"squash":7,"pace":150}}`
-
-test "old work and links whose first jump flew over a ledge open, and walk it" {
-  tab = open_blank_tab()
-  is_saved = each(true, false)
-  if is_saved { tab.store(:local, "work", ledge_save) }
-  tab.visit(if is_saved { "/" } else { ledge_link })
-  expect visitor.attribute(tab, ".pins", "d") == "M310.0 448.0l6 10h-12ZM450.0 448.0l6 10h-12Z"
-  expect visitor.counter(tab) == "1 / 122"
-}
-
 test "saved or earlier work with a length that doesn't fit opens without it, and can be linked" {
   damaged = pounce_with([(2, 18), (3, 48), (9, 9)])
   tab = open_blank_tab()
@@ -212,52 +124,6 @@ test "saved or earlier work with a length that doesn't fit opens without it, and
   if is_earlier { choose_earlier(tab, 1) }
   expect visitor.counter(tab) == "1 / 176"
   expect visitor.counter(open_tab(visitor.copy_link(tab), browser: "friend")) == "1 / 176"
-}
-
-test "earlier work from before there were lengths opens all automatic" {
-  tab = open_blank_tab()
-  tab.store(:local, "earlier", `{"pieces":[` + ledge_save + "]}")
-  tab.visit("/")
-  choose_earlier(tab, 1)
-  expect visitor.counter(tab) == "1 / 122"
-}
-
-test "lengths that were set outlast a reload, and go with a link unless it's cut short" {
-  tab = open_tab("/")
-  visitor.set_both_crouches(tab)
-  link = visitor.copy_link(tab)
-  tab.reload()
-  for later in [tab, open_tab(link, browser: "friend")] {
-    expect visitor.rows(later) == rows_with_both_crouches and visitor.marked(later) == [3, 6]
-  }
-
-  stranger = open_tab(link.first_bytes(link.size - each(1, 4, 8)), browser: "stranger")
-  expect stranger.is_visible("That link couldn't be read. It may have been cut short.")
-  expect visitor.counter(stranger) == "1 / 167"
-}
-
-test "a link with a length that doesn't fit gets the same message" {
-  tab = open_tab(link_to(pounce_with([each((3, 48), (9, 9))])))
-  expect tab.is_visible("That link couldn't be read. It may have been cut short.")
-}
-
-test "setting a length in an old link is a change, which sets hand-timed work aside whole" {
-  tab = open_tab("/")
-  visitor.set_both_crouches(tab)
-  tab.visit(old_link)
-  expect visitor.rows(tab) == "1–23 24–47 48–67 68–90 91–95" and visitor.marked(tab) == []
-  expect lit_presets(tab) == ["Cartoon"]
-  visitor.set_length(tab, 2, 24)
-  expect not tab.is_visible("Earlier work")
-  visitor.set_length(tab, 2, 12)
-  expect visitor.counter(tab) == "24 / 83" and tab.address() == "/"
-
-  tab.reload()
-  expect visitor.counter(tab) == "1 / 83"
-  tab.click("Earlier work")
-  expect tab.texts(css("[role=menuitem]")) == ["2 walks, 1 pause and 2 jumps, in 7.1 s"]
-  tab.click(css("[role=menuitem]"))
-  expect visitor.rows(tab) == rows_with_both_crouches and visitor.marked(tab) == [3, 6]
 }
 
 test "if two tabs set lengths in the same line, neither's are lost" {

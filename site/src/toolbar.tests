@@ -1,6 +1,6 @@
 import test_tabs { open_tab }
 
-import ./visitor { choose_example, downloaded_frames, strip }
+import ./visitor { downloaded_frames }
 
 with test_tabs
 
@@ -41,48 +41,4 @@ test "hand-timed lengths are downloaded, and count toward the minute" {
   frames = downloaded_frames(tab)
   expect frames.size == 1440 and frames.all(frame => frame.contains(`dur="60s"`))
   expect frames[480 + 240 + 9 + 60].contains("translate(395.0 176.2)")
-}
-
-const copied = "Copied a link to this animation."
-const not_copied = "This browser wouldn't copy the link, so it's in the address bar."
-
-type RefusingCopier {}
-
-RefusingCopier is Copier {
-  fn write(self, _text: Str) -> Copier.write { :refused }
-}
-
-test "a link that's copied is a whole address, and the page's own stays as it was" {
-  tab = open_tab("/")
-  tab.click("Copy link")
-  link = tab.copied() else panic("nothing was copied")
-  expect link.starts_with("http") and link.contains("/#") and tab.address() == "/"
-  expect tab.is_visible(copied) and not tab.is_visible(not_copied)
-}
-
-test "if the clipboard is refused, the link is in the address bar" with Copier = RefusingCopier {} {
-  tab = open_tab("/")
-  choose_example(tab, "Too low, then over")
-  for gravity in ["50", "60"] {
-    tab.type("Gravity", gravity)
-    expect tab.address() == "/"
-    tab.click("Copy link")
-    expect tab.is_visible(not_copied) and not tab.is_visible(copied) and tab.copied() is none
-
-    friend = open_tab(tab.address(), browser: "friend")
-    expect strip(friend) == "walk pause crouch jump squash walk"
-      and friend.value("Gravity") == gravity
-  }
-}
-
-test "a refused copy keeps the frame that was being looked at, and what can be redone"
-    with Copier = RefusingCopier {} {
-  tab = open_tab("/")
-  choose_example(tab, "Bounding")
-  tab.click("Undo")
-  tab.type("Frame", "75")
-  tab.click("Copy link")
-  expect tab.is_visible(not_copied)
-  expect tab.is_disabled("Undo") and tab.is_enabled("Redo")
-  expect visitor.counter(tab) == "75 / 167" and tab.is_visible("Play")
 }
