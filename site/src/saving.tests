@@ -1,14 +1,173 @@
-// What's stored, and what the page says of it, when the browser has little room.
+// What's saved, what goes in Earlier work, and what the page says of it.
 import random
 import test_tabs { BrowserTab, css, open_blank_tab, open_tab, role, wait }
 
-import ./sketches { at, work_of }
-import ./visitor { choose_earlier, counter, link_to, old_link }
+import ./sketches { at, pounce_with, work_of }
+import ./visitor {
+  bounding, choose_earlier, choose_example, copy_link, counter, friends_link, ink_and_gravity,
+  link_to, link_to_walk, marked, near_miss, old_link, remove_pause, rows, set_length, strip,
+}
 
 with test_tabs
 
 const not_saved = "Your changes couldn't be saved on this device."
 const in_the_menu = "What was saved before is now in the menu beside Undo and Redo."
+
+// ## Opening what was saved
+
+test "the line and its timing outlast a reload" {
+  tab = open_tab("/")
+  choose_example(tab, "Too low, then over")
+  tab.type("Gravity", "50")
+  tab.reload()
+  expect strip(tab) == near_miss and tab.value("Gravity") == "50"
+}
+
+test "the page works if what's saved is damaged, and nothing more can be saved" {
+  tab = open_blank_tab()
+  tab.store(:local, "work", `{"line":[]}`)
+  tab.set_storage_full(true)
+  tab.visit("/")
+  expect counter(tab) == "1 / 167"
+  choose_example(tab, "Bounding")
+  expect strip(tab) == bounding
+}
+
+test "saved or earlier work with a length that doesn't fit opens without it, and can be linked" {
+  damaged = pounce_with([(2, 18), (3, 48), (9, 9)])
+  tab = open_blank_tab()
+  is_earlier = each(false, true)
+  if is_earlier {
+    tab.store(:local, "earlier", json.encode(Shelf { pieces: [damaged] }))
+  } else {
+    tab.store(:local, "work", json.encode(damaged))
+  }
+
+  tab.visit("/")
+  if is_earlier { choose_earlier(tab, 1) }
+  expect counter(tab) == "1 / 176"
+  expect counter(open_tab(copy_link(tab), browser: "friend")) == "1 / 176"
+}
+
+test "an Earlier work list that can't be read is empty, and takes the next piece" {
+  tab = open_blank_tab()
+  walk = work_of([at(1000, 100), at(5000, 100)])
+  tab.store(:local, "work", json.encode(walk))
+  tab.store(:local, "earlier", "oops")
+  tab.visit("/")
+  expect counter(tab) == "1 / 69" and not tab.is_visible("Earlier work")
+  tab.visit(old_link)
+  tab.click("Moon")
+  tab.reload()
+  expect counter(tab) == "1 / 187" and tab.stored(:local, "earlier.unread") == "oops"
+  tab.click("Earlier work")
+  expect tab.texts(css("[role=menuitem]")) == ["1 walk, 0 pauses and 0 jumps, in 2.9 s"]
+}
+
+// ## Two tabs, and Earlier work
+
+test "two tabs keep their own work, and the latest change is the one that's saved" {
+  (first, second) = (open_tab("/"), open_tab("/"))
+  choose_example(first, "Bounding")
+  choose_example(second, "Too low, then over")
+  first.type("Gravity", "50")
+  expect strip(first) == bounding and strip(second) == near_miss
+  expect strip(open_tab("/")) == bounding
+}
+
+test "your work isn't lost if you retime a friend's link, or an old tab" {
+  (tab, other) = (open_tab("/"), open_tab(each(friends_link(), "/")))
+  choose_example(tab, "Too low, then over")
+  tab.type("Gravity", "50")
+  tab.close()
+  other.click("Cartoon")
+  other.reload()
+  expect strip(other) != near_miss and other.is_visible("Earlier work")
+  choose_earlier(other, 1)
+  other.reload()
+  expect strip(other) == near_miss and other.value("Gravity") == "50"
+
+  // The work that made way for it is kept in turn.
+  choose_earlier(other, 1)
+  expect other.value("Gravity") == "190"
+  expect other.is_visible(in_the_menu)
+  other.click("Earlier work")
+  expect other.texts(css("[role=menuitem]"))[0] == "2 walks, 1 pause and 1 jump, in 6.5 s"
+}
+
+test "changing your own work sets nothing aside, even if it can't be saved" {
+  tab = open_tab(each("/", link_to_walk(1, 50)))
+  choose_example(tab, "Bounding")
+  tab.reload()
+  tab.set_storage_full(each(false, true))
+  for gravity in ["60", "70"] { tab.type("Gravity", gravity) }
+  tab.visit(link_to_walk(2, 50))
+  tab.click("Undo")
+  expect not tab.is_visible("Earlier work")
+}
+
+test "if two tabs set lengths in the same line, neither's are lost" {
+  (first, second) = (open_tab("/"), open_tab("/"))
+  set_length(first, 3, 18)
+  set_length(second, 6, 4)
+  later = open_tab("/")
+  expect marked(first) == [3] and marked(later) == [6]
+  choose_earlier(later, 1)
+  expect marked(later) == [3]
+}
+
+test "if one tab removes a pause while another times it, neither's work is lost" {
+  (first, second) = (open_tab("/"), open_tab("/"))
+  set_length(first, 2, 60)
+  remove_pause(second, 2)
+  later = open_tab("/")
+  expect counter(first) == "28 / 207" and counter(later) == "1 / 143"
+  choose_earlier(later, 1)
+  expect counter(later) == "1 / 207"
+}
+
+type Deed = retime | retime_a_link | choose_a_line | undo | redo
+
+// Bringing work back changes what's saved, so this tries it on a copy of the browser's storage.
+fn latest_set_aside(tab: BrowserTab, browser: Str) -> (Text, Text) {
+  later = open_blank_tab(browser: browser)
+  later.store(:local, "earlier", tab.stored(:local, "earlier") else "")
+  later.visit("/")
+  choose_earlier(later, 1)
+  found = ink_and_gravity(later)
+  later.close()
+  found
+}
+
+test "whatever two tabs do, saved work is changed by someone who can see it, or else it's kept" {
+  set_time_limit(120s)
+  tabs = [open_tab("/"), open_tab("/")]
+  tabs[0].type("Gravity", "99")
+  var chance = random.new(each(1, 2, 3)), latest = ink_and_gravity(tabs[0])
+  for i in 0..30 {
+    (tab, deed) = (tabs[chance.below(2)], Deed.all[chance.below(Deed.all.size)])
+    if deed is :undo and tab.is_disabled("Undo") { continue }
+    if deed is :redo and tab.is_disabled("Redo") { continue }
+    if deed is :retime_a_link { tab.visit(link_to_walk(1 + chance.below(3), 20 + i)) }
+    before = ink_and_gravity(tab)
+    match deed {
+      :retime | :retime_a_link => tab.type("Gravity", "{120 + i}")
+      :choose_a_line => choose_example(tab, "Bounding")
+      :undo => tab.click("Undo")
+      :redo => tab.click("Redo")
+    }
+
+    if latest != before and latest != ink_and_gravity(tab) {
+      expect latest_set_aside(tab, "copy {i}") == latest
+    }
+
+    latest = ink_and_gravity(tab)
+  }
+
+  expect ink_and_gravity(open_tab("/")) == latest
+}
+
+// ## Little room
 
 // How many characters Chromium stores for a site, counting the keys.
 const quota = 5 * 1024 * 1024
@@ -31,13 +190,37 @@ fn leave_room(tab: BrowserTab, characters: Int) {
 
 fn free_the_storage(tab: BrowserTab) { tab.store(:local, "filler", none) }
 
+data Stored { work: Work, earlier: List<Work> }
+
+fn stored(tab: BrowserTab) -> Stored {
+  Stored {
+    work: json.decode<Work>(tab.stored(:local, "work") else panic("nothing is saved")),
+    earlier: json.decode<Shelf>(tab.stored(:local, "earlier") else `{"pieces":[]}`).pieces,
+  }
+}
+
+fn work_on_desk(tab: BrowserTab) -> Work {
+  Work.from_code(copy_link(tab).replace("/#", "")) else panic("a link reads back")
+}
+
+// Each point takes about 30 characters to store.
+fn walk_of(points: Int) -> Work { work_of(List.filled_by(points, i => at(i * 10, 0))) }
+
+fn menu_size(tab: BrowserTab) -> Int {
+  if not tab.is_visible("Earlier work") { return 0 }
+  tab.click(role(:button, "Earlier work"))
+  size = tab.count(css("[role=menuitem]"))
+  tab.press("escape")
+  size
+}
+
 test "saved work that doesn't fit in Earlier work stays saved, until there's room" {
   set_time_limit(120s)
   tab = open_still("/")
-  visitor.set_length(tab, 3, 18)
+  set_length(tab, 3, 18)
   leave_room(tab, 1000)
   tab.visit(old_link)
-  visitor.remove_pause(tab, 2)
+  remove_pause(tab, 2)
   expect counter(tab) == "24 / 71" and tab.is_visible(not_saved)
   expect counter(open_still("/")) == "1 / 176"
   expect not tab.is_visible(in_the_menu) and not tab.is_visible("Earlier work")
@@ -46,7 +229,7 @@ test "saved work that doesn't fit in Earlier work stays saved, until there's roo
   tab.click("Moon")
   expect tab.is_visible(in_the_menu) and not tab.is_visible(not_saved)
   later = open_still("/")
-  expect visitor.rows(later) == visitor.rows(tab) and later.value("Gravity") == "17"
+  expect rows(later) == rows(tab) and later.value("Gravity") == "17"
   choose_earlier(later, 1)
   expect counter(later) == "1 / 176"
 }
@@ -57,7 +240,7 @@ test "a tab that couldn't save still sets aside what another tab has saved since
   first.set_storage_full(true)
   first.type("Crouch length", "11")
   first.set_storage_full(false)
-  visitor.choose_example(second, "Bounding")
+  choose_example(second, "Bounding")
   first.type("Crouch length", "12")
   choose_earlier(first, 1)
   expect counter(first) == "1 / 141"
@@ -103,45 +286,6 @@ test "the warning comes back at each change that isn't saved, and goes with one 
   expect tab.value("Gravity") == "50" and not tab.is_visible(not_saved)
 }
 
-test "an Earlier work list that can't be read is empty, and takes the next piece" {
-  tab = open_blank_tab()
-  walk = work_of([at(1000, 100), at(5000, 100)])
-  tab.store(:local, "work", json.encode(walk))
-  tab.store(:local, "earlier", "oops")
-  tab.visit("/")
-  expect counter(tab) == "1 / 69" and not tab.is_visible("Earlier work")
-  tab.visit(old_link)
-  tab.click("Moon")
-  tab.reload()
-  expect counter(tab) == "1 / 187" and tab.stored(:local, "earlier.unread") == "oops"
-  tab.click("Earlier work")
-  expect tab.texts(css("[role=menuitem]")) == ["1 walk, 0 pauses and 0 jumps, in 2.9 s"]
-}
-
-data Stored { work: Work, earlier: List<Work> }
-
-fn stored(tab: BrowserTab) -> Stored {
-  Stored {
-    work: json.decode<Work>(tab.stored(:local, "work") else panic("nothing is saved")),
-    earlier: json.decode<Shelf>(tab.stored(:local, "earlier") else `{"pieces":[]}`).pieces,
-  }
-}
-
-fn work_on_desk(tab: BrowserTab) -> Work {
-  Work.from_code(visitor.copy_link(tab).replace("/#", "")) else panic("a link reads back")
-}
-
-// Each point takes about 30 characters to store.
-fn walk_of(points: Int) -> Work { work_of(List.filled_by(points, i => at(i * 10, 0))) }
-
-fn menu_size(tab: BrowserTab) -> Int {
-  if not tab.is_visible("Earlier work") { return 0 }
-  tab.click(role(:button, "Earlier work"))
-  size = tab.count(css("[role=menuitem]"))
-  tab.press("escape")
-  size
-}
-
 test "a full Earlier work list loses nothing to a change that then doesn't fit" {
   set_time_limit(120s)
   tab = open_still("/")
@@ -156,7 +300,7 @@ test "a full Earlier work list loses nothing to a change that then doesn't fit" 
 
 const ample_room = 100_000
 
-type Deed = retime | choose_a_line | retime_a_link | bring_back
+type Change = retime | choose_a_line | retime_a_link | bring_back
 
 test "whatever two tabs do, and however little room there is, no work is lost or misreported" {
   set_time_limit(240s)
@@ -169,21 +313,21 @@ test "whatever two tabs do, and however little room there is, no work is lost or
   // The saved work that each tab's own is a later version of, if there is one.
   var chance = random.new(seed), revised: List<Work?> = [none, none]
   for i in 0..20 {
-    (who, deed) = (chance.below(2), Deed.all[chance.below(Deed.all.size)])
+    (who, change) = (chance.below(2), Change.all[chance.below(Change.all.size)])
     (tab, room) = (tabs[who], [400, 1200, 2800, ample_room][chance.below(4)])
     before = stored(tab)
-    if deed is :bring_back and before.earlier.is_empty() { continue }
+    if change is :bring_back and before.earlier.is_empty() { continue }
     leave_room(tab, room)
     was_shown = work_on_desk(tab)
-    if deed is :retime_a_link { tab.visit(link_to(walk_of(20 + 3 * i))) }
-    match deed {
+    if change is :retime_a_link { tab.visit(link_to(walk_of(20 + 3 * i))) }
+    match change {
       :retime | :retime_a_link => tab.type("Gravity", "{120 + i}")
-      :choose_a_line => visitor.choose_example(tab, Example.all[i % Example.all.size].label)
+      :choose_a_line => choose_example(tab, Example.all[i % Example.all.size].label)
       :bring_back => choose_earlier(tab, before.earlier.size)
     }
 
     (after, now_shown) = (stored(tab), work_on_desk(tab))
-    if deed is :retime_a_link | :bring_back and now_shown != was_shown { revised[who] = none }
+    if change is :retime_a_link | :bring_back and now_shown != was_shown { revised[who] = none }
     is_saved = after.work == now_shown
     is_set_aside = is_saved and before.work != now_shown and revised[who] != before.work
     expect is_saved or (after == before and room < ample_room)
