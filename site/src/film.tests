@@ -1,7 +1,9 @@
+import test_tabs { open_tab }
+
 import ./line { Line, Point }
 import ./sketches { at }
 import ./timing { Feel, Timing }
-import ./visitor { is_at, place_in }
+import ./visitor { downloaded_frames, draw, draw_one_jump, is_at, place_in, set_length }
 
 fn between(text: Str, before: Str, after: Str) -> Text {
   rest = text.cut_text(before).1 else panic("that's not in the film")
@@ -52,4 +54,45 @@ test "a film may last a minute, and not a frame more" {
   holds = List.filled(18, at(500, 0, hold: 72)) + [at(500, 0, hold: last_hold)]
   scene = Scene(holds, Feel.lifelike.timing)
   expect scene.length() == length and (svg(scene) is none) == (length > 1440)
+}
+
+// ## The Download button
+
+test "the download has each frame once, at its time and in its place" with test_tabs {
+  tab = open_tab("/")
+  draw_one_jump(tab)
+  tab.type("Squash length", "14")
+  tab.click("Download")
+  expect tab.downloads().map(file => file.name) == ["pouncing-line.svg"]
+
+  frames = downloaded_frames(tab)
+  expect frames.size == 48 and frames.all(frame => frame.contains(`dur="2s"`))
+  expect frames[21].contains(`keyTimes="0;0.4375;0.4583`)
+  expect frames[21].contains("translate(320.0 320.0)")
+}
+
+test "an animation of over a minute isn't downloaded, and the page says why" with test_tabs {
+  tab = open_tab("/")
+  draw(tab, List.filled_by(12, i => (50 + i % 2 * 900, 10)))
+  tab.click("Download")
+  expect tab.downloads().is_empty()
+  expect tab.is_visible("Only an animation of up to a minute can be downloaded.")
+}
+
+test "hand-timed lengths are downloaded, and count toward the minute" with test_tabs {
+  set_time_limit(120s)
+  tab = open_tab("/")
+  for (row, frames) in [(1, 480), (2, 240), (4, 121), (7, 121), (9, 447)] {
+    set_length(tab, row, frames)
+  }
+
+  tab.click("Download")
+  expect tab.downloads().is_empty()
+  expect tab.is_visible("Only an animation of up to a minute can be downloaded.")
+
+  tab.click("Shorter")
+  tab.click("Download")
+  frames = downloaded_frames(tab)
+  expect frames.size == 1440 and frames.all(frame => frame.contains(`dur="60s"`))
+  expect frames[480 + 240 + 9 + 60].contains("translate(395.0 176.2)")
 }

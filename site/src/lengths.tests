@@ -1,8 +1,9 @@
+// Timing one action by hand, on the page. undo.tests has what makes a step.
 import test_tabs { css, open_blank_tab, open_tab, wait }
 
 import ./visitor {
-  choose_row, counter, enter_length, lit_presets, marked, open_phone, rows, rows_with_both_crouches,
-  set_both_crouches, set_length,
+  choose_example, choose_row, copy_link, counter, enter_length, lit_presets, marked, open_phone,
+  rows, rows_with_both_crouches, serval, set_both_crouches, set_length, strip, tab_to,
 }
 
 with test_tabs
@@ -27,7 +28,7 @@ test "a jump's length is odd and in range, and a run of changes is one step" {
   expect tab.texts(css("[aria-current=true] .title")) == ["Jump 57–105"]
   for (frame, place) in [(57, "230.0 440.0"), (81, "395.0 176.2"), (105, "560.0 440.0")] {
     tab.type("Frame", "{frame}")
-    expect visitor.serval(tab).starts_with("translate({place})")
+    expect serval(tab).starts_with("translate({place})")
   }
 
   tab.click("Longer")
@@ -136,7 +137,7 @@ test "on a phone, a number counts when a finger goes to the chart, the timeline 
       tab.finger_down(css(".stage"), 100.0, 430.0)
       tab.finger_move(css(".stage"), 500.0, 430.0)
       tab.finger_up()
-      expect visitor.strip(tab) == "walk"
+      expect strip(tab) == "walk"
       tab.tap("Undo")
     }
   }
@@ -146,11 +147,11 @@ test "on a phone, a number counts when a finger goes to the chart, the timeline 
 
 test "a half-typed number doesn't go to the line that Back brings" {
   friend = open_tab("/", browser: "friend")
-  visitor.choose_example(friend, "Bounding")
+  choose_example(friend, "Bounding")
   tab = open_blank_tab()
   tab.set_reduced_motion(true)
   tab.visit("/")
-  tab.visit(visitor.copy_link(friend))
+  tab.visit(copy_link(friend))
   tab.type("Length", "40")
   tab.back()
   expect tab.value("Length") == "27"
@@ -192,9 +193,9 @@ test "an action that's set back to its old number is still timed by hand" {
 
   tab.click("Lifelike")
   enter_length(tab, "3")
-  expect tab.value("Length") == "6" and visitor.serval(tab).starts_with("translate(90.0 440.0)")
+  expect tab.value("Length") == "6" and serval(tab).starts_with("translate(90.0 440.0)")
   tab.type("Frame", "6")
-  expect visitor.serval(tab).starts_with("translate(230.0 440.0)")
+  expect serval(tab).starts_with("translate(230.0 440.0)")
 
   choose_row(tab, 2)
   tab.type("Length", "60")
@@ -213,4 +214,55 @@ test "on a narrow screen, the press that leaves the box still lands, though the 
   wait(1s)
   (note, panel) = (tab.bounding_box(css(".lesson p")), tab.bounding_box(css(".close-up")))
   expect note.y + note.height <= panel.y + panel.height
+}
+
+// ## By keyboard
+
+test "both crouches can be timed with the keyboard alone, and the arrows move the box's cursor" {
+  tab = open_tab("/")
+  tab.resize(1400, 900)
+  tab.press("space")
+  for _ in 1..56 { tab.press("right") }
+  tab_to(tab, "Length", "tab")
+  for key in ["8", "left", "1", "right", "0", "backspace"] { tab.press(key) }
+  expect tab.value("Length") == "18" and counter(tab) == "56 / 167"
+  tab.press("enter")
+  expect counter(tab) == "65 / 176"
+
+  tab_to(tab, "Crouch, frames 110 to 118", "shift+tab")
+  tab.press("enter")
+  tab_to(tab, "Length", "tab")
+  for key in ["2", "tab", "tab"] { tab.press(key) }
+  tab_to(tab, "Longer", "shift+tab")
+  for key in ["space", "enter"] { tab.press(key) }
+  expect tab.is_focused("Longer") and tab.is_visible("Play")
+  tab.press_in("Shorter", "space")
+  expect rows(tab) == rows_with_both_crouches
+}
+
+test "a button that disables itself leaves the keyboard in the box, so Space doesn't then play" {
+  tab = open_tab("/")
+  tab.resize(1400, 900)
+  set_length(tab, 3, 47)
+  tab.focus(each("Longer", "Automatic"))
+  for _ in 0..2 {
+    tab.press("space")
+    wait(100ms)
+  }
+
+  expect tab.is_visible("Play") and tab.is_focused("Length")
+}
+
+test "once a number has counted, Undo and Redo work from the box" {
+  tab = open_tab("/")
+  set_length(tab, 3, 18)
+  tab.press("ctrl+z")
+  expect counter(tab) == "48 / 167" and tab.value("Length") == "9"
+  tab.press("ctrl+shift+z")
+  expect counter(tab) == "48 / 176" and tab.value("Length") == "18"
+
+  // While a number is being typed, the keys are the box's own.
+  tab.type("Length", "30")
+  tab.press("ctrl+z")
+  expect counter(tab) == "48 / 176"
 }
