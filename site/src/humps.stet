@@ -33,7 +33,7 @@ pub fn takeoff(line: Line, start: Size, clearing: Size) -> Size {
   proved require every i in start..clearing { not line[i].clears_grass() }
   claim result == start or start < result < clearing
   claim every i in result + 1..clearing { not line[i].is_rest() }
-  claim rules.skips_no_walk(line, result, clearing)
+  claim rules.skips_no_wide_flat(line, result, clearing)
   claim if result == start {
     rules.takes_off_at_foot(line, start)
   } else {
@@ -50,12 +50,12 @@ pub fn takeoff(line: Line, start: Size, clearing: Size) -> Size {
 
   prove rules.is_side(line, clearing - 1, found)
 
-  // So no level stretch can lead from a run-up onto the side.
+  // So no wide flat can lead from a run-up onto the side.
   prove found == clearing - 1 or rules.falls_steeply(line[found + 1], line[found])
   prove every from in found..clearing {
-    every to in from..clearing { not rules.is_level_stretch(line, from, to) }
+    every to in from..clearing { not rules.is_wide_flat(line, from, to) }
   } by {
-    is_level_backward(line, start, clearing, from, to)
+    is_flat_backward(line, start, clearing, from, to)
   }
 
   is_same_spot = line[start + 1..found + 1].all(
@@ -71,7 +71,7 @@ pub fn landing(line: Line, clearing: Size) -> Size {
   require clearing < line.size and line[clearing].clears_grass()
   claim clearing < result < line.size or result == line.size - 1
   claim every i in clearing..result { not line[i].is_rest() }
-  claim every i in clearing..result { not rules.starts_level_stretch(line, i) }
+  claim every i in clearing..result { not rules.starts_wide_flat(line, i) }
   claim every i in clearing..=result {
     if rules.starts_wide_dip(line, i) { rules.is_side(line, i, result) }
   }
@@ -87,9 +87,9 @@ pub fn landing(line: Line, clearing: Size) -> Size {
 
   var top = clearing, bottom = clearing
   for i in clearing + 1..line.size {
-    // Each dip that the line has gone into so far is narrow, and so holds no level stretch.
+    // Each dip that the line has gone into so far is narrow, and so holds no wide flat.
     invariant every passed in clearing..(next_clearing(line, i - 1) else line.size) {
-      not rules.starts_wide_dip(line, passed) and not rules.starts_level_stretch(line, passed)
+      not rules.starts_wide_dip(line, passed) and not rules.starts_wide_flat(line, passed)
     }
 
     // None of them is deep, either, unless it's a shake.
@@ -207,10 +207,10 @@ fn foot(side: [Point], wobbles_until: Size = 0) -> Size {
   proved require every point in side { not point.clears_grass() }
   claim result < side.size
   claim every i in 0..result {
-    not side[i].is_rest() and not rules.starts_level_stretch(side, i)
+    not side[i].is_rest() and not rules.starts_wide_flat(side, i)
   }
 
-  claim rules.skips_no_ledge(side, 0, result)
+  claim rules.skips_no_long_ledge(side, 0, result)
   claim rules.falls_to(side, 0, result)
   claim wobbles_until > 0 or rules.is_side(side, 0, result)
   claim side[result].is_rest() or levels_out(side, result)
@@ -232,7 +232,7 @@ fn foot(side: [Point], wobbles_until: Size = 0) -> Size {
       levels_out(side, best)
     }
 
-    invariant rules.skips_no_ledge(side, 0, best)
+    invariant rules.skips_no_long_ledge(side, 0, best)
     invariant every passed in 0..best {
       every to in passed..side.size { not rules.is_long_ledge(side, passed, to) }
     }
@@ -259,7 +259,7 @@ fn foot(side: [Point], wobbles_until: Size = 0) -> Size {
 // count as a drop.
 fn runs_level(side: [Point], start: Size) -> Bool {
   require start < side.size
-  claim if result { levels_out(side, start) } else { not rules.starts_level_stretch(side, start) }
+  claim if result { levels_out(side, start) } else { not rules.starts_wide_flat(side, start) }
   claim result or every to in start..side.size { not rules.is_long_ledge(side, start, to) }
 
   var covered = 0
@@ -286,11 +286,11 @@ spec fn levels_out(side: [Point], at: Size) -> Bool {
   at >= side.size - 1 or not rules.falls_steeply(side[at], side[at + 1])
 }
 
-// A level stretch is still one when the line from `start` to `end` is reversed.
-proof fn is_level_backward(line: Line, start: Size, end: Size, from: Int, to: Int) {
+// A wide flat is still one when the line from `start` to `end` is reversed.
+proof fn is_flat_backward(line: Line, start: Size, end: Size, from: Int, to: Int) {
   require start <= from <= to < end <= line.size
-  claim if rules.is_level_stretch(line, from, to) {
-    rules.is_level_stretch(line[start..end].reversed(), end - 1 - to, end - 1 - from)
+  claim if rules.is_wide_flat(line, from, to) {
+    rules.is_wide_flat(line[start..end].reversed(), end - 1 - to, end - 1 - from)
   }
 }
 

@@ -203,7 +203,7 @@ pub fn Scene.position(self, frame: Int) -> Position {
 // Leaving out a slip loses nothing that was meant. The first and last frames are within 20 cm of
 // the line's ends, and right under them if it has no pause. Every point above the grass is jumped.
 pub proof fn only_slips_are_lost(scene: Scene) {
-  spec leeway = if scene.line.any(point => rules.is_held(point)) { 200 } else { 0 }
+  spec leeway = if scene.line.any(point => rules.is_held_in_grass(point)) { 200 } else { 0 }
   spec end = scene.line[scene.line.size - 1]
   claim every frame in 0..scene.length() {
     shown = scene.position(frame)

@@ -115,7 +115,7 @@ pub proof fn a_removal_loses_no_other_pause(work: Work, point: Size, index: Size
       and work.scene() returns _
       and pause.move.first != point {
     spec was = original.actions[index]
-    prove rules.is_held(corrected.line[was.move.first])
+    prove rules.is_held_in_grass(corrected.line[was.move.first])
     prove rules.keeps_hold(corrected.line, was.move.first, automatic.actions)
     prove any kept in automatic.actions {
       rules.is_read_alike(was, kept) and kept.length == was.length and kept.from == was.from

@@ -18,6 +18,7 @@ spec fn crouches_and_squashes(actions: [Action]) -> Bool {
   }
 }
 
+// The actions that a move becomes.
 pub spec fn kinds_of(move: Move) -> [Kind] {
   match move.kind {
     :walk => [:walk]

@@ -56,7 +56,7 @@ pub spec fn is_side(line: [Point], edge: Int, foot: Int) -> Bool {
 
 // The line falls to `foot`, and no ledge on the way has over 1 m of line, however it turns.
 pub spec fn is_way_down(line: [Point], edge: Int, foot: Int) -> Bool {
-  falls_to(line, edge, foot) and skips_no_ledge(line, min(edge, foot), max(edge, foot))
+  falls_to(line, edge, foot) and skips_no_long_ledge(line, min(edge, foot), max(edge, foot))
 }
 
 // From every point on the way there, `foot` is down a slope of over one in six, to the left or to

@@ -7,7 +7,7 @@ pub spec fn has_fair_ends(line: Line, jump: Move) -> Bool {
     and takes_off_at_foot(line, jump.first)
     and lands_in_wide_dips(line, jump.first, jump.last)
     and lands_in_deep_dips(line, jump.first, jump.last)
-    and skips_no_walk(line, jump.first, jump.last)
+    and skips_no_wide_flat(line, jump.first, jump.last)
     and skips_no_bounce(line, jump.first, jump.last)
     and (is_stop(line, jump.last) or has_come_down(line, jump.first, jump.last))
     and leaves_no_run_out(line, jump.last)
@@ -70,7 +70,9 @@ pub spec fn starts_shake(line: [Point], edge: Int) -> Bool {
   0 <= edge and any low in edge + 1..line.size {
     not is_in_grass(line, edge, low)
       and ground_covered(line, edge, low - 1) <= 1000
-      and every i in edge..low { not is_held(line[i]) and falls_steeply(line[i], line[low]) }
+      and every i in edge..low {
+        not is_held_in_grass(line[i]) and falls_steeply(line[i], line[low])
+      }
   }
 }
 
@@ -106,7 +108,7 @@ spec fn rises_again(line: Line, dip: Size) -> Bool {
 // next pauses or ends.
 pub spec fn leaves_no_run_out(line: Line, landing: Size) -> Bool {
   landing < line.size
-    and (is_held(line[landing]) or every stop in landing + 1..line.size {
+    and (is_held_in_grass(line[landing]) or every stop in landing + 1..line.size {
       if line[stop].hold > 0 or stop == line.size - 1 {
         any i in landing..=stop {
           line[i].height > grass_height or (line[i].x - line[landing].x).abs() > 200
@@ -116,21 +118,26 @@ pub spec fn leaves_no_run_out(line: Line, landing: Size) -> Bool {
 }
 
 // ## Level line
+//
+// Level line is measured in two ways, and neither takes in the other.
+// - A wide flat goes by how far apart its ends are. It may be shaky, so it needn't be a ledge. No
+//   part of a jump has one.
+// - A long ledge goes by all the line in it. It may go to and fro, so it needn't be wide. It's only
+//   ruled out on a hump's side, since a wobble, a run-up or a run-out can hold any amount of line.
 
-// No level stretch lies between the points at `first` and `last`.
-pub spec fn skips_no_walk(line: Line, first: Size, last: Size) -> Bool {
+pub spec fn skips_no_wide_flat(line: Line, first: Size, last: Size) -> Bool {
   every from in first..=last {
-    every to in from..=last { not is_level_stretch(line, from, to) }
+    every to in from..=last { not is_wide_flat(line, from, to) }
   }
 }
 
-pub spec fn starts_level_stretch(line: [Point], from: Int) -> Bool {
-  any to in from..line.size { is_level_stretch(line, from, to) }
+pub spec fn starts_wide_flat(line: [Point], from: Int) -> Bool {
+  any to in from..line.size { is_wide_flat(line, from, to) }
 }
 
 // It crosses more than 1 m in the grass, and slopes by at most one in six, either from each point
 // to the next or as seen from both of its ends.
-pub spec fn is_level_stretch(line: [Point], from: Int, to: Int) -> Bool {
+pub spec fn is_wide_flat(line: [Point], from: Int, to: Int) -> Bool {
   is_in_grass(line, from, to)
     and (line[to].x - line[from].x).abs() > 1000
     and (stays_level(line, from, to) or every i in from..=to {
@@ -138,12 +145,13 @@ pub spec fn is_level_stretch(line: [Point], from: Int, to: Int) -> Bool {
     })
 }
 
-pub spec fn skips_no_ledge(line: [Point], first: Int, last: Int) -> Bool {
+pub spec fn skips_no_long_ledge(line: [Point], first: Int, last: Int) -> Bool {
   every from in first..last {
     every to in from..=last { not is_long_ledge(line, from, to) }
   }
 }
 
+// It has more than 1 m of line, and every step of that is level.
 pub spec fn is_long_ledge(line: [Point], from: Int, to: Int) -> Bool {
   stays_level(line, from, to) and ground_covered(line, from, to) > 1000
 }

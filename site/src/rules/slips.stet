@@ -41,18 +41,18 @@ pub spec fn ends_fairly(line: Line, last: Int) -> Bool {
 // This is the first pause, and all the line before it is a slip.
 pub spec fn slips_into(line: Line, pause: Int) -> Bool {
   0 <= pause < line.size
-    and is_held(line[pause])
+    and is_held_in_grass(line[pause])
     and every i in 0..pause { is_beside(line[i], line[pause]) }
 }
 
 // This is the last pause, and all the line after it is a slip.
 pub spec fn slips_out_of(line: Line, pause: Int) -> Bool {
   0 <= pause < line.size
-    and is_held(line[pause])
+    and is_held_in_grass(line[pause])
     and every i in pause + 1..line.size { is_beside(line[i], line[pause]) }
 }
 
 // It's in the grass, within 20 cm across of the pause, and no pause itself.
 spec fn is_beside(point: Point, pause: Point) -> Bool {
-  point.height <= grass_height and (point.x - pause.x).abs() <= 200 and not is_held(point)
+  point.height <= grass_height and (point.x - pause.x).abs() <= 200 and not is_held_in_grass(point)
 }

@@ -31,16 +31,19 @@ pub spec fn turns_back(line: Line, first: Size, turn: Size) -> Bool {
 
 // ## Pauses
 
-pub spec fn is_held(point: Point) -> Bool { point.hold > 0 and point.height <= grass_height }
+// A hold in the air makes no pause.
+pub spec fn is_held_in_grass(point: Point) -> Bool {
+  point.hold > 0 and point.height <= grass_height
+}
 
 // The line pauses here, or ends.
 pub spec fn is_stop(line: Line, at: Size) -> Bool {
-  at < line.size and (at == line.size - 1 or is_held(line[at]))
+  at < line.size and (at == line.size - 1 or is_held_in_grass(line[at]))
 }
 
 // If the pen was held in the grass at this point, there's a pause for it.
 pub spec fn keeps_hold(line: Line, point: Int, actions: [Action]) -> Bool {
-  if 0 <= point < line.size and is_held(line[point]) {
+  if 0 <= point < line.size and is_held_in_grass(line[point]) {
     any action in actions { action.kind == :pause and action.move.first == point }
   } else {
     true
@@ -51,7 +54,7 @@ pub spec fn keeps_hold(line: Line, point: Int, actions: [Action]) -> Bool {
 // shorter than two frames.
 spec fn is_as_long_as_held(line: Line, pause: Action) -> Bool {
   held = line.get(pause.move.first) else return false
-  is_held(held)
+  is_held_in_grass(held)
     and pause.move == Move { kind: :pause, first: pause.move.first, last: pause.move.first }
     and pause.from == held.x
     and (pause.automatic else pause.length) == max(2, held.hold)
