@@ -2,10 +2,13 @@
 // numbers of their own, so that a slip in the code can't change them too.
 //
 // The type Scene claims `is_well_formed`, `leaves_out_just_slips`, `shares_no_line` and
-// `keeps_hold`. Each part has the rules on one topic, and README.md names them beside its own.
+// `keeps_hold`. Each part has the rules on one topic, and then any proofs of what follows from
+// them. README.md names them beside its own rules.
 import ./actions { Action, Kind }
-import ./line { Line, Point, grass_height }
+import ./humps
+import ./line { Height, Line, Point, grass_height }
 import ./moves { Move }
+import ./scene { Scene }
 
 part rules/walks, rules/slips, rules/humps, rules/frames, rules/arcs, rules/lengths, rules/removals
 part rules/geometry

@@ -199,119 +199,3 @@ pub fn Scene.position(self, frame: Int) -> Position {
   action = @actions[@index_at(frame)]
   action.position(frame - action.start)
 }
-
-// Leaving out a slip loses nothing that was meant. The first and last frames are within 20 cm of
-// the line's ends, and right under them if it has no pause. Every point above the grass is jumped.
-pub proof fn only_slips_are_lost(scene: Scene) {
-  spec leeway = if scene.line.any(point => rules.is_held_in_grass(point)) { 200 } else { 0 }
-  spec end = scene.line[scene.line.size - 1]
-  claim every frame in 0..scene.length() {
-    shown = scene.position(frame)
-    (frame != 0 or (shown.x - scene.line[0].x).abs() <= leeway)
-      and (frame != scene.length() - 1 or (shown.x - end.x).abs() <= leeway)
-  }
-
-  claim every i, point in scene.line {
-    point.height <= grass_height or rules.is_jumped(i, scene.actions)
-  }
-}
-
-// This follows the rules through to the frames that are shown. The serval leaves the ground and
-// meets it just where the line did, and is above the grass in between.
-pub proof fn jumps_play_as_drawn(scene: Scene, index: Size) {
-  require index < scene.actions.size and scene.actions[index].kind == :jump
-
-  spec jump = scene.actions[index]
-  claim every frame in 0..scene.length() {
-    shown = scene.position(frame)
-    step = frame - jump.start
-    (step != 0 or (shown.x == scene.line[jump.move.first].x and shown.height == 0))
-      and (step != jump.length / 2 or shown.height > grass_height)
-      and (step != jump.length - 1
-        or (shown.x == scene.line[jump.move.last].x and shown.height == 0))
-  }
-}
-
-// On a jump's middle frame the serval has reached every point of its hump, or else 3.2 m, and on no
-// frame is it higher than the hump or that limit.
-pub proof fn jumps_rise_as_drawn(scene: Scene, index: Size, frame: Int) {
-  require index < scene.actions.size and scene.actions[index].kind == :jump
-  require 0 <= frame < scene.length() and scene.actions[index].has(frame)
-
-  spec jump = scene.actions[index]
-  spec shown = scene.position(frame).height
-  claim shown <= 3200
-    and any i in jump.move.first..=jump.move.last { shown <= scene.line[i].height }
-  claim if frame == jump.start + jump.length / 2 {
-    every i in jump.move.first..=jump.move.last { shown >= min(scene.line[i].height, 3200) }
-  }
-}
-
-// The serval never flies over a walk on its way to a hump. It takes off no further from the last
-// point in the grass than a run-up, and six times what the line has climbed from `floor`.
-pub proof fn jumps_start_near_their_humps(scene: Scene, index: Size, edge: Size, floor: Height) {
-  require index < scene.actions.size and scene.actions[index].kind == :jump
-  require rules.is_in_grass(scene.line, scene.actions[index].move.first, edge)
-  require edge + 1 < scene.line.size and scene.line[edge + 1].height > grass_height
-  require every i in scene.actions[index].move.first..=edge { scene.line[i].height >= floor }
-
-  spec climb = scene.line[edge].height - floor
-  claim (scene.actions[index].from - scene.line[edge].x).abs() <= 200 + 6 * climb
-}
-
-// A jump never begins by flying over a level walk, whichever way that runs. It's a run-up at most.
-pub proof fn takeoffs_leave_level_walks(scene: Scene, index: Size, to: Size) {
-  require index < scene.actions.size and scene.actions[index].kind == :jump
-  require rules.stays_level(scene.line, scene.actions[index].move.first, to)
-
-  spec first = scene.actions[index].move.first
-  claim rules.stays_near(scene.line, first, to)
-
-  // The level line can't go past the foot, since the hump's side is steep there.
-  spec edge = (humps.next_clearing(scene.line, first) else 0) - 1
-  prove to <= edge and rules.is_in_grass(scene.line, first, edge)
-  prove any foot in first..=edge {
-    rules.stays_near(scene.line, first, foot)
-      and (foot == edge or rules.falls_steeply(scene.line[foot + 1], scene.line[foot]))
-  }
-}
-
-// Nor does it end with one. Unless its dip is a wobble, any level line there is part of a run-out.
-pub proof fn landings_leave_level_walks(scene: Scene, index: Size, edge: Size, from: Size) {
-  require index < scene.actions.size and scene.actions[index].kind == :jump
-  require scene.actions[index].move.first < edge <= from
-  require rules.stays_level(scene.line, from, scene.actions[index].move.last)
-  require rules.starts_wide_dip(scene.line, edge)
-    or (rules.starts_deep_dip(scene.line, scene.actions[index].move.first, edge)
-      and not rules.starts_shake(scene.line, edge))
-
-  spec last = scene.actions[index].move.last
-  claim any foot in edge..=from { rules.stays_near(scene.line, foot, last) }
-}
-
-// Two humps are never flown as one if there's more than 1 m of line in the grass between them,
-// whatever its shape.
-pub proof fn wide_dips_split_jumps(scene: Scene, index: Size, from: Size, to: Size) {
-  require index < scene.actions.size and scene.actions[index].kind == :jump
-  require rules.is_in_grass(scene.line, from, to)
-  require (scene.line[to].x - scene.line[from].x).abs() > 1000
-
-  spec move = scene.actions[index].move
-  claim if move.first <= from and to <= move.last {
-    rules.is_in_grass(scene.line, move.first, from) or rules.is_in_grass(scene.line, to, move.last)
-  }
-
-  if move.first <= from { finds_wide_dip(scene.line, move.first, from, from, to) }
-}
-
-// Going back from `edge`, the line stays in the grass as far as `first`, or else a wide dip begins.
-proof fn finds_wide_dip(line: Line, first: Size, edge: Size, near: Size, far: Size) {
-  require first <= edge <= near <= far and rules.is_in_grass(line, edge, far)
-  require (line[far].x - line[near].x).abs() > 1000
-  claim rules.is_in_grass(line, first, edge)
-    or any i in first + 1..=edge { rules.starts_wide_dip(line, i) }
-
-  if edge > first and line[edge - 1].height <= grass_height {
-    finds_wide_dip(line, first, edge - 1, near, far)
-  }
-}

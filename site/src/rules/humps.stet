@@ -155,3 +155,73 @@ pub spec fn skips_no_long_ledge(line: [Point], first: Int, last: Int) -> Bool {
 pub spec fn is_long_ledge(line: [Point], from: Int, to: Int) -> Bool {
   stays_level(line, from, to) and ground_covered(line, from, to) > 1000
 }
+
+// ## What follows for every scene
+
+// The serval never flies over a walk on its way to a hump. It takes off no further from the last
+// point in the grass than a run-up, and six times what the line has climbed from `floor`.
+pub proof fn jumps_start_near_their_humps(scene: Scene, index: Size, edge: Size, floor: Height) {
+  require index < scene.actions.size and scene.actions[index].kind == :jump
+  require is_in_grass(scene.line, scene.actions[index].move.first, edge)
+  require edge + 1 < scene.line.size and scene.line[edge + 1].height > grass_height
+  require every i in scene.actions[index].move.first..=edge { scene.line[i].height >= floor }
+
+  spec climb = scene.line[edge].height - floor
+  claim (scene.actions[index].from - scene.line[edge].x).abs() <= 200 + 6 * climb
+}
+
+// A jump never begins by flying over a level walk, whichever way that runs. It's a run-up at most.
+pub proof fn takeoffs_leave_level_walks(scene: Scene, index: Size, to: Size) {
+  require index < scene.actions.size and scene.actions[index].kind == :jump
+  require stays_level(scene.line, scene.actions[index].move.first, to)
+
+  spec first = scene.actions[index].move.first
+  claim stays_near(scene.line, first, to)
+
+  // The level line can't go past the foot, since the hump's side is steep there.
+  spec edge = (humps.next_clearing(scene.line, first) else 0) - 1
+  prove to <= edge and is_in_grass(scene.line, first, edge)
+  prove any foot in first..=edge {
+    stays_near(scene.line, first, foot)
+      and (foot == edge or falls_steeply(scene.line[foot + 1], scene.line[foot]))
+  }
+}
+
+// Nor does it end with one. Unless its dip is a wobble, any level line there is part of a run-out.
+pub proof fn landings_leave_level_walks(scene: Scene, index: Size, edge: Size, from: Size) {
+  require index < scene.actions.size and scene.actions[index].kind == :jump
+  require scene.actions[index].move.first < edge <= from
+  require stays_level(scene.line, from, scene.actions[index].move.last)
+  require starts_wide_dip(scene.line, edge)
+    or (starts_deep_dip(scene.line, scene.actions[index].move.first, edge)
+      and not starts_shake(scene.line, edge))
+
+  spec last = scene.actions[index].move.last
+  claim any foot in edge..=from { stays_near(scene.line, foot, last) }
+}
+
+// Two humps are never flown as one if there's more than 1 m of line in the grass between them,
+// whatever its shape.
+pub proof fn wide_dips_split_jumps(scene: Scene, index: Size, from: Size, to: Size) {
+  require index < scene.actions.size and scene.actions[index].kind == :jump
+  require is_in_grass(scene.line, from, to)
+  require (scene.line[to].x - scene.line[from].x).abs() > 1000
+
+  spec move = scene.actions[index].move
+  claim if move.first <= from and to <= move.last {
+    is_in_grass(scene.line, move.first, from) or is_in_grass(scene.line, to, move.last)
+  }
+
+  if move.first <= from { finds_wide_dip(scene.line, move.first, from, from, to) }
+}
+
+// Going back from `edge`, the line stays in the grass as far as `first`, or else a wide dip begins.
+proof fn finds_wide_dip(line: Line, first: Size, edge: Size, near: Size, far: Size) {
+  require first <= edge <= near <= far and is_in_grass(line, edge, far)
+  require (line[far].x - line[near].x).abs() > 1000
+  claim is_in_grass(line, first, edge) or any i in first + 1..=edge { starts_wide_dip(line, i) }
+
+  if edge > first and line[edge - 1].height <= grass_height {
+    finds_wide_dip(line, first, edge - 1, near, far)
+  }
+}

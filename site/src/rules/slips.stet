@@ -56,3 +56,19 @@ pub spec fn slips_out_of(line: Line, pause: Int) -> Bool {
 spec fn is_beside(point: Point, pause: Point) -> Bool {
   point.height <= grass_height and (point.x - pause.x).abs() <= 200 and not is_held_in_grass(point)
 }
+
+// ## What follows for every scene
+
+// Leaving out a slip loses nothing that was meant. The first and last frames are within 20 cm of
+// the line's ends, and right under them if it has no pause. Every point above the grass is jumped.
+pub proof fn only_slips_are_lost(scene: Scene) {
+  spec leeway = if scene.line.any(point => is_held_in_grass(point)) { 200 } else { 0 }
+  spec end = scene.line[scene.line.size - 1]
+  claim every frame in 0..scene.length() {
+    shown = scene.position(frame)
+    (frame != 0 or (shown.x - scene.line[0].x).abs() <= leeway)
+      and (frame != scene.length() - 1 or (shown.x - end.x).abs() <= leeway)
+  }
+
+  claim every i, point in scene.line { point.height <= grass_height or is_jumped(i, scene.actions) }
+}
