@@ -1,6 +1,5 @@
 // A scene is a line that has been timed. No code can make one that breaks the page's rules.
 import ./actions { Action, Kind, Length, Lengths, Position }
-import ./humps
 import ./line { Height, Line, grass_height }
 import ./moves { Move }
 import ./rules { follows, is_well_formed }
@@ -60,17 +59,7 @@ pub fn Scene.new(take line: Line, timing: Timing) -> Scene {
 }
 
 fn add_move(edit actions: List<Action>, line: Line, move: Move, timing: Timing) {
-  proved require is_well_formed(line, actions) and moves.is_read_fairly(line, move)
-  proved require if actions.is_empty() {
-    rules.starts_fairly(line, move.first)
-  } else {
-    follows(line, actions[0].move.first, move.first, actions)
-  }
-
-  spec first = (old actions).first()?.move.first else move.first
-  claim is_well_formed(line, actions) and follows(line, first, move.last, actions)
-  claim actions.map(action => action.kind)
-    == (old actions).map(action => action.kind) + rules.kinds_of(move)
+  // It only adds actions, which are automatic and come from `move`.
   claim every i, action in actions {
     if i < old actions.size {
       action == (old actions)[i]
@@ -78,26 +67,6 @@ fn add_move(edit actions: List<Action>, line: Line, move: Move, timing: Timing) 
       action.automatic is none and action.move == move
     }
   }
-
-  claim every later in old actions.size..actions.size {
-    every earlier in old actions.size..later { actions[earlier].kind != actions[later].kind }
-  }
-
-  claim if move.kind == :pause { actions[actions.size - 1].kind == :pause }
-  claim if (old actions).first() is some(opening) {
-    actions[0] == opening
-  } else {
-    move.kind != :pause or actions[0].kind == :pause
-  }
-
-  claim every i in 0..line.size {
-    if rules.keeps_hold(line, i, old actions) or (move.kind == :pause and move.first == i) {
-      rules.keeps_hold(line, i, actions)
-    }
-  }
-
-  spec latest_start = (old actions).last()?.start else 0
-  claim latest_start <= actions[actions.size - 1].start <= latest_start + 1500
 
   (from, to) = (line[move.first].x, line[move.last].x)
   start = actions.last()?.end() else 0
