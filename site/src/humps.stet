@@ -2,18 +2,27 @@
 import ./line { Line, Point }
 import ./rules
 
+part humps_lemmas
+
 // A smaller rise or fall than this is a wobble of the hand, and not a bounce.
 const least_bounce = 250
 
 // A dip into the grass that spreads over more ground than this is a landing, however shallow it is.
 const widest_wobble = 1000
 
-// A slope of less than one in this many is level ground, and not the side of a hump.
-const level_run = 6
+// Level line that's longer than this is walked, and isn't a ledge on a hump's side.
+const longest_ledge = 1000
 
-// A rounded bounce is one spot, and not a landing, a tiny walk and a takeoff. A run-up or a run-out
-// that's no wider than this is part of its jump too.
-const bounce_width = 200
+// Line that covers more ground than this before it goes on down is a hop, and not a shake.
+const longest_shake = 1000
+
+// Line that stays this close before a hump's foot, or after it, is part of the jump. So a rounded
+// bounce is one spot, and not a landing, a tiny walk and a takeoff.
+const widest_run_up = 200
+const widest_run_out = 200
+
+// A slope of one in this many, or less, is level ground, and not the side of a hump.
+const level_run = 6
 
 // Returns the first point from `start` on that clears the grass.
 pub fn next_clearing(line: Line, start: Size) -> Size? {
@@ -59,7 +68,7 @@ pub fn takeoff(line: Line, start: Size, clearing: Size) -> Size {
   }
 
   is_same_spot = line[start + 1..found + 1].all(
-    point => across(line[start], point) <= bounce_width and not point.is_rest()
+    point => across(line[start], point) <= widest_run_up and not point.is_rest()
   )
 
   if is_same_spot { start } else { found }
@@ -136,7 +145,7 @@ fn is_shake(line: Line, edge: Size, end: Size) -> Bool {
     invariant covered == rules.ground_covered(line, edge, i - 1)
 
     point = line[i]
-    if line[i - 1].is_rest() or is_well_above(point, line[bottom]) or covered > widest_wobble {
+    if line[i - 1].is_rest() or is_well_above(point, line[bottom]) or covered > longest_shake {
       return false
     }
 
@@ -175,12 +184,12 @@ pub fn run_out(line: Line, landed: Size) -> Size {
   require landed < line.size
   claim landed <= result < line.size and rules.leaves_no_run_out(line, result)
   claim every i in landed..result { not line[i].is_rest() }
-  claim every i in landed..=result { (line[i].x - line[landed].x).abs() <= bounce_width }
+  claim every i in landed..=result { (line[i].x - line[landed].x).abs() <= widest_run_out }
   claim result == landed
     or (rules.is_in_grass(line, landed, result) and rules.is_stop(line, result))
 
   for i in landed..line.size {
-    if line[i].clears_grass() or across(line[landed], line[i]) > bounce_width { return landed }
+    if line[i].clears_grass() or across(line[landed], line[i]) > widest_run_out { return landed }
     if line[i].is_rest() { return i }
   }
 
@@ -276,7 +285,7 @@ fn runs_level(side: [Point], start: Size) -> Bool {
 
     // The top of a drop doesn't make the ledge before it any wider.
     is_dropping = is_steep(side[i - 1].height - side[i].height, stride)
-    if covered > widest_wobble and not is_dropping { return true }
+    if covered > longest_ledge and not is_dropping { return true }
   }
 
   false
@@ -284,43 +293,4 @@ fn runs_level(side: [Point], start: Size) -> Bool {
 
 spec fn levels_out(side: [Point], at: Size) -> Bool {
   at >= side.size - 1 or not rules.falls_steeply(side[at], side[at + 1])
-}
-
-// A wide flat is still one when the line from `start` to `end` is reversed.
-proof fn is_flat_backward(line: Line, start: Size, end: Size, from: Int, to: Int) {
-  require start <= from <= to < end <= line.size
-  claim if rules.is_wide_flat(line, from, to) {
-    rules.is_wide_flat(line[start..end].reversed(), end - 1 - to, end - 1 - from)
-  }
-}
-
-// So is a ledge, and it covers as much ground.
-proof fn is_ledge_backward(line: Line, start: Size, end: Size, from: Int, to: Int) {
-  require start <= from <= to < end <= line.size
-  claim if rules.is_long_ledge(line, from, to) {
-    rules.is_long_ledge(line[start..end].reversed(), end - 1 - to, end - 1 - from)
-  }
-
-  covers_as_much_backward(line, line[start..end].reversed(), end - 1, from, to)
-}
-
-proof fn covers_as_much_backward(line: [Point], backward: [Point], last: Int, from: Int, to: Int) {
-  require 0 <= from <= to <= last < line.size and last - from < backward.size
-  require every i in from..=to { backward[last - i] == line[i] }
-  claim rules.ground_covered(line, from, to)
-    == rules.ground_covered(backward, last - to, last - from)
-
-  if from < to { covers_as_much_backward(line, backward, last, from, to - 1) }
-}
-
-// A ledge is still one when the line is cut down to the part from `start` to `end`.
-proof fn is_ledge_in_part(line: Line, start: Size, end: Size, from: Int, to: Int) {
-  require start <= from <= to < end <= line.size
-  claim rules.ground_covered(line, from, to)
-    == rules.ground_covered(line[start..end], from - start, to - start)
-  claim if rules.is_long_ledge(line, from, to) {
-    rules.is_long_ledge(line[start..end], from - start, to - start)
-  }
-
-  if from < to { is_ledge_in_part(line, start, end, from, to - 1) }
 }
