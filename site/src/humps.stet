@@ -111,26 +111,63 @@ pub fn landing(line: Line, clearing: Size) -> Size {
     invariant every passed in clearing..i { line[passed].height <= line[top].height }
     invariant every passed in top..i { line[passed].height >= line[bottom].height }
 
-    height = line[i].height
-    if is_well_above(line[top], line[bottom]) and is_well_above(line[i], line[bottom]) {
-      return bottom
-    }
+    point = line[i]
+    if is_bounce(line[top], line[bottom], point) { return bottom }
+    if point.is_rest() { return i }
+    enters_grass = line[i - 1].clears_grass() and not point.clears_grass()
+    if enters_grass and landing_in_dip(line, i, line[top]) is some(found) { return found }
 
-    if line[i].is_rest() { return i }
-    if line[i - 1].clears_grass() and not line[i].clears_grass() {
-      end = next_clearing(line, i) else line.size
-      dip = line[i..end]
-      if spread(dip) > widest_wobble { return landing_foot(line, i, end) }
-      if dip.find_where(point => is_well_above(line[top], point)) is some(fallen) {
-        if not is_shake(line, i, end) { return landing_foot(line, i, end, wobbles_until: fallen) }
-      }
-    }
-
-    if height > line[top].height { (top, bottom) = (i, i) }
-    if height < line[bottom].height { bottom = i }
+    if point.height > line[top].height { (top, bottom) = (i, i) }
+    if point.height < line[bottom].height { bottom = i }
   }
 
   line.size - 1
+}
+
+fn is_bounce(before: Point, bottom: Point, after: Point) -> Bool {
+  is_well_above(before, bottom) and is_well_above(after, bottom)
+}
+
+// The line comes back into the grass at `edge`, after a hump whose highest point is `top`. Returns
+// the hump's foot, or none if the jump flies on over this dip.
+fn landing_in_dip(line: Line, edge: Size, top: Point) -> Size? {
+  require edge < line.size and not line[edge].clears_grass()
+  claim if result is some(found) { edge <= found and rules.is_way_down(line, edge, found) }
+  claim if rules.starts_wide_dip(line, edge) {
+    result is some(found) and rules.is_side(line, edge, found)
+  }
+
+  end = next_clearing(line, edge) else line.size
+  least_reach = match read_dip(line, edge, end, top) {
+    :wobble | :shake => return none
+    :wide => 0
+
+    // The line only wobbles until it gets deep, so the search mustn't give up before there.
+    :deep(low) => low
+  }
+
+  found = edge + foot(line[edge..end], least_reach: least_reach)
+  prove every from in edge..=found {
+    every to in from..=found { not rules.is_long_ledge(line, from, to) }
+  } by {
+    is_ledge_in_part(line, edge, end, from, to)
+  }
+
+  found
+}
+
+// `low` counts from the dip's first point to the first that's well below the hump's top.
+type Dip = wide | deep(low: Size) | shake | wobble
+
+// The line is in the grass from `edge` until `end`.
+fn read_dip(line: Line, edge: Size, end: Size, top: Point) -> Dip {
+  require edge < end <= line.size
+  proved require end == line.size or line[end].clears_grass()
+
+  dip = line[edge..end]
+  if spread(dip) > widest_wobble { return :wide }
+  low = dip.find_where(point => is_well_above(top, point)) else return :wobble
+  if is_shake(line, edge, end) { :shake } else { :deep(low) }
 }
 
 // Whether the dip from `edge` to `end` is only a shake partway down a hump's side. It is if the
@@ -159,23 +196,6 @@ fn is_shake(line: Line, edge: Size, end: Size) -> Bool {
   }
 
   false
-}
-
-// Returns the foot of the side that comes down into the dip from `edge` to `end`.
-fn landing_foot(line: Line, edge: Size, end: Size, wobbles_until: Size = 0) -> Size {
-  require edge < end <= line.size
-  proved require every i in edge..end { not line[i].clears_grass() }
-  claim edge <= result < end and rules.is_way_down(line, edge, result)
-  claim wobbles_until > 0 or rules.is_side(line, edge, result)
-
-  found = edge + foot(line[edge..end], wobbles_until: wobbles_until)
-  prove every from in edge..=found {
-    every to in from..=found { not rules.is_long_ledge(line, from, to) }
-  } by {
-    is_ledge_in_part(line, edge, end, from, to)
-  }
-
-  found
 }
 
 // A hand runs on a little as it stops. Returns the next pause or the line's end, if the line stays
@@ -209,9 +229,9 @@ fn spread(points: [Point]) -> Int {
 
 // Follows one side of a hump down through the grass, and returns where it levels out. That's the
 // lowest point, once each has been marked up for all the ground that the line has covered to get
-// there. Going back counts as much as going out, so level line never scores lower. The search ends
-// where the score has risen by a bounce, but not before the point at `wobbles_until`.
-fn foot(side: [Point], wobbles_until: Size = 0) -> Size {
+// there. Going back counts as much as going out, so level line never scores lower. The search gives
+// up where the score has risen by a bounce, but not before the point at `least_reach`.
+fn foot(side: [Point], least_reach: Size = 0) -> Size {
   require side.size > 0
   proved require every point in side { not point.clears_grass() }
   claim result < side.size
@@ -221,8 +241,10 @@ fn foot(side: [Point], wobbles_until: Size = 0) -> Size {
 
   claim rules.skips_no_long_ledge(side, 0, result)
   claim rules.falls_to(side, 0, result)
-  claim wobbles_until > 0 or rules.is_side(side, 0, result)
   claim side[result].is_rest() or levels_out(side, result)
+
+  // Giving up is what keeps the side near a slope of one in six, so that holds wherever it may.
+  claim every i in least_reach..=result { rules.is_near_slope(side[0], side[i]) }
 
   var best: Size = 0, best_score = side[0].height * level_run, covered = 0
   for i, point in side {
@@ -248,7 +270,7 @@ fn foot(side: [Point], wobbles_until: Size = 0) -> Size {
 
     if i > 0 { covered += across(side[i - 1], point) }
     score = point.height * level_run + covered
-    if i >= wobbles_until and (score - best_score) / level_run > least_bounce { break }
+    if i >= least_reach and (score - best_score) / level_run > least_bounce { break }
     if score < best_score {
       for passed in best..i {
         if runs_level(side, passed) { return best }

@@ -407,9 +407,11 @@ test "a shallow dip is a wobble if it's 1 m wide, and a walk if it's wider" {
 
 type NearMiddle = Int where 4400 <= it <= 5600
 type NearTips = Int where 700 <= it <= 800
-type Dip = List<(NearMiddle, NearTips)> where it.size <= 20
+type ShallowDip = List<(NearMiddle, NearTips)> where it.size <= 20
 
-test "a shallow dip splits a jump just if two of its points are more than 1 m apart" (dip: Dip) {
+test "a shallow dip splits a jump just if two of its points are more than 1 m apart" (
+  dip: ShallowDip,
+) {
   points = dip.map(((x, height)) => at(x, height))
   is_wide = points.any(a => points.any(b => a.x - b.x > 1000))
   expect jumps([at(4000, 900)] + points + [at(6000, 900)]).size == if is_wide { 2 } else { 1 }

@@ -30,6 +30,11 @@ pub spec fn ground_covered(line: [Point], from: Int, to: Int) -> Int {
 // By more than one in six.
 pub spec fn falls_steeply(from: Point, to: Point) -> Bool { sixths_above_slope(from, to) < 0 }
 
+// It's no more than 25 cm above a slope of one in six down from `edge`.
+pub spec fn is_near_slope(edge: Point, point: Point) -> Bool {
+  sixths_above_slope(edge, point) < 6 * 251
+}
+
 // In sixths of a millimeter, so that nothing is rounded.
 pub spec fn sixths_above_slope(edge: Point, point: Point) -> Int {
   6 * (point.height - edge.height) + (point.x - edge.x).abs()
@@ -49,9 +54,8 @@ pub spec fn stays_level(line: [Point], from: Int, to: Int) -> Bool {
 // A hump's side goes down through the grass from `edge` to `foot`, in either direction. None of it
 // is over 25 cm above a slope of one in six from the edge.
 pub spec fn is_side(line: [Point], edge: Int, foot: Int) -> Bool {
-  is_way_down(line, edge, foot) and every i in min(edge, foot)..=max(edge, foot) {
-    sixths_above_slope(line[edge], line[i]) < 6 * 251
-  }
+  is_way_down(line, edge, foot)
+    and every i in min(edge, foot)..=max(edge, foot) { is_near_slope(line[edge], line[i]) }
 }
 
 // The line falls to `foot`, and no ledge on the way has over 1 m of line, however it turns.
