@@ -42,7 +42,7 @@ test "earlier work from before there were lengths opens all automatic" {
   expect counter(tab) == "1 / 122"
 }
 
-test "setting a length in an old link is a change, which sets hand-timed work aside whole" {
+test "setting a length in an old link is a change, which keeps earlier hand-timed work whole" {
   tab = open_tab("/")
   set_both_crouches(tab)
   tab.visit(old_link)

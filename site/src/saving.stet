@@ -3,8 +3,8 @@ import json
 import storage
 import widgets/toasts
 
+import ./earlier_work { EarlierWork }
 import ./examples { Example }
-import ./shelf { Shelf }
 import ./timing { Feel }
 import ./work { Work }
 
@@ -13,12 +13,12 @@ const first_work = Work { line: Example.pounce.line(), timing: Feel.lifelike.tim
 // After a slot fails to save, it shows what it couldn't save, and stops hearing other tabs. So
 // these two are never asked what's stored once the page has opened.
 live saved = storage.slot("work", first_work, shows_notice: false)
-live set_aside = storage.slot("earlier", Shelf {}, shows_notice: false)
+live earlier_slot = storage.slot("earlier", EarlierWork {}, shows_notice: false)
 
 // This one never saves, so it has just what's stored.
-live stored_shelf = storage.slot("earlier", Shelf {})
+live stored_earlier = storage.slot("earlier", EarlierWork {})
 
-pub live earlier_work = @stored_shelf.value.pieces
+pub live earlier_pieces = @stored_earlier.value.pieces
 
 pub fn opening_work() -> Work { @saved.value.fitted() }
 
@@ -26,7 +26,7 @@ pub fn opening_work() -> Work { @saved.value.fitted() }
 // in Earlier work, unless that's `revised`, which `work` is a later version of.
 pub fn save(work: Work, revised: Work?) -> Bool {
   is_saved = match stored_work() {
-    some(replaced) if replaced != work and replaced != revised => shelve_and_store(replaced, work)
+    some(replaced) if replaced != work and replaced != revised => keep_and_store(replaced, work)
     else => store(work)
   }
 
@@ -42,16 +42,16 @@ fn store(work: Work) -> Bool {
 }
 
 // Keeps work that another tab saved, or that was here before a link was opened.
-fn shelve_and_store(replaced: Work, work: Work) -> Bool {
+fn keep_and_store(replaced: Work, work: Work) -> Bool {
   before = Storage.get(:local, "earlier")
-  @stored_shelf.read_again()
-  var shelf = copy @stored_shelf.value
-  shelf.put(replaced)
-  @set_aside.set(shelf)
-  if @set_aside.has_failed { return false }
+  @stored_earlier.read_again()
+  var earlier = copy @stored_earlier.value
+  earlier.put(replaced)
+  @earlier_slot.set(earlier)
+  if @earlier_slot.has_failed { return false }
 
   if not store(work) {
-    // A full shelf has dropped its oldest piece for nothing. If this fails, `replaced` is kept
+    // A full list has dropped its oldest piece for nothing. If this fails, `replaced` is kept
     // twice.
     _ = Storage.set(:local, "earlier", before)
     return false

@@ -38,7 +38,7 @@ test "saved or earlier work with a length that doesn't fit opens without it, and
   tab = open_blank_tab()
   is_earlier = each(false, true)
   if is_earlier {
-    tab.store(:local, "earlier", json.encode(Shelf { pieces: [damaged] }))
+    tab.store(:local, "earlier", json.encode(EarlierWork { pieces: [damaged] }))
   } else {
     tab.store(:local, "work", json.encode(damaged))
   }
@@ -95,7 +95,7 @@ test "your work isn't lost if you retime a friend's link, or an old tab" {
   expect other.texts(css("[role=menuitem]"))[0] == "2 walks, 1 pause and 1 jump, in 6.5 s"
 }
 
-test "changing your own work sets nothing aside, even if it can't be saved" {
+test "changing your own work puts nothing in Earlier work, even if it can't be saved" {
   tab = open_tab(each("/", link_to_walk(1, 50)))
   choose_example(tab, "Bounding")
   tab.reload()
@@ -129,7 +129,7 @@ test "if one tab removes a pause while another times it, neither's work is lost"
 type Deed = retime | retime_a_link | choose_a_line | undo | redo
 
 // Bringing work back changes what's saved, so this tries it on a copy of the browser's storage.
-fn latest_set_aside(tab: BrowserTab, browser: Str) -> (Text, Text) {
+fn latest_earlier_work(tab: BrowserTab, browser: Str) -> (Text, Text) {
   later = open_blank_tab(browser: browser)
   later.store(:local, "earlier", tab.stored(:local, "earlier") else "")
   later.visit("/")
@@ -158,7 +158,7 @@ test "whatever two tabs do, saved work is changed by someone who can see it, or 
     }
 
     if latest != before and latest != ink_and_gravity(tab) {
-      expect latest_set_aside(tab, "copy {i}") == latest
+      expect latest_earlier_work(tab, "copy {i}") == latest
     }
 
     latest = ink_and_gravity(tab)
@@ -195,7 +195,7 @@ data Stored { work: Work, earlier: List<Work> }
 fn stored(tab: BrowserTab) -> Stored {
   Stored {
     work: json.decode<Work>(tab.stored(:local, "work") else panic("nothing is saved")),
-    earlier: json.decode<Shelf>(tab.stored(:local, "earlier") else `{"pieces":[]}`).pieces,
+    earlier: json.decode<EarlierWork>(tab.stored(:local, "earlier") else `{"pieces":[]}`).pieces,
   }
 }
 
@@ -234,7 +234,7 @@ test "saved work that doesn't fit in Earlier work stays saved, until there's roo
   expect counter(later) == "1 / 176"
 }
 
-test "a tab that couldn't save still sets aside what another tab has saved since" {
+test "a tab that couldn't save still keeps what another tab has saved since" {
   (first, second) = (open_tab("/"), open_tab("/"))
   first.type("Crouch length", "10")
   first.set_storage_full(true)
@@ -289,12 +289,12 @@ test "the warning comes back at each change that isn't saved, and goes with one 
 test "a full Earlier work list loses nothing to a change that then doesn't fit" {
   set_time_limit(120s)
   tab = open_still("/")
-  shelf = Shelf { pieces: List.filled_by(10, i => walk_of(2 + i)) }
-  tab.store(:local, "earlier", json.encode(shelf))
+  earlier = EarlierWork { pieces: List.filled_by(10, i => walk_of(2 + i)) }
+  tab.store(:local, "earlier", json.encode(earlier))
   tab.store(:local, "work", json.encode(walk_of(12)))
   leave_room(tab, 1000)
   tab.type("Gravity", "50")
-  expect stored(tab) == Stored { work: walk_of(12), earlier: shelf.pieces }
+  expect stored(tab) == Stored { work: walk_of(12), earlier: earlier.pieces }
   expect tab.is_visible(not_saved) and not tab.is_visible(in_the_menu)
 }
 
@@ -307,8 +307,8 @@ test "whatever two tabs do, and however little room there is, no work is lost or
   (seed, pieces) = each((1, 0), (2, 10))
   tabs = [open_still("/"), open_still("/")]
   tabs[0].store(:local, "work", json.encode(walk_of(50)))
-  shelf = Shelf { pieces: List.filled_by(pieces, i => walk_of(2 + i)) }
-  if pieces > 0 { tabs[0].store(:local, "earlier", json.encode(shelf)) }
+  earlier = EarlierWork { pieces: List.filled_by(pieces, i => walk_of(2 + i)) }
+  if pieces > 0 { tabs[0].store(:local, "earlier", json.encode(earlier)) }
 
   // The saved work that each tab's own is a later version of, if there is one.
   var chance = random.new(seed), revised: List<Work?> = [none, none]
@@ -329,9 +329,9 @@ test "whatever two tabs do, and however little room there is, no work is lost or
     (after, now_shown) = (stored(tab), work_on_desk(tab))
     if change is :retime_a_link | :bring_back and now_shown != was_shown { revised[who] = none }
     is_saved = after.work == now_shown
-    is_set_aside = is_saved and before.work != now_shown and revised[who] != before.work
+    is_kept = is_saved and before.work != now_shown and revised[who] != before.work
     expect is_saved or (after == before and room < ample_room)
-    if is_set_aside {
+    if is_kept {
       others = before.earlier.filter(piece => piece != before.work)
       expect after.earlier == [before.work] + others[..min(9, others.size)]
     } else {
@@ -339,7 +339,7 @@ test "whatever two tabs do, and however little room there is, no work is lost or
     }
 
     expect tab.is_visible(not_saved) == not is_saved
-    expect tab.is_visible(in_the_menu) == is_set_aside
+    expect tab.is_visible(in_the_menu) == is_kept
     expect tabs.all(it => menu_size(it) == after.earlier.size)
     if is_saved { revised[who] = after.work }
     wait(6s)  // For the messages that go by themselves.

@@ -35,7 +35,7 @@ pub view Toolbar() {
     >
       <Icon name={icons.redo_2}/>
     </button>
-    if not saving.earlier_work.is_empty() { <EarlierWork/> }
+    if not saving.earlier_pieces.is_empty() { <EarlierWorkMenu/> }
     <menus.Menu class="ghost">
       view label() { "Examples" <Icon name={icons.chevron_down}/> }
       for example in Example.all {
@@ -60,10 +60,10 @@ pub view Toolbar() {
   if @shows_help { <Help on.close={@shows_help = false}/> }
 }
 
-view EarlierWork() {
+view EarlierWorkMenu() {
   <menus.Menu class="ghost icon" aria-label="Earlier work" data-tip="Earlier work">
     view label() { <Icon name={icons.history}/> }
-    for i, earlier in saving.earlier_work key i {
+    for i, earlier in saving.earlier_pieces key i {
       <menus.MenuItem on.click={studio.bring_back(earlier)}>
         {lessons.title(earlier.scene())}
       </menus.MenuItem>

@@ -7,13 +7,13 @@ import ./work { Work }
 const max_pieces = 10
 
 // The latest is first.
-pub data Shelf { pieces: List<Work> = [] }
-pub Shelf is Json
+pub data EarlierWork { pieces: List<Work> = [] }
+pub EarlierWork is Json
 
-pub fn Shelf.put(edit self, piece: Work) {
+pub fn EarlierWork.put(edit self, piece: Work) {
   claim 1 <= @pieces.size <= 10 and @pieces[0] == piece
 
-  // Nothing falls off a shelf that isn't full.
+  // Nothing drops off a list that isn't full.
   claim @pieces.size == 10 or every earlier in old @pieces { @pieces.has(earlier) }
 
   @pieces = [piece] + @pieces.filter(earlier => earlier != piece)
