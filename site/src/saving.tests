@@ -1,7 +1,10 @@
 // What's saved, what goes in Earlier work, and what the page says of it.
+import json
 import random
 import test_tabs { BrowserTab, css, open_blank_tab, open_tab, role, wait }
 
+import ./earlier_work { EarlierWork }
+import ./examples { Example }
 import ./sketches { at, pounce_with, work_of }
 import ./visitor {
   bounding, choose_earlier, choose_example, copy_link, counter, friends_link, ink_and_gravity,

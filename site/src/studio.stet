@@ -9,6 +9,7 @@ import widgets/toasts
 import ./line { Line }
 import ./player
 import ./saving
+import ./stored_work
 import ./timing { Timing }
 import ./work { Work }
 
@@ -24,7 +25,7 @@ pub type Step =
 pub data Version { work: Work, piece: Int, made_by: Step }
 
 // Each tab has a copy of its own, so that one doesn't change under someone who's using another.
-var current = Version { work: saving.opening_work(), piece: 0, made_by: :open(0) }
+var current = Version { work: stored_work.opening(), piece: 0, made_by: :open(0) }
 
 // Both start as what this tab opened with. They differ once a change couldn't be saved.
 var last_changed = @current

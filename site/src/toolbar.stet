@@ -10,7 +10,7 @@ import ./examples { Example }
 import ./film
 import ./help { Help }
 import ./lessons
-import ./saving
+import ./stored_earlier
 import ./studio
 
 pub view Toolbar() {
@@ -35,7 +35,7 @@ pub view Toolbar() {
     >
       <Icon name={icons.redo_2}/>
     </button>
-    if not saving.earlier_pieces.is_empty() { <EarlierWorkMenu/> }
+    if not stored_earlier.pieces.is_empty() { <EarlierWorkMenu/> }
     <menus.Menu class="ghost">
       view label() { "Examples" <Icon name={icons.chevron_down}/> }
       for example in Example.all {
@@ -63,7 +63,7 @@ pub view Toolbar() {
 view EarlierWorkMenu() {
   <menus.Menu class="ghost icon" aria-label="Earlier work" data-tip="Earlier work">
     view label() { <Icon name={icons.history}/> }
-    for i, earlier in saving.earlier_pieces key i {
+    for i, earlier in stored_earlier.pieces key i {
       <menus.MenuItem on.click={studio.bring_back(earlier)}>
         {lessons.title(earlier.scene())}
       </menus.MenuItem>
