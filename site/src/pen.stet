@@ -15,81 +15,94 @@ const quick_time = 33.0
 // They can be within this time if the point is within a tremor of the straight way between them.
 const quick_straight_time = 100.0
 
-data Movement { to: Point, time: F64 }
+// Where the hand was, and when it got there.
+data Sample { point: Point, time: F64 }
 
 pub type Pen {
-  pub readonly points: List<Point>,
-  times: List<F64>,  // When each point was added.
-  tremor: Int,
+  // A sample for each point of the line.
+  trail: List<Sample>,
 
-  // The latest movements that are all at the same place. A hand seldom stops right on the last
-  // point, so these tell whether it's holding still somewhere past it.
-  lingering: List<Movement>,
+  // The latest samples that are all at the same place. A hand seldom stops right on the last point,
+  // so these tell whether it's holding still somewhere past it.
+  lingering: List<Sample>,
+  tremor: Int,
 }
-  claim 1 <= @points.size <= max_points and @times.size == @points.size and @lingering.size >= 1
-  claim @lingering[@lingering.size - 1].to.clears_grass()
-    == @points[@points.size - 1].clears_grass()
+  claim 1 <= @trail.size <= max_points and @lingering.size >= 1
+  claim @lingering[@lingering.size - 1].point.clears_grass()
+    == @trail[@trail.size - 1].point.clears_grass()
 
 // A movement of less than `tremor`, on one side of the grass's tips, counts as holding still.
 pub fn Pen.new(start: Point, now: F64, tremor: Int) -> Pen {
-  Pen { points: [start], times: [now], tremor, lingering: [Movement { to: start, time: now }] }
+  first = Sample { point: start, time: now }
+  Pen { trail: [first], lingering: [first], tremor }
 }
 
-pub fn Pen.tip(self) -> Point { @points[@points.size - 1] }
-pub fn Pen.is_dry(self) -> Bool { @points.size == max_points }
+pub fn Pen.points(self) -> List<Point> { @trail.map(sample => sample.point) }
+pub fn Pen.tip(self) -> Point { @trail[@trail.size - 1].point }
+pub fn Pen.is_dry(self) -> Bool { @trail.size == max_points }
 
 pub fn Pen.wait_until(edit self, now: F64) {
-  claim if old @is_dry() { @points == old @points }
+  claim if old @is_dry() { @points() == old @points() }
 
   if @is_dry() { return }
-  waited = now - min(@times[@times.size - 1], @lingering[0].time)
+  last = @trail.size - 1
+  waited = now - min(@trail[last].time, @lingering[0].time)
   frames = (waited * F64(frames_per_second) / 1000.0).round().to_int_clamped(0, longest_hold)
-  @points[@points.size - 1].hold = if waited >= least_hold_time { frames } else { 0 }
+  @trail[last].point.hold = if waited >= least_hold_time { frames } else { 0 }
 }
 
 pub fn Pen.move_to(edit self, point: Point, now: F64) {
   // The line ends where the ink does, whatever the hand does after that.
-  claim if old @is_dry() { @points == old @points }
+  claim if old @is_dry() { @points() == old @points() }
 
   // Until then, its end is on the same side of the grass's tips as the hand.
   claim old @is_dry() or @tip().clears_grass() == point.clears_grass()
 
   @wait_until(now)
-  if @is_dry() { return }
-  is_at_tip = is_same_place(@tip(), point, @tremor)
+  if @is_dry() or @is_still_holding(point) { return }
 
-  // Once a hold has begun, it lasts until the hand leaves the place where it stopped.
-  if @tip().hold > 0 {
-    if is_at_tip or is_same_place(@lingering[@lingering.size - 1].to, point, @tremor) { return }
+  sample = Sample { point, time: now }
+  has_moved = not is_same_place(@tip(), point, @tremor)
+  linger(edit @lingering, sample, @tremor)
+  if has_moved {
+    @trail.push(sample)
+    @make_room()
   }
+}
 
-  if @lingering.find_last_where(it => not is_same_place(it.to, point, @tremor)) is some(left) {
-    @lingering.remove_range(0, left + 1)
-  }
+// Once a hold has begun, it lasts until the hand leaves the place where it stopped.
+fn Pen.is_still_holding(self, point: Point) -> Bool {
+  @tip().hold > 0
+    and (is_same_place(@tip(), point, @tremor)
+      or is_same_place(@lingering[@lingering.size - 1].point, point, @tremor))
+}
 
-  @lingering.push(Movement { to: point, time: now })
-  if is_at_tip { return }
-  @points.push(point)
-  @times.push(now)
-  if @is_dry() and @spare_point() is some(spare) {
-    _ = @points.remove(spare)
-    _ = @times.remove(spare)
-  }
+// Adds `latest`, and forgets what came before the hand got to its place.
+fn linger(edit lingering: List<Sample>, latest: Sample, tremor: Int) {
+  elsewhere = lingering.find_last_where(it => not is_same_place(it.point, latest.point, tremor))
+  if elsewhere is some(left) { lingering.remove_range(0, left + 1) }
+  lingering.push(latest)
+}
+
+// A full pen takes back a point, if it can spare one.
+fn Pen.make_room(edit self) {
+  if @is_dry() and @spare_point() is some(spare) { _ = @trail.remove(spare) }
 }
 
 // Of the points that came quickly, returns the one that does least for the line's shape.
 fn Pen.spare_point(self) -> Size? {
   // It's never an end, a hold, or all that's left of a hump above the grass.
+  spec points = @points()
   claim if result is some(i) {
-    0 < i < @points.size - 1
-      and @points[i].hold == 0
-      and (@points[i].height <= 800 or @points[i - 1].height > 800 or @points[i + 1].height > 800)
+    0 < i < points.size - 1
+      and points[i].hold == 0
+      and (points[i].height <= 800 or points[i - 1].height > 800 or points[i + 1].height > 800)
   }
 
   var best: Size? = none, least = 0.0
-  for i in 1..@points.size - 1 {
-    (before, point, after) = (@points[i - 1], @points[i], @points[i + 1])
-    time = @times[i + 1] - @times[i - 1]
+  for i in 1..@trail.size - 1 {
+    (before, point, after) = (@trail[i - 1].point, @trail[i].point, @trail[i + 1].point)
+    time = @trail[i + 1].time - @trail[i - 1].time
     is_whole_hump = point.clears_grass() and not before.clears_grass() and not after.clears_grass()
     if time >= quick_straight_time or point.hold > 0 or is_whole_hump { continue }
     stray = distance_from_way(point, before, after)
@@ -103,8 +116,8 @@ fn Pen.spare_point(self) -> Size? {
 
 // Returns none if the stroke is too small to be meant.
 pub fn Pen.line(self) -> Line? {
-  if @points.all(point => gap(point, @points[0]) < least_stroke) { return none }
-  Line.of(@points)
+  if @trail.all(it => gap(it.point, @trail[0].point) < least_stroke) { return none }
+  Line.of(@points())
 }
 
 // Crossing the tips of the grass is a movement, however small. Otherwise the size of the screen

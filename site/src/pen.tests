@@ -7,7 +7,7 @@ test "a stop becomes a hold of the same length, even if the hand trembles" {
   pen.move_to(at(2000, 0), 399.0)
   pen.move_to(at(2049, 30), 900.0)
   pen.move_to(at(3000, 0), 1399.0)
-  expect pen.points == [at(1000, 0), at(2000, 0, hold: 24), at(3000, 0)]
+  expect pen.points() == [at(1000, 0), at(2000, 0, hold: 24), at(3000, 0)]
 }
 
 test "a hold stops growing after three seconds" {
@@ -20,7 +20,7 @@ test "a page that was slow to hear a movement takes back the hold that it showed
   var pen = Pen(at(1000, 0), 0.0, 50)
   pen.wait_until(500.0)
   pen.move_to(at(2000, 0), 20.0)
-  expect pen.points == [at(1000, 0), at(2000, 0)]
+  expect pen.points() == [at(1000, 0), at(2000, 0)]
 }
 
 test "a click or a slip isn't a line" {
@@ -59,7 +59,7 @@ test "a tremble doesn't split a hold or lose it, even if the hand stopped past t
 }
 
 fn holds(pen: Pen) -> List<Int> {
-  pen.points.map(point => Int(point.hold)).filter(hold => hold > 0)
+  pen.points().map(point => Int(point.hold)).filter(hold => hold > 0)
 }
 
 type Overshoot = Int where -60 <= it <= 60
@@ -96,7 +96,7 @@ test "a hand that covers a tremor in less than 0.4 s is moving, however small it
 test "a hand that shakes to both sides of a point is holding still" {
   var pen = Pen(at(1000, 0), 0.0, 50)
   for i in 1..=10 { pen.move_to(at(951 + i % 2 * 98, 0), F64(i) * 100.0) }
-  expect pen.points == [at(1000, 0, hold: 24)]
+  expect pen.points() == [at(1000, 0, hold: 24)]
 }
 
 // A large screen's tremor is under 30 mm, and a small phone's is over 150.
@@ -124,8 +124,8 @@ test "on any screen, the line crosses the tips whenever the hand did, and holds 
 
   // How many frames are held in each run of points on one side.
   var held: List<Int> = [0]
-  for i, point in pen.points {
-    if i > 0 and (point.height > 800) != (pen.points[i - 1].height > 800) { held.push(0) }
+  for i, point in pen.points() {
+    if i > 0 and (point.height > 800) != (pen.points()[i - 1].height > 800) { held.push(0) }
     held[held.size - 1] += point.hold
   }
 
@@ -140,7 +140,7 @@ test "a finger that trembles across the tips makes a jump, and no pause" {
   var pen = Pen(at(1000, 100), 0.0, 134)
   for i in 0..20 { pen.move_to(at(3000, 790 + i % 2 * 27), F64(i) * 50.0) }
   pen.move_to(at(3100, 100), 1000.0)
-  expect holds(pen) == [] and sheet(pen.points).starts_with("jump 310 ")
+  expect holds(pen) == [] and sheet(pen.points()).starts_with("jump 310 ")
 }
 
 // Pointed humps 3 m high and 45 cm wide, out across the field and back. `drawn` is in millimeters.
@@ -166,7 +166,7 @@ test "a quick stroke has as much ink as if the pen heard just one movement in ea
   }
 
   expect not pen.is_dry() and holds(pen) == []
-  jumps = Scene(pen.points, Feel.lifelike.timing).actions.filter(it => it.kind == :jump)
+  jumps = Scene(pen.points(), Feel.lifelike.timing).actions.filter(it => it.kind == :jump)
   expect jumps.size == (elapsed * speed - 701).ceil_div(6000)
   expect jumps[..jumps.size - 1].all(jump => jump.peak >= 3100 - 50 - interval * speed)
 }
@@ -178,7 +178,7 @@ test "making room for a quick stroke loses no hold, and no hump that just clears
   }
 
   expect pen.tip().x == 10_000 and holds(pen) == [24, 24]
-  expect pen.points.count(point => point.clears_grass()) == 5
+  expect pen.points().count(point => point.clears_grass()) == 5
 }
 
 test "a scribble that turns sharply in every frame still runs out of ink" {

@@ -39,7 +39,7 @@ pub view Stage() {
     <Shapes shapes={@backdrop}/>
     <path class="grass-tips" d="M0 {field.grass_tips}H{field.width}"/>
     if drawing.stroke is some(stroke) {
-      <Ink points={stroke.points}/>
+      <Ink points={stroke.points()}/>
       if stroke.line() is some(points) { <Marks scene={Scene(points, studio.work.timing)}/> }
     } else {
       <Performance/>
