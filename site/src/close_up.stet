@@ -2,9 +2,9 @@
 import page
 
 import ./acting { Cel }
+import ./action_controls { ActionControls }
 import ./field
 import ./figures { Serval }
-import ./length_box { LengthBox }
 import ./lessons
 import ./player
 import ./shapes { vec }
@@ -12,18 +12,18 @@ import ./studio
 
 pub view CloseUp() {
   live action = studio.scene.actions[player.action_index]
-  var held_height: F64? = none
+  var frozen_height: F64? = none
 
   // A new length makes the note longer, which would move what's below it from under the press.
-  action hold_height() {
+  action freeze_note_height() {
     restart if running
 
-    @held_height = page.rect(".lesson")?.height
+    @frozen_height = page.rect(".lesson")?.height
     await Window.wait_for(["pointerup", "pointercancel"])
 
     // A finger's click comes a moment after it lifts.
     await sleep(100ms)
-    @held_height = none
+    @frozen_height = none
   }
 
   <figure data-kind={@action.kind.name}>
@@ -36,7 +36,10 @@ pub view CloseUp() {
       <b>{@action.kind.label}</b>" {player.frame - @action.start + 1} of {@action.length}"
     </figcaption>
   </figure>
-  <div class="lesson" style.height={if @held_height is some(height) { "{height}px" } else { none }}>
+  <div
+    class="lesson"
+    style.height={if @frozen_height is some(height) { "{height}px" } else { none }}
+  >
     // Actions go by too fast to read about, so their notes wait until the animation stops.
     if player.is_playing {
       <h2>"From line to timing"</h2>
@@ -46,7 +49,7 @@ pub view CloseUp() {
       </p>
     } else {
       <h2>{lessons.principle(@action.kind)}</h2>
-      <LengthBox on.press_away={hold_height()}/>
+      <ActionControls on.press_away={freeze_note_height()}/>
       <p>{lessons.explain(studio.scene, @action)}</p>
     }
   </div>

@@ -1,20 +1,12 @@
 // The controls that give the current action a length of its own, or take it out if it's a pause.
+import ./actions { Action }
 import ./keys
 import ./player
 import ./studio
 
-// What's in the box before it counts, and the index of the action that it was typed for.
-data Draft { text: Text, index: Int }
-
 // `on.press_away` hears of a press elsewhere, just before it makes a typed number count.
-pub view LengthBox(on.press_away) {
-  var draft: Draft? = none
+pub view ActionControls(on.press_away) {
   live action = studio.scene.actions[player.action_index]
-
-  fn finish_typing() {
-    typed = @draft.take() else return
-    if whole_number(typed.text) is some(frames) { studio.set_length(typed.index, frames) }
-  }
 
   fn nudge(notches: Int, click: PointerEvent) {
     studio.set_length(player.action_index, @action.length + notches * @action.kind.notch)
@@ -33,38 +25,8 @@ pub view LengthBox(on.press_away) {
     catch_focus(click)
   }
 
-  // A finger can draw, scrub or press a button without taking the focus from the box.
-  task leave_at_a_press {
-    run while @draft is not none
-
-    await Window.wait_for_press_outside("#length")
-    on.press_away()
-    finish_typing()
-  }
-
-  // Back and Forward can bring another line, which the number wasn't typed for.
-  task forget_draft {
-    restart on studio.work.line
-
-    @draft = none
-  }
-
-  <div class="length-box">
-    <label>
-      "Length"
-      <input
-        id="length"
-        inputmode="numeric"
-        enterkeyhint="done"
-        autocomplete="off"
-        aria-description="In frames, from {@action.kind.shortest} to {@action.kind.longest}"
-        value={@draft?.text else "{@action.length}"}
-        on.input={@draft = Draft { text: value, index: player.action_index }}
-        on.keydown.enter={finish_typing()}
-        on.keydown={if @draft is none { keys.press_in_idle_field(event) }}
-        on.blur={finish_typing()}
-      />
-    </label>
+  <div class="action-controls">
+    <LengthBox action={@action} on.press_away={on.press_away()}/>
     <div class="notches">
       <button
         class="small"
@@ -94,6 +56,50 @@ pub view LengthBox(on.press_away) {
 // the box. A finger doesn't, since that would bring up a phone's keyboard.
 fn catch_focus(click: PointerEvent) {
   if click.click_count == 0 { Window.focus("length") }
+}
+
+// What's in the box before it counts, and the index of the action that it was typed for.
+data Draft { text: Text, index: Int }
+
+view LengthBox(action: Action, on.press_away) {
+  var draft: Draft? = none
+
+  fn finish_typing() {
+    typed = @draft.take() else return
+    if whole_number(typed.text) is some(frames) { studio.set_length(typed.index, frames) }
+  }
+
+  // A finger can draw, scrub or press a button without taking the focus from the box.
+  task leave_at_a_press {
+    run while @draft is not none
+
+    await Window.wait_for_press_outside("#length")
+    on.press_away()
+    finish_typing()
+  }
+
+  // Back and Forward can bring another line, which the number wasn't typed for.
+  task forget_draft {
+    restart on studio.work.line
+
+    @draft = none
+  }
+
+  <label>
+    "Length"
+    <input
+      id="length"
+      inputmode="numeric"
+      enterkeyhint="done"
+      autocomplete="off"
+      aria-description="In frames, from {action.kind.shortest} to {action.kind.longest}"
+      value={@draft?.text else "{action.length}"}
+      on.input={@draft = Draft { text: value, index: player.action_index }}
+      on.keydown.enter={finish_typing()}
+      on.keydown={if @draft is none { keys.press_in_idle_field(event) }}
+      on.blur={finish_typing()}
+    />
+  </label>
 }
 
 // A number that's too large for an Int is still past an end of the range.

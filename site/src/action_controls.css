@@ -1,4 +1,4 @@
-.length-box { display: flex; flex-wrap: wrap; align-items: center; gap: 6px 4px; margin-top: 8px; }
+.action-controls { display: flex; flex-wrap: wrap; align-items: center; gap: 6px 4px; margin-top: 8px; }
 .notches { display: flex; gap: 4px; }
 label { display: flex; align-items: center; gap: 6px; font-size: 0.88rem; }
 button { padding-inline: 8px; }
