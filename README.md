@@ -1,221 +1,208 @@
 # The Pouncing Line
 
-Scribble a rough path over tall grass, and it becomes a serval's animated leaps. It's for beginning animators, who know where a character should go before they know how to time it.
+The Pouncing Line is a web page for beginning animators, who often know where a character should go before they know how to time it. You scribble a rough path over tall grass, and the page turns it into the walks, pauses and leaps of a serval, a long-legged wild cat. A spacing chart marks where the cat is on every frame.
 
-- **Draw** across the field with a mouse, a pen or a finger. Rise above the grass to jump, stay in it to walk, and hold still there to pause. Each stroke replaces the line, and Undo brings the last one back. Without a pointer, start from the Examples.
-- **Read the spacing chart.** It has a row for each action, and a mark for each frame. Choose a row, or stop on any frame, for a close-up and a note on why it's timed that way.
-- **Retime it** with the sliders, turn on the onion skin, or compare it with a serval that has no timing at all.
-- **Time one action by hand.** Stop on it, and type its Length in the close-up, or press Shorter or Longer. The sliders then leave it alone, until you press Automatic or All automatic.
-- **Take out a pause** that you didn't mean. Stop on it, and press Remove pause in the close-up.
-- **Keep it.** Your work is saved in the browser. You can also copy a link to it, or download an SVG that plays by itself.
+## Make an animation
 
-Space plays and stops, and the arrow keys step through the frames.
+You need Stet, and Node 22.15 or later. Run this in the project's folder, and open http://127.0.0.1:8080.
 
-The page is written in Stet, whose pages are experimental. It has only been tried in Chromium.
+    stet run --watch
 
-    stet run --watch    # serves it, with Node 22.15 or later
-    stet test           # some of the tests need Chromium, and --scripts needs Python 3 too
-    stet prove
-    stet release        # writes the site to site/dist
+On a first visit, the page plays "The pounce", an example with 167 frames. Try these steps on it.
+
+1. Choose the first Jump in the chart. The animation stops on frame 57, and the close-up says why it's timed that way.
+2. Type 49 in the Length box, and press Enter. The jump hangs for longer, and there are now 179 frames.
+3. Choose the Pause in the chart, and press Remove pause. That leaves 155 frames.
+4. Press Moon, and then Play. Everything slows down except the jump that you timed, and there are 244 frames.
+
+To make your own, drag across the field with a mouse, a pen or a finger. Stay in the grass to walk, rise above it to jump, and hold still in it to pause. Each stroke replaces the line, and Undo brings the last one back. You can retime it with the sliders, turn on the onion skin, or compare it with a serval that has no timing.
+
+Your work is saved in the browser. You can also copy a link to it, or download an SVG that plays by itself.
+
+## What's proved, and what's only tested
+
+It's **proved**, for every line, every setting of the sliders and any lengths set by hand, that:
+
+- every frame belongs to exactly one action, with no gaps
+- a hump is a jump only if it clears the grass, and the jump is a falling arc between the spots that were drawn
+- an action that you time by hand lasts just those frames, and taking out a pause loses no other
+- the chart's marks are where the serval is, and a link or a save reads back as the same work
+
+The proofs are about what the page works out from the line that it recorded, which may not be all that you drew. These are **only tested**:
+
+- turning your hand's movements into points and holds, apart from two rules about the pen
+- that each control acts on the right action with the right number, and that Undo puts things back
+- the poses, the notes, all that's drawn on the page or in a download, and that playing or laying it out never crashes
+- that your work and the Earlier work list get stored
+- which foot a hump gets if it levels out twice, where a walk turns, and how many frames a walk, a crouch, a jump or a squash gets automatically
 
 ## The rules
 
-These are **proved**, for every line, every setting of the sliders and any lengths that are set by hand. They're about what the page works out, and [Where the proofs stop](#where-the-proofs-stop) says what that leaves out.
+Only the rules marked **Proved** are proved. Search site/src for the name after one to find its claim.
 
-An *action* is a walk, a pause, a crouch, a jump or a squash, and its *stretch* is the part of the line that it comes from. A *spot* is a place along the ground, and a *hold* is a point of the line where the pen rested.
+The field is 10 m wide, its grass is 80 cm tall, and there are 24 frames a second. An *action* is a walk, a pause, a crouch, a jump or a squash, and its *stretch* is the part of the line that it comes from. A *spot* is a place along the ground, and a *hold* is a point where the pen rested.
 
-### Frames
+### Drawing
 
-- Every line can be made into an animation, without a crash or a hang.
-- Every frame belongs to exactly one action. Each action starts on the frame after the one before it, and from the spot where that one ended.
-- The serval starts where the line starts, and ends where it ends, except that it leaves out a *slip*. That's the line before the first pause or after the last, if all of it stays in the grass and within 20 cm across of that pause. The serval then starts or ends with the pause.
-- Every jump has a crouch before it and a squash after it.
-- No walk takes fewer than 6 frames.
-- A walk gets within 25 cm of every spot on its stretch.
-- Every hold in the grass makes one pause at its spot, and nothing else makes a pause. It lasts as long as the hold, unless it's timed by hand, and for at least two frames.
+- A hand that moves by less than 5 pixels is holding still. A stop of 0.4 s or more is a hold that lasts as long, up to 3 s.
+- Crossing the tips of the grass is always a movement, in any size of window. So a finger that trembles across them makes a jump, and a pause only where it stays under them for 0.4 s.
+- Outside the field, a stroke runs along its edge. Moving straight away from it counts as holding still.
+- The line has the movements that came while the page was busy, each at its own time.
+- A line has at most 800 points. A full pen takes back the least important of those that came quickly, so only a long stroke runs out of ink.
+- **Proved:** The point that it picks is never an end, a hold, or a hump's only point above the grass. (`Pen.spare_point`)
+- **Proved:** The line ends on the same side of the tips as the pen's latest movement, until the ink runs out. Then nothing changes it. (`Pen.move_to`, `Pen.wait_until`)
 
-### Where a jump begins and ends
+### Frames, walks and pauses
 
-These go by the line's points, and not by the ink between them. The line is *steep* where it slopes by more than one in six, and *level* elsewhere.
+- **Proved:** Every line can be made into an animation, without a crash or a hang. (`Work.scene`)
+- **Proved:** Every frame belongs to exactly one action, which starts on the frame after the one before it, and from the spot where that ended. (`Scene.index_at`, `has_no_gaps`)
+- **Proved:** No action overshoots its ends or takes the serval's position below the ground. (`Action.position`)
+- **Proved:** A walk takes at least 6 frames, and gets within 25 cm of every spot on its stretch. (`is_well_formed`, `skips_no_turn`)
+- A walk's automatic frames come from its distance and the pace. It starts and stops gently, and no frame takes it over a third of its way. A step between two pauses is walked, however short.
+- A walk turns where the line has gone 25 cm or more from its start, and then comes 25 cm back.
+- **Proved:** Every hold in the grass makes one pause at its spot, and nothing else does. It lasts as long as the hold, unless it's timed by hand, and at least two frames. (`keeps_hold`, `is_as_long_as_held`)
+- **Proved:** The serval starts and ends where the line does, except that it leaves out a *slip*. That's the line before the first pause or after the last, if it all stays in the grass and within 20 cm across of that pause. (`leaves_out_just_slips`)
+- A slip is still shown, saved and linked. It counts in a dip's width and depth, and the serval with no timing follows it.
 
-A hump's *side* runs down through the grass to its *foot*, which is steeply below all the rest of that side. A side never has over 1 m of unbroken level line, counting both ways if it doubles back. At a takeoff or in a dip over 1 m wide, it also gets no more than about 25 cm above a slope of one in six down from its top.
+### Jumps
+
+- **Proved:** Every jump's stretch rises above the grass, and every point above the grass is part of a jump. Touching the tips isn't enough. (`is_faithful`, `only_slips_are_lost`)
+- **Proved:** Every jump has a crouch before it and a squash after it. (`crouches_and_squashes`)
+- **Proved:** Its first and last frames are on the ground, directly under the ends of its stretch. (`jumps_play_as_drawn`)
+- **Proved:** Its middle frame is as high as that stretch's highest point, up to 3.2 m, and no frame is higher. (`jumps_rise_as_drawn`)
+- **Proved:** It crosses at an even pace, to within a millimeter, and falls with steady gravity, to within rounding. (`crosses_evenly`, `falls_freely`)
+- Its automatic time in the air comes from its height and from gravity.
+
+### Where a jump takes off and lands
+
+These rules go by the line's points, and not by the ink between them. The line is *steep* where it slopes by more than one in six, and *level* elsewhere.
+
+A hump's *side* runs down through the grass, and its *foot* is where that side levels out, whichever way the line runs from there. A jump goes from foot to foot. Every takeoff finds its foot as a landing does, but backward.
+
+- **Proved:** A foot is steeply below all the rest of its side. At a takeoff or in a wide dip, the side gets no more than about 25 cm above a slope of one in six down from its top. (`falls_to`, `is_side`)
+- Level line past a foot is walked, even if it passes back under the hump or comes back at another height. A side that bulges under its hump while it's still steep is part of the hump.
+- **Proved:** A walk never ends on a steep climb, unless the line pauses, ends or turns back there. (`climbs_no_hump`)
+
+A *ledge* is unbroken level line partway down a side. If it goes to and fro, both ways count.
+
+- A ledge of 1 m or less is part of the hump, if the drop after it makes the two together steep. A longer one is walked, with any later drop.
+- **Proved:** No side has a longer ledge. Nor does any part of a jump have level line in the grass whose ends are over 1 m apart, or such a length of shaky line that's all level as seen from both ends. (`skips_no_long_ledge`, `skips_no_wide_flat`)
 
 A *run-up* is line in the grass just before a foot, and a *run-out* is just after one. Each stays within 20 cm across of where it begins.
 
-Taking off:
+- A run-up is part of its jump. So is a run-out that leads to a pause or to the line's end.
+- **Proved:** Before it clears the grass, a jump takes in only a run-up and its hump's side. So it starts with no other level line, and no further across from the side's top than 20 cm plus six times the climb. (`takes_off_at_foot`)
+- **Proved:** Unless a jump lands at a pause, it never stops just a run-out short of one, or of the line's end. (`leaves_no_run_out`)
 
-- Every jump's stretch rises above the grass, and every point above the grass is part of a jump.
-- Before it clears the grass, a jump takes in only a run-up and its hump's side. So a takeoff is no further across from the side's top than 20 cm plus six times the climb to it.
-- A walk never ends on a steep climb, unless the line pauses, ends or turns back there.
+A *dip* in the grass runs from where the line comes back into it until it next rises above it, or ends. The first row that fits says what it is.
 
-Landing:
+| Dip | What the line does | The jump |
+|-|-|-|
+| Wide | It spreads over more than 1 m of ground. | Lands |
+| Wobble | It stays less than 25 cm below the hump's top. | Flies on |
+| Shake | It comes out of the grass again, and falls steeply below all of the dip, before it pauses, climbs 25 cm or covers more than 1 m of ground. | Flies on |
+| Deep | It does anything else. | Lands |
 
-- A jump lands in a *wide dip*, where the line comes back into the grass and spreads over more than 1 m of ground. It takes in only its hump's side and a run-out there.
-- It does the same in a *deep dip*, where the line in the grass gets 25 cm or more below the hump's top. The exception is a *shake*, where the line comes out of the grass again and, within 1 m, falls steeply on down.
-- A dip between two points that are above the grass always splits a jump, if it's 25 cm or more below both.
-- A jump lands only at a pause, at the line's end, or in a dip that's over 1 m wide or at least 25 cm below the hump's top.
-- Unless it lands at a pause or the end, the line has stopped falling steeply there. If that's above the grass, the line goes on to climb 25 cm.
-- A jump that doesn't land at a pause never stops just a run-out short of one, or of the line's end. So such a run-out is never a walk of its own.
+- **Proved:** In a wide dip or a deep one, a jump takes in only its hump's side and a run-out, and ends with no other level line. This leaves out a dip that would be a shake but for its climb. (`lands_in_wide_dips`, `lands_in_deep_dips`)
+- **Proved:** A dip between two points above the grass always splits a jump, if it's 25 cm or more below both. (`skips_no_bounce`)
+- **Proved:** Unless it's at a pause or the end, a jump lands only where the line has stopped falling steeply, in a dip that's wide or gets 25 cm below the hump's top. If that's above the grass, the line goes on to climb 25 cm. (`has_come_down`)
 
-Level line in the grass:
+### Timing
 
-- A jump starts with no more of it than a run-up. If it lands in a wide dip, or a deep one that isn't a shake, it ends with no more than a run-out.
-- No jump takes in level line whose ends are over 1 m apart. Shaky line counts too, if all of it is level as seen from both of its ends.
+A slider or a new length keeps the playhead at the same part of the same action. An animation that's playing goes on at its speed, and loops, all through a drag. A slow page skips frames to keep time.
 
-### The arc
+By hand, a walk can have 6 to 480 frames, a pause 2 to 240, a crouch or a squash 3 to 48, and a jump an odd number from 7 to 121.
 
-- A jump's first and last frames are on the ground, directly under the two ends of its stretch.
-- Its middle frame is just as high as that stretch's highest point, up to 3.2 m, and no frame is higher.
-- It crosses at an even pace, to within a millimeter, and falls with steady gravity, to within rounding.
-- No action overshoots its ends or takes the serval's position below the ground.
-
-### Lengths
-
-- An action that's given a length in its range lasts exactly those frames, whatever the sliders say then or later.
-- Every other action has the length that it would have if nothing were timed by hand.
-- The lengths change no action's kind or order, no spot and no jump's height.
-- If an action can't have the length that you ask for, it gets the next one up that it can have, or else its longest.
-
-### After a pause is taken out
-
-- Taking out a hold changes nothing else in the line, and no slider. It never crashes or hangs.
-- That hold's pause is gone, and every other pause keeps its spot and its length.
-- An action whose stretch hasn't changed keeps any length that you gave it, and otherwise stays automatic. The stretches beside the pause often do change, and what becomes of those actions' lengths is only tested.
-- No length goes to another kind of action, or to one that has none of the same stretch.
-
-### What's shown and shared
-
-- The chart has a row for each action, with as many marks as it has frames.
-- In a walk's or a jump's row, each mark shows where the serval is on that frame, and is inside the row. All those rows use the same scale. In the other rows, the marks run from left to right and don't leave the sides.
-- Given marks that are inside its row, a jump's first and last frame numbers are inside it too, with a gap between them. The first is on the takeoff's side, or on the left if the jump lands where it took off. This takes a digit to be up to 7 pixels wide, and a number to have up to six.
-- The serval's drawing for a frame is placed at its position on that frame, in the field and in a download.
-- A link reads back as the same line, timing and lengths, also after a pause is taken out, as long as each length is one that its action can have. A link with any other length is refused.
-- The text that's made for a save reads back as the same line, timing and lengths.
-- After each movement that the pen is given, its line ends on the same side of the grass's tips as that movement, however small it was. That holds until it runs out of ink, and then no movement or wait changes its line.
-- The point that a full pen picks to take back is never an end of the line, a hold, or a hump's only point above the grass.
-- Work that's put in the Earlier work list comes first there, and nothing drops off until the list reaches ten.
-
-### Where the proofs stop
-
-No proof covers:
-
-- **Your hand.** Turning its movements into points and holds isn't proved, apart from the two rules about the pen, and nor is getting them from the browser. So the rules are true of the line that was recorded, which may not be all that you drew.
-- **The controls.** It isn't proved that a button, a slider or the Length box acts on the right action or pause, with the right number, or that Undo puts things back.
-- **The pictures.** Places and marks are proved as they're worked out, and not as they're drawn on the page or written in the SVG. Nor is it proved that playing an animation or laying it out never crashes.
-- **The browser's storage.** It isn't proved that your work, or the Earlier work list, gets stored.
-
-These are **only tested**, on generated lines as well as fixed ones:
-
-- that the chart and the field draw every frame's mark in its place, and that the serval stands on them
-- that a number in a note stays with its "m" or "s"
-- that a download has every frame at its time and in its place
-- that no one frame takes a walk more than a third of its way
-- that a short run-up joins its jump
-- that a ledge of 1 m or less stays part of its hump
-- that a shake on a hump's side doesn't split its jump
-- that a jump over the same humps keeps its lengths when a pause is removed
-- that with two tabs and little room, no saved or earlier work is lost, and the messages about saving are true
-- that a hand that stops makes one hold of that length, however it trembles on one side of the tips
-- that at any size of window, a line that isn't full crosses the tips as often as the hand did, and each hold is on the hand's side of them
-- that a stall changes no point and no hold of a line
-- that an animation plays on at its speed while any timing slider is dragged
-
-These are **only tested**, on chosen cases:
-
-- which foot a hump gets if it levels out more than once
-- just how many frames a walk, a crouch, a jump or a squash gets automatically, and where a walk turns
-- the poses, and how far the chart's rings dip
-- drawing with a pointer, also in a browser that hasn't kept the missed movements
-- that a quick stroke doesn't run out of ink, and keeps its humps and holds
-- the Length box and its buttons, by mouse, keyboard and touch, and that they fit the window
-- Remove pause, by mouse, keyboard and touch: when it shows, that it fits the window, where the playhead stops, and that Undo brings back the work as it was
-- that a walk whose ends move at a removal keeps its length, and that two walks or jumps that become one are automatic
-- that a hand-timed walk starts and stops gently
-- that a link is refused wherever it's cut short
-- that a full Earlier work list loses just its oldest piece
-- that a jump's three frame numbers, as they're drawn, are inside its row and clear of each other and of its hang time
-- the notes, the marks on hand-timed actions, and the rest of what the field and the chart show
-- that the focus ring is whole on the timeline and on a timing slider, at each end and partway
-- Undo, saving, when work is set aside, and opening or copying a link. A refused clipboard is tested with a fake one.
-
-## Other rules and limits
-
-- The field is 10 m wide, its grass is 80 cm tall, and there are 24 frames a second. A hump that only touches the tips of the grass is a walk.
-- A keyboard reaches every control, but doesn't draw. Its lines are the examples, links and earlier work.
-- The first pointer to touch the field is the one that draws. So a pinch there draws and doesn't zoom, and a palm that lands first blocks the pen.
-- Outside the field, a stroke runs along its edge. A hand that keeps moving straight away from it counts as holding still, and can make a pause.
-- A spot is a place along the ground. If the line starts, ends or bounces in the air, the serval uses the ground directly below.
-- Take the line's points from where it comes back into the grass until it next rises above it, or ends. If they spread over more than 1 m of ground, or get 25 cm or more below the hump's top, the jump lands at the foot of its hump, however low that was. Otherwise, or above the grass, a dip of less than 25 cm is a wobble, and doesn't split a jump.
-- A shake at the tips of the grass doesn't split a jump either, however far below the top it is. That's a narrow dip after which the line comes out of the grass, and then falls below it all by over one in six. On the way, it mustn't pause, climb 25 cm or cover more than 1 m of ground.
-- A hump's foot is where the line levels out, to a slope of one in six or less, whichever way it runs from there. Line that stays level never moves a foot, even if it passes back under the hump, or goes out and comes back at another height. It's walked, and turns where any walk would. A side that bulges, and curves back under its hump while it's still steep, is all part of the hump.
-- A ledge of 1 m or less partway down a side is part of the hump, if the drop after it makes the two together steeper than one in six. A longer ledge is walked, and a later drop is no part of the hump. If it goes to and fro, the way back counts as much as the way out.
-- Every takeoff, even the line's first, finds its foot by those same rules, backward.
-- A run-up of 20 cm or less counts as part of the jump. So does a run-out: if the line goes on from a hump's foot to a pause or to its end, and stays in the grass and within 20 cm across of that foot, the serval lands at the pause or the end.
-- The line after the last pause is a slip of the hand if all of it stays in the grass, and within 20 cm across of that pause. So is the line before the first pause. A slip makes no action and no frames. It's still part of the line, so it's shown, saved and linked, it counts in a dip's width and depth, and the serval with no timing follows it.
-- A walk turns where the line has gone 25 cm or more from the walk's start, and then comes 25 cm back. So pacing within 25 cm of where a walk began doesn't turn, however long it goes on.
-- A walk's automatic frames come from its distance and the pace, but it always gets at least 6. A step between two pauses is walked, however short it is.
-- A jump is as high as its hump, up to 3.2 m. Its automatic time in the air comes from that height and from gravity.
-- The crouch and the squash are actions of their own.
-- Each notch of a timing slider keeps the playhead at the same part of the same action. An animation that's playing goes on at its speed, and loops, all through a drag. If the page is slow to draw, it skips frames to keep time.
-- On a phone, a scroll that starts on a slider can move it too. That's saved at once, and Undo doesn't take it back.
-- In high contrast, with forced colors, the timeline has no playhead, strip or stripes, and the title of the chart's current row is hard to read.
-- A hold of 0.4 s or more is a pause, which lasts as long, up to 3 s, unless it's timed by hand. A hand that moves by less than 5 pixels is holding still, unless it crosses the tips of the grass. A hold above the grass is ignored.
-- Crossing the tips is always a movement, however small, in any size of window. So a finger that trembles across them isn't holding still. Each time that it's above them is part of a jump, and it makes a pause only where it stays under them for 0.4 s.
-- The line has the movements that came while the page was busy, each at its own time. Some browsers don't keep those, and some only keep them for an https address. Drawing still works there, but a stall leaves a straight line, which can lose a hump, and one of 0.4 s or more is read as a hold.
-- A line has at most 800 points. When it's full, the pen takes back the point that matters least among those that came quickly, so only a long stroke runs out of ink.
-- A download lasts at most a minute.
-- One piece of work is saved, which is the last that was changed in any tab. Opening a link doesn't replace it until you change something, or press a preset, even the one that's already on. If a change replaces what another tab saved, or what was there before a link, that goes in the Earlier work menu, which keeps the latest ten.
-- When that menu is full, its oldest piece goes with no warning. Small changes in two tabs, by turns, can fill it with versions of one line. Opening a piece from it sets the saved work aside, so that can lose the oldest too, even if you then press Undo.
-- If there's no room for a change, or for what it would put in Earlier work, all that's stored stays as it was. The change shows on the page, which says that it couldn't be saved, and a reload loses it. Once there's room, the next change is saved as usual, and the message goes.
-- Undo and Redo leave the sliders alone, except that a link or earlier work comes and goes with its own timing. They go back 100 steps, and don't outlast a reload. A line that you drew over doesn't go in Earlier work, so it's gone once the page is closed or reloaded.
-- If the browser won't copy a link, it's put in the address bar, and the animation stays where it was.
-
-### Timing by hand
-
-| Action | Frames |
-|-|-|
-| Walk | 6 to 480 |
-| Pause | 2 to 240 |
-| Crouch or squash | 3 to 48 |
-| Jump | 7 to 121, odd |
-
-- A typed number counts on Enter, or on leaving the box, and goes to the action that it was typed for. A press or a touch anywhere else is leaving the box.
-- A number outside the range becomes its nearest end, even if it's negative, and an even number for a jump becomes the next one up. Anything but digits, with or without a sign, changes nothing. Nor does a number that comes to the present length.
-- An action stays timed by hand even if it's set back to its old number. The playhead stays at the same part of the same action.
-- If a key press disables Shorter, Longer or Automatic, the focus goes to the box, with two exceptions. If it's a Tab out of the box, or the keys for Undo or Redo, the focus can be left on nothing, and the next Tab goes on from the right place.
-- The keys for Undo and Redo work in the box too, unless a number is being typed.
-- The chart marks such an action with a hand, and the timeline with stripes. Its note gives the frames that it would get automatically, and a jump's gives the gravity that its time in the air stands for.
-- Setting a length is a step for Undo, and so are Automatic and All automatic. Setting the same action several times running is one step. Any other step ends the run, and so does Undo or Redo, but moving the playhead or a slider doesn't. Undoing or redoing these keeps the playhead's place.
-- A new stroke or an example starts all automatic, even if it's the same line, and Undo brings back the old line with its lengths.
-- The lengths are saved, linked, kept in Earlier work and downloaded, and count toward a download's minute. Setting one is a change to an opened link. Work from before there were lengths opens all automatic.
-- A link is refused if it's cut short, or has a length that its action can't have, or one for no action. Saved or earlier work that has such a length opens without it, so that its line isn't lost.
+- **Proved:** An action that's given a length in its range lasts exactly those frames, whatever the sliders say. (`sliders_leave_a_length_alone`)
+- **Proved:** That changes no other length, no action's kind or order, no spot and no jump's height. (`is_retimed`)
+- **Proved:** Any other number becomes the next one up that the action can have, or else its longest. (`Kind.nearest_length`)
+- A typed number counts on Enter, or on leaving the box by a key, a press or a touch, and goes to the action that it was typed for. Anything but digits, with or without a sign, changes nothing. Nor does a number that comes to the present length.
+- An action stays timed by hand, even at its old number, until you press Automatic or All automatic. A new stroke or an example starts all automatic, even if it's the same line.
+- The chart marks such an action with a hand, and the timeline with stripes. Its note gives the frames that it would get automatically, and a jump's gives the gravity that its length stands for.
 
 ### Taking out a pause
 
-- Remove pause is in the close-up while the animation is stopped on a pause, and at no other time. After a press by key, the focus goes to the Length box.
-- If another pause comes next, a double click on Remove pause can take out both, which takes two Undos.
-- It takes that one hold out of the line, and changes nothing else there. The line is then read as if the pen had never rested at that point.
+- Remove pause shows only while the animation is stopped on a pause. The line is then read, saved, linked and downloaded as if the pen had never rested there.
+- **Proved:** That pause goes, and every other keeps its spot and its length. Nothing else in the line changes, nor does a slider, and it never crashes or hangs. (`Work.without_hold`, `a_removal_loses_no_other_pause`)
+- **Proved:** An action whose stretch hasn't changed keeps its length if you set one, and otherwise stays automatic. No length goes to another kind of action, or to one with none of the same stretch. (`Work.without_hold`)
+- If an action's ends move, its length goes to the action of its kind that has the most of its stretch. If the action goes, so does its length, with no message. Two walks or two jumps that become one are automatic, and so are such a jump's crouch and squash.
 - The animation stays stopped, on the frame number where the pause began, or on the last frame if there are now fewer.
-- Each removal is a step of its own. Undo brings back the line and its lengths, and stops on the pause's first frame. Redo does as the button did. Both stop an animation that's playing, and go by the sliders as they are now, without moving them.
-- The corrected line is what's saved, linked and downloaded. A removal is a change to an opened link.
-- It's still the same work, so an action that's timed by hand keeps its length, even if its ends move. It carries on as the action of its kind that has the most of its stretch of the line.
-- A length goes if its action does, as the pause's own does. Two walks or two jumps that become one are a new action, which is automatic, and so are such a jump's crouch and squash. There's no message when a length goes.
+- If another pause comes next, a double click can take out both, as two steps.
+
+### Undo and Redo
+
+| Step | After Undo or Redo |
+|-|-|
+| A stroke or an example | The line starts over, with the lengths that it had. |
+| A link or earlier work | It starts over too, with its own timing. |
+| A length, Automatic or All automatic | The playhead keeps its place. |
+| Remove pause | Undo brings back the line and its lengths, and stops on the pause's first frame. Redo does as the button did. |
+
+- Moving a slider isn't a step, and only a link or earlier work moves the sliders back.
+- Setting the same action several times running is one step. Any other step ends the run, and so does Undo or Redo, but moving the playhead or a slider doesn't.
+- Undo goes back 100 steps, and doesn't outlast a reload.
+
+### The chart and the download
+
+- **Proved:** The chart has a row for each action, and a mark for each frame. A walk's or a jump's marks show where the serval is, inside the row, and all to one scale. Other marks run from left to right, and don't leave the sides. (`fn rows`)
+- **Proved:** Given marks inside its row, a jump's first and last frame numbers are inside it too, and apart. The first is on the takeoff's side, or on the left if it lands where it took off. This assumes up to six digits, each up to 7 pixels wide. (`Row.key_frames`)
+- A jump's three frame numbers are drawn clear of each other and of its hang time. A number in a note stays with its "m" or "s".
+- **Proved:** The serval's drawing for a frame is placed at its position, in the field and in a download. (`fn cel`)
+- A download has every frame, with any lengths that you set, and lasts at most a minute.
+
+### Links and saving
+
+- **Proved:** A link reads back as the same line, timing and lengths, also after a removal, if each length is one that its action can have. A link with any other length is refused. (`a_link_keeps_its_work`, `a_removal_spoils_no_link`, `Work.from_code`)
+- **Proved:** The text that's made for a save reads back the same too. (`a_save_keeps_its_work`)
+- A link that's cut short is refused. Saved or earlier work with a length that doesn't fit opens without it, and work from before there were lengths opens all automatic.
+- If the browser won't copy a link, it's put in the address bar, and the animation stays where it was.
+- One piece of work is saved, which is the last that was changed in any tab. Opening a link doesn't replace it until you change something, or press a preset, even the one that's already on.
+- If a change replaces what another tab saved, or what was there before a link, that goes in the Earlier work menu. So does the saved work when you open a piece from there. A line that you drew over doesn't, so a reload loses it.
+- **Proved:** Work that's put in that list comes first, and nothing drops off until it reaches ten. (`EarlierWork.put`)
+- A full list loses its oldest piece with no warning, even if you only open a piece and press Undo. Small changes in two tabs, by turns, can fill it with versions of one line.
+- If there's no room for a change, or for what it would put in Earlier work, all that's stored stays as it was. The page shows the change and says that it couldn't be saved, and a reload loses it. The next change that fits is saved, and the message goes.
+
+### The keyboard
+
+- A keyboard reaches every control, but doesn't draw. Space plays and stops, and the arrows step through the frames.
+- The keys for Undo and Redo work in the Length box too, unless a number is being typed.
+- If a key presses Remove pause, or disables Shorter, Longer or Automatic, the focus goes to the box. A Tab out of the box, or the keys for Undo or Redo, can leave it on nothing instead, and the next Tab goes on from the right place.
+
+### Phones and browsers
+
+- Stet's pages are experimental, and this one has only been tried in Chromium.
+- The first pointer to touch the field draws. So a pinch there doesn't zoom, and a palm that lands first blocks the pen.
+- On a phone, a scroll that starts on a slider can move it too. That's saved at once, and Undo doesn't take it back.
+- Some browsers don't keep the movements that a busy page missed, or keep them only for an https address. There a stall leaves a straight line, which can lose a hump, and one of 0.4 s or more is a hold.
+- With forced colors, the timeline has no playhead, strip or stripes, and the title of the chart's current row is hard to read.
 
 ## The code
 
-It's all in site/src.
+    stet test            # some tests need Chromium
+    stet test --scripts  # runs test/ too, which needs Python 3
+    stet prove
+    stet release         # writes the site to site/dist
 
-| Files | Their job |
-|-|-|
-| rules | States what every scene has to keep |
-| line, pen, slips, humps, moves | Take a stroke, and divide it into walks, pauses and jumps |
-| timing, actions, scene | Turn those into frames, automatically or by hand |
-| heirs | Keeps each length with its action when a pause is removed |
-| poses, acting, serval, effects, field, shapes | Turn a frame into shapes |
-| spacing, lessons, film, work, shelf, examples | Make the chart's layout, the notes, the download, the link, the list of earlier work and the examples |
-| studio, player, drawing, keys | Hold the page's state |
-| saving | Keeps the saved work and the earlier work in the browser |
-| copying | Puts the clipboard behind a port, which a test can fake |
-| app and the rest | Draw the views |
+The program and its tests are in site/src.
 
-It uses Stet's look, icons, menus, dialog, toasts, tooltips, shortcuts and extra/undo. It leaves out extra/data_table, since the chart is a list of drawings that only makes sense in order of time; extra/zoomable, since a drag on the field has to draw and not pan; and extra/panes, since the chart has a fixed scale and moves below the field on a phone.
+| Topic | .stet files | .tests files |
+|-|-|-|
+| What every scene has to keep | rules, with a part for each topic in rules/ | |
+| Drawing | pen, drawing | pen, drawing |
+| Dividing a line into walks, pauses and jumps | line, slips, moves | slips, moves |
+| Takeoffs and landings | humps, humps_lemmas | humps |
+| Frames and their lengths | timing, actions, scene, action_controls | actions, scene, lengths |
+| Playing | player, dials, transport | player, dials, transport |
+| Taking out a pause | work, heirs | removal, heirs |
+| Undo, and when work is saved | studio | undo |
+| Links, and a clipboard that a test can fake | work, copying | links, old_formats |
+| Saving | saving, stored_work, stored_earlier, earlier_work | saving, earlier_work |
+| The chart, the notes and the download | spacing, chart, lessons, close_up, film | chart, lessons, close_up, film |
+| Turning a frame into shapes | poses, acting, serval, effects, field, shapes | acting, serval, effects |
+| The rest of the page | app, and the rest | app, stage, layers, keys, examples |
+
+Many tests try generated lines or random runs of steps, as well as chosen cases. They share the helpers in sketches.tests, which writes lines, and visitor.tests, which works the page.
+
+The scripts in test/ check what a page test can't. Through strokes.py, tips.py draws on a phone, stalls.py and any_stall.py draw on a busy page, and buttons.py tries each mouse button. rings.py compares pictures, to see that a slider's focus ring is whole.
+
+The page uses Stet's look, icons, menus, dialog, toasts, tooltips, shortcuts and extra/undo. It leaves out extra/data_table, since the chart is a list of drawings that only makes sense in order of time; extra/zoomable, since a drag on the field has to draw and not pan; and extra/panes, since the chart has a fixed scale and moves below the field on a phone.
