@@ -198,6 +198,12 @@ pub proof fn landings_leave_level_walks(scene: Scene, index: Size, edge: Size, f
 
   spec last = scene.actions[index].move.last
   claim any foot in edge..=from { stays_near(scene.line, foot, last) }
+
+  // The level line can't start before the foot, since the hump's side is steep there.
+  prove any foot in edge..=last {
+    stays_near(scene.line, foot, last)
+      and (foot == edge or falls_steeply(scene.line[foot - 1], scene.line[foot]))
+  }
 }
 
 // Two humps are never flown as one if there's more than 1 m of line in the grass between them,
